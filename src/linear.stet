@@ -11,6 +11,14 @@ pub type Sum = List<Term>
 // A value for each unknown.
 pub type Vector = List<Integer>
 
+pub spec fn entry(vector: [Integer], unknown: Int) -> Int {
+  if 0 <= unknown < vector.size { vector[unknown].value() } else { 0 }
+}
+
+pub spec fn total(sum: [Term], vector: [Integer]) -> Int {
+  sum.sum(term => term.coefficient.value() * entry(vector, term.unknown))
+}
+
 // The sum that is just this unknown.
 pub fn only(unknown: Size) -> Sum { [Term { unknown, coefficient: Integer.from_int(1) }] }
 
@@ -68,13 +76,17 @@ pub fn Solutions.value_of(self, sum: Sum, unit: Size) -> Fraction? {
   if is_settled { Fraction.of(top, bottom) } else { none }
 }
 
-fn evaluate(sum: Sum, vector: Vector) -> Integer {
-  var total = Integer.from_int(0)
-  for term in sum {
-    total = total.add(term.coefficient.mul(vector[term.unknown]))
+pub fn evaluate(sum: Sum, vector: Vector) -> Integer {
+  claim result.value() == total(sum, vector)
+
+  var subtotal = Integer.from_int(0)
+  for at, term in sum {
+    invariant subtotal.value() == total(sum[..at], vector)
+
+    subtotal = subtotal.add(term.coefficient.mul(vector[term.unknown]))
   }
 
-  total
+  subtotal
 }
 
 // Without this, the numbers could double in length with each equation. A vector of a basis is never
