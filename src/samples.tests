@@ -1,5 +1,5 @@
 // Gear trains for the tests of several modules.
-import ./train { Link, Member, Mesh, Tie, Train }
+import ./train { GearKind, Link, Member, Mesh, Tie, Train }
 
 // The members of `simple_train`.
 pub const sun: Member = 1
@@ -25,4 +25,35 @@ pub fn simple_train(input: Member, output: Member, ties: [(Member, Member)]) -> 
   ]
   for at, (first, second) in ties { links.push(:tie(Tie { name: "tie{at}", first, second })) }
   Train { member_count: 5, input, output, links }
+}
+
+// Generated trains have few members and few tooth counts, so that links often repeat or conflict.
+type FewMembers = Int where 0 <= it <= 5
+type FewTeeth = Int where 1 <= it <= 4
+
+pub type LinkSketch =
+  | mesh(GearKind, FewMembers, FewTeeth, FewMembers, FewTeeth, FewMembers)
+  | tie(FewMembers, FewMembers)
+
+pub data TrainSketch { links: [LinkSketch; 6], link_count: Int where 0 <= it <= 6 }
+
+pub fn TrainSketch.train(self) -> Train {
+  var links = List<Link>()
+  for at, sketch in @links[..@link_count] {
+    name = "part{at}"
+    links.push(match sketch {
+      :mesh(kind, member, teeth, pinion, planet_teeth, cage) => :mesh(Mesh {
+        gearset: name,
+        kind,
+        member,
+        teeth,
+        planet: pinion,
+        planet_teeth,
+        carrier: cage,
+      })
+      :tie(first, second) => :tie(Tie { name, first, second })
+    })
+  }
+
+  Train { member_count: 6, input: 1, output: 2, links }
 }

@@ -1,0 +1,67 @@
+// A plain model of a gear train, which shares no code with the solver. It answers every question by
+// counting independent equations, in numbers small enough for an Int.
+import ./fraction { Fraction }
+import ./train { Link, Train }
+
+// The coefficients of an equation whose right side is 0.
+pub type Row = List<Int>
+
+pub fn row(width: Size, terms: [(Int, Int)]) -> Row {
+  var coefficients = List.filled(width, 0)
+  for (unknown, coefficient) in terms { coefficients[unknown] += coefficient }
+  coefficients
+}
+
+// Willis's equation for a mesh, or equal speeds for a tie.
+pub fn link_row(width: Size, link: Link) -> Row {
+  match link {
+    :tie(tie) => row(width, [(tie.first, 1), (tie.second, -1)])
+    :mesh(mesh) => {
+      planet_teeth = if mesh.kind == :ring { -mesh.planet_teeth } else { mesh.planet_teeth }
+      row(width, [
+        (mesh.member, mesh.teeth),
+        (mesh.carrier, -mesh.teeth),
+        (mesh.planet, planet_teeth),
+        (mesh.carrier, -planet_teeth),
+      ])
+    }
+  }
+}
+
+pub fn speed_rows(train: Train) -> List<Row> {
+  train.links.map(link => link_row(train.member_count, link)) + [row(train.member_count, [(0, 1)])]
+}
+
+// Whether every solution of `rows` makes the sum of `terms` 0.
+pub fn implies(rows: [Row], terms: [(Int, Int)]) -> Bool {
+  rank(copy rows + [row(rows[0].size, terms)]) == rank(rows)
+}
+
+fn rank(take rows: List<Row>) -> Int {
+  var left = rows, count = 0
+  while left.pop() is some(pivot) {
+    column = pivot.find_where(number => number != 0) else continue
+    count += 1
+    for edit other in left {
+      factor = other[column]
+      var common = 0
+      for i, edit number in other {
+        number = number * pivot[column] - pivot[i] * factor
+        common = common.gcd(number)
+      }
+
+      if common > 1 {
+        for edit number in other { number /= common }
+      }
+    }
+  }
+
+  count
+}
+
+// Returns the numerator and the denominator.
+pub fn parts(fraction: Fraction) -> (Int, Int) {
+  top = fraction.numerator.to_int() else panic("the model's numbers are small")
+  bottom = fraction.denominator.to_int() else panic("the model's numbers are small")
+  (top, bottom)
+}
