@@ -1,0 +1,223 @@
+// Reads the text that describes a gearbox. README.md gives the format.
+import ./gearbox { Gear, Gearbox, Planet }
+import ./train { GearKind, Member, Mesh, Teeth, Tie, casing }
+
+// `line_number` is none if the mistake is something that the file lacks.
+pub data Mistake { line_number: Int?, message: Text }
+
+type BadLine { message: Text }
+
+table Keyword | form: Str {
+  input       | "input NAME"
+  output      | "output NAME"
+  shaft       | "shaft NAME..."
+  carrier     | "carrier SHAFT carries NAME..."
+  sun         | "sun SHAFT TEETH meshes PLANET TEETH"
+  ring        | "ring SHAFT TEETH meshes PLANET TEETH"
+  planet      | "planet PLANET TEETH meshes PLANET TEETH"
+  band        | "band NAME holds SHAFT"
+  clutch      | "clutch NAME joins SHAFT SHAFT"
+  gear        | "gear NAME [applies BAND-OR-CLUTCH...]"
+}
+
+type Part = shaft(Member) | planet(Planet) | control(Tie)
+
+// What the lines so far have said.
+type Draft {
+  parts: Map<Text, Part> = Map.of_pairs([("case", Part.shaft(casing))]),
+  names: List<Text> = ["case"],
+  input: Member? = none,
+  output: Member? = none,
+  planets: List<Planet> = [],
+  meshes: List<Mesh> = [],
+  controls: List<Tie> = [],
+  gears: List<Gear> = [],
+}
+
+pub fn parse(text: Str) -> Gearbox {
+  var draft = Draft {}
+  for index, line in text.trim_prefix("\u{feff}").lines() {
+    (content, _) = line.cut('#')
+    words = content.words().list()
+    if words.is_empty() { continue }
+    draft.add_line(words[0], words[1..]) catch e {
+      fail Mistake { line_number: index + 1, message: e.message }
+    }
+  }
+
+  draft.finish()
+}
+
+fn Draft.add_line(edit self, first_word: Str, words: [Str]) {
+  keyword = Keyword.from_name(first_word) else {
+    keywords = Keyword.all.map(keyword => keyword.name).join(", ")
+    fail BadLine { message: "a line can't begin with '{first_word}', only with {keywords}" }
+  }
+
+  match (keyword, words) {
+    (:input, [name]) => {
+      if @input is not none { fail BadLine { message: "the box already has an input" } }
+      @input = @add_shaft(name)
+    }
+    (:output, [name]) => {
+      if @output is not none { fail BadLine { message: "the box already has an output" } }
+      @output = @add_shaft(name)
+    }
+    (:shaft, [_, ..]) => for name in words { _ = @add_shaft(name) }
+    (:carrier, [carrier, "carries", _, ..]) => @add_gearset(@shaft(carrier), words[2..])
+    (:sun, [_, _, "meshes", _, _]) => @add_mesh(:sun, words)
+    (:ring, [_, _, "meshes", _, _]) => @add_mesh(:ring, words)
+    (:planet, [_, _, "meshes", _, _]) => @add_mesh(:planet, words)
+    (:band, [name, "holds", drum]) => @add_control(name, @shaft(drum), casing)
+    (:clutch, [name, "joins", first, second]) => @add_control(name, @shaft(first), @shaft(second))
+    (:gear, [name]) => @add_gear(name, [])
+    (:gear, [name, "applies", _, ..]) => @add_gear(name, words[2..])
+    else => fail BadLine { message: "expected '{keyword.form}'" }
+  }
+}
+
+fn Draft.add_part(edit self, name: Str, take part: Part) {
+  check_name(name)
+  if @parts.has(name) {
+    fail BadLine { message: "there's already a part named '{name}'" }
+  }
+
+  @parts[name] = part
+}
+
+fn Draft.add_shaft(edit self, name: Str) -> Member {
+  member = @names.size
+  @add_part(name, :shaft(member))
+  @names.push(name)
+  member
+}
+
+fn Draft.add_gearset(edit self, carrier: Member, names: [Str]) {
+  for name in names {
+    planet = Planet { member: @names.size, carrier, gearset: names.join(" and ") }
+    @add_part(name, :planet(planet))
+    @names.push(name)
+    @planets.push(planet)
+  }
+}
+
+// `words` are a gear, its teeth, "meshes", a planet and its teeth.
+fn Draft.add_mesh(edit self, kind: GearKind, words: [Str]) {
+  member = if kind is :planet { @planet(words[0]).member } else { @shaft(words[0]) }
+  planet = @planet(words[3])
+  mesh = Mesh {
+    gearset: planet.gearset,
+    kind,
+    member,
+    teeth: parse_teeth(words[1]),
+    planet: planet.member,
+    planet_teeth: parse_teeth(words[4]),
+    carrier: planet.carrier,
+  }
+
+  if kind is :planet and @planet(words[0]).gearset != planet.gearset {
+    fail BadLine { message: "planets that mesh have to be named on one carrier line" }
+  }
+
+  if @objection_to(mesh) is some(message) { fail BadLine { message } }
+  @meshes.push(mesh)
+}
+
+fn Draft.objection_to(self, mesh: Mesh) -> Text? {
+  name = @names[mesh.member]
+  planet = @names[mesh.planet]
+  if mesh.member == mesh.planet { return "'{name}' can't mesh with itself" }
+  if mesh.member == mesh.carrier {
+    return "'{name}' carries '{planet}', so it can't mesh with it"
+  }
+
+  if mesh.kind is :ring and mesh.teeth <= mesh.planet_teeth {
+    return "a ring needs more teeth than the planet inside it"
+  }
+
+  // A second copy of a mesh would hide the first one's failure from a diagnosis.
+  pairs = [(mesh.member, mesh.planet), (mesh.planet, mesh.member)]
+  if @meshes.any(other => pairs.has((other.member, other.planet))) {
+    return "'{name}' already meshes with '{planet}'"
+  }
+
+  none
+}
+
+fn Draft.add_control(edit self, name: Str, first: Member, second: Member) {
+  if first == second {
+    fail BadLine { message: "'{name}' would tie '{@names[first]}' to itself" }
+  }
+
+  control = Tie { name, first, second }
+  @add_part(name, :control(control))
+  @controls.push(control)
+}
+
+fn Draft.add_gear(edit self, name: Str, control_names: [Str]) {
+  check_name(name)
+  if @gears.any(gear => gear.name == name) {
+    fail BadLine { message: "there's already a gear named '{name}'" }
+  }
+
+  var applied = List<Tie>()
+  for control_name in control_names {
+    control = @control(control_name)
+    if applied.has(control) {
+      fail BadLine { message: "'{control_name}' is applied twice" }
+    }
+
+    applied.push(control)
+  }
+
+  @gears.push(Gear { name, applied })
+}
+
+fn Draft.shaft(self, name: Str) -> Member {
+  some(:shaft(member)) = @parts.get(name) else fail unknown("shaft", name)
+  member
+}
+
+fn Draft.planet(self, name: Str) -> Planet {
+  some(:planet(planet)) = @parts.get(name) else fail unknown("planet", name)
+  planet
+}
+
+fn Draft.control(self, name: Str) -> Tie {
+  some(:control(control)) = @parts.get(name) else fail unknown("band or clutch", name)
+  control
+}
+
+fn unknown(kind: Str, name: Str) -> BadLine {
+  BadLine { message: "no {kind} named '{name}' comes before this line" }
+}
+
+// A name has to be safe to print, and to fit in a list of names on the command line.
+fn check_name(name: Str) {
+  if name.starts_with("-") or name.chars.any(char => char == ',' or char.is_unsafe_to_print()) {
+    fail BadLine {
+      message: "a name can't begin with a dash, or hold a comma or a control character",
+    }
+  }
+}
+
+fn parse_teeth(word: Str) -> Teeth {
+  if word.to_int() is some(count) and Teeth.of(count) is some(teeth) { return teeth }
+  fail BadLine { message: "'{word}' isn't a number of teeth" }
+}
+
+fn Draft.finish(take self) -> Gearbox {
+  input = @input else fail Mistake { line_number: none, message: "the box has no input line" }
+  output = @output else fail Mistake { line_number: none, message: "the box has no output line" }
+  one_for_each_control = @controls.map(control => Gear { name: control.name, applied: [control] })
+  gears = if @gears.is_empty() { one_for_each_control } else { @gears }
+  Gearbox {
+    names: @names,
+    input,
+    output,
+    planets: @planets,
+    meshes: @meshes,
+    controls: @controls,
+    gears,
+  }
+}

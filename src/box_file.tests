@@ -1,0 +1,77 @@
+import ./verdict
+
+const model_t: Str = embed "../examples/model-t.box"
+
+// The line that follows this is line 7.
+const start = """
+  input in
+  output out
+  carrier out carries long short
+  carrier in carries other
+  planet short 16 meshes long 17
+  band stop holds out
+
+  """
+
+fn complaint(text: Str) -> Text {
+  _ = parse(text) catch e { return "{e.line_number else 0}: {e.message}" }
+  "accepted"
+}
+
+test "the Model T's file gives its known ratios" {
+  box = parse(model_t)
+  ratios = box.gears.map(gear => verdict.judge(box.train(gear.applied)).ratio()?.text() else "none")
+  expect ratios == ["11/4", "1", "-4", "none", "none"]
+}
+
+test "a file from Windows, with tabs and comments, reads the same" {
+  untidy =
+    "\u{feff}" + model_t.replace(" ", " \t").replace("band\n", "band# note\n").replace("\n", "\r\n")
+  expect parse(untidy) == parse(model_t)
+}
+
+test "if no gears are named, each band or clutch is one" {
+  expect parse(start + "clutch top joins in out").gears.map(gear => gear.name) == ["stop", "top"]
+}
+
+test "each mistake is explained, with its line" {
+  (line, message) = each(
+    ("input again", "the box already has an input"),
+    ("output again", "the box already has an output"),
+    ("shaft", "expected 'shaft NAME...'"),
+    ("shaft case", "there's already a part named 'case'"),
+    ("band long holds in", "there's already a part named 'long'"),
+    ("shaft a,b", "a name can't begin with a dash, or hold a comma or a control character"),
+    ("gear -1", "a name can't begin with a dash, or hold a comma or a control character"),
+    ("shaft a\u{1b}", "a name can't begin with a dash, or hold a comma or a control character"),
+    ("sun in 30 long 17", "expected 'sun SHAFT TEETH meshes PLANET TEETH'"),
+    ("sun inn 30 meshes long 17", "no shaft named 'inn' comes before this line"),
+    ("sun in 30 meshes out 17", "no planet named 'out' comes before this line"),
+    ("sun in 0 meshes long 17", "'0' isn't a number of teeth"),
+    ("sun in 30 meshes long 17.5", "'17.5' isn't a number of teeth"),
+    ("sun out 30 meshes long 17", "'out' carries 'long', so it can't mesh with it"),
+    ("ring in 17 meshes long 17", "a ring needs more teeth than the planet inside it"),
+    ("planet long 17 meshes long 17", "'long' can't mesh with itself"),
+    ("planet long 17 meshes short 16", "'long' already meshes with 'short'"),
+    ("planet other 9 meshes long 17", "planets that mesh have to be named on one carrier line"),
+    ("band brake holds long", "no shaft named 'long' comes before this line"),
+    ("clutch top joins in in", "'top' would tie 'in' to itself"),
+    ("gear park applies", "expected 'gear NAME [applies BAND-OR-CLUTCH...]'"),
+    ("gear park applies out", "no band or clutch named 'out' comes before this line"),
+    ("gear park applies stop stop", "'stop' is applied twice"),
+  )
+  expect complaint(start + line) == "7: {message}"
+}
+
+expect complaint(start + "gear one\ngear one") == "8: there's already a gear named 'one'"
+expect complaint("Input in").starts_with("1: a line can't begin with 'Input', only with input, ")
+expect complaint("") == "0: the box has no input line"
+expect complaint("input in") == "0: the box has no output line"
+
+test "a damaged file is refused or solved, and never crashes" (position: u16, new_byte: u8?) {
+  var damaged = copy model_t.bytes
+  at = Int(position) % damaged.size
+  if new_byte is some(byte) { damaged[at] = byte } else { damaged.truncate(at) }
+  box = parse(damaged.utf8_lossy()) catch _ { return }
+  for gear in box.gears { _ = verdict.judge(box.train(gear.applied)) }
+}

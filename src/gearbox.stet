@@ -1,0 +1,33 @@
+// A gearbox as it's built: its parts, and the gears that a driver can select.
+import ./linear { Vector, entry }
+import ./train { Link, Member, Mesh, Tie, Train, allows, casing, rolls }
+
+// Planets that can mesh with each other belong to one gearset.
+pub data Planet { member: Member, carrier: Member, gearset: Text }
+
+// A selection, with the bands and clutches that it applies.
+pub data Gear { name: Text, applied: List<Tie> }
+
+pub data Gearbox {
+  names: List<Text>,  // of the members, by number
+  input: Member,
+  output: Member,
+  planets: List<Planet>,
+  meshes: List<Mesh>,
+  controls: List<Tie>,  // the bands and clutches
+  gears: List<Gear>,
+}
+
+// Returns the train that the box becomes when these bands and clutches are applied.
+pub fn Gearbox.train(self, applied: [Tie]) -> Train {
+  claim result.input == @input and result.output == @output
+  claim every speeds: Vector {
+    allows(result, speeds)
+      == (entry(speeds, casing) == 0
+        and every mesh in @meshes { rolls(mesh, speeds) }
+        and every tie in applied { entry(speeds, tie.first) == entry(speeds, tie.second) })
+  }
+
+  links = @meshes.map(mesh => Link.mesh(mesh)) + applied.map(tie => Link.tie(tie))
+  Train { member_count: @names.size, input: @input, output: @output, links }
+}
