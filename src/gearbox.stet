@@ -31,3 +31,27 @@ pub fn Gearbox.train(self, applied: [Tie]) -> Train {
   links = @meshes.map(mesh => Link.mesh(mesh)) + applied.map(tie => Link.tie(tie))
   Train { member_count: @names.size, input: @input, output: @output, links }
 }
+
+// `kind` is what the name should have been the name of.
+pub data UnknownName { kind: Text, name: Text, known: List<Text> }
+
+pub UnknownName is Shown {
+  fn text(self) -> Text {
+    known = if @known.is_empty() { "none" } else { @known.join(", ") }
+    "there's no {@kind} named '{@name}' (the box has {known})"
+  }
+}
+
+pub fn Gearbox.gear(self, name: Str) -> Gear {
+  claim if succeeds { result.name == name and @gears.has(result) }
+
+  @gears.first_where(gear => gear.name == name)
+    else fail UnknownName { kind: "gear", name, known: @gears.map(gear => gear.name) }
+}
+
+pub fn Gearbox.control(self, name: Str) -> Tie {
+  @controls.first_where(control => control.name == name) else {
+    known = @controls.map(control => control.name)
+    fail UnknownName { kind: "band or clutch", name, known }
+  }
+}

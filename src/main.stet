@@ -3,15 +3,22 @@ import cli
 import io
 import system
 import ./box_file
-import ./gearbox { Gearbox }
+import ./gearbox { Gear, Gearbox, UnknownName }
+import ./train { Tie }
 import ./report
 
 // Solves a planetary gearbox exactly, and diagnoses its faults. BOX is a file of tooth counts and
 // connections, in the format that README.md describes.
 type Command =
-  | chart(box: cli.File)  // list each gear as drive, reverse, neutral or lockup, with its ratio
+  | chart(box: cli.File)  // list each gear as drive, reverse, neutral or lockup
+  | solve(box: cli.File, gears: List<Text>, Solve)  // give every speed, in these gears or in all
+
+data Solve {
+  apply: List<Text>,  // solve with just these bands and clutches applied
+}
 
 Command is cli.Cli
+Solve is cli.Cli { apply as "--apply NAME,..." }
 
 // Each case holds the message for the user.
 type Failure = bad_box(Text) | bad_request(Text) | lost_output(Text)
@@ -28,22 +35,44 @@ fn print(text: Str) {
   io.with_stdout(add => add(text)) catch e { fail Failure.lost_output("output was lost: {e}") }
 }
 
+// An option that takes names may be repeated, or list them with commas.
+fn split_names(values: [Text]) -> List<Text> {
+  values.flat_map(value => value.split(',').map(name => "{name}"))
+}
+
+fn choose_gears(box: Gearbox, gear_names: [Text], control_names: [Text]) -> List<Gear> {
+  var gears = List<Gear>(), applied = List<Tie>()
+  for name in split_names(gear_names) { gears.push(box.gear(name)) }
+  for name in split_names(control_names) { applied.push_unique(box.control(name)) }
+  if not applied.is_empty() { gears.push(Gear { name: "selection", applied }) }
+  if gears.is_empty() { box.gears } else { gears }
+}
+
+fn solve(box: Gearbox, gear_names: [Text], options: Solve) {
+  gears = choose_gears(box, gear_names, options.apply)
+  print(gears.map(gear => report.solution(box, gear)).join("\n"))
+}
+
 fn run(command: Command) {
   match command {
     :chart(file) => print(report.chart(read_box(file)))
+    :solve(file, gear_names, options) => solve(read_box(file), gear_names, options)
   }
+}
+
+fn stop(exit_code: u8, message: Str) -> u8 {
+  io.report(exit_code, "epicyclic: {system.unquoted_line(message)}")
 }
 
 fn main() -> u8 {
   command = cli.read<Command>("epicyclic") catch e { return cli.report(e) }
-  run(command) catch failure {
-    (exit_code, message) = match failure {
-      :bad_box(message) => (1, message)
-      :bad_request(message) => (2, message)
-      :lost_output(message) => (3, message)
+  run(command) catch e {
+    return match e {
+      Failure(:bad_box(message)) => stop(1, message)
+      Failure(:bad_request(message)) => stop(2, message)
+      UnknownName(unknown) => stop(2, unknown.text())
+      Failure(:lost_output(message)) => stop(3, message)
     }
-
-    return io.report(u8(exit_code), "epicyclic: {system.unquoted_line(message)}")
   }
 
   0

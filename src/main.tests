@@ -91,6 +91,57 @@ test "a Wilson box's chart has a gear for each band" with scenarios {
   )
 }
 
+test "solving a gear gives every speed" with scenarios {
+  expect_output(
+    "solve model-t low",
+    """
+      low: drive, ratio 11/4 (2.750), with low-band applied
+
+        part          speed
+        flywheel          1  1.000
+        tailshaft      4/11  0.364
+        low-drum          0  0.000
+        reverse-drum  27/55  0.491
+        triple        18/11  1.636
+      """,
+  )
+}
+
+test "neutral and lockup get no ratio, and a free part gets no speed" with scenarios {
+  expect_output(
+    "solve model-t neutral --apply low-band,high-clutch",
+    """
+      neutral: neutral, with nothing applied
+
+        part          speed
+        flywheel          1  1.000
+        tailshaft      free
+        low-drum       free
+        reverse-drum   free
+        triple         free
+
+      selection: lockup, with low-band + high-clutch applied
+
+        The input can't turn, so there are no speeds or torques.
+      """,
+  )
+}
+
+test "with no gear named, all of them are solved" with scenarios {
+  with_examples(() => {
+    expect run_command("solve wilson") == run_command("solve wilson first second third top reverse")
+  })
+}
+
+test "an unknown name is refused, with the names that the box has" with scenarios {
+  with_examples(() => {
+    known = "(the box has first, second, third, top, reverse)"
+    expect run_command("solve wilson fifth") == refusal(2, "there's no gear named 'fifth' {known}")
+    expect run_command("solve wilson --apply top,")
+      == refusal(2, "there's no band or clutch named '' {known}")
+  })
+}
+
 test "a file that's wrong or missing is refused" with scenarios {
   with_examples(() => {
     write_file("typo", "input a\nband b holds c\n")
