@@ -11,7 +11,8 @@ import ./report
 // connections, in the format that README.md describes.
 type Command =
   | chart(box: cli.File)  // list each gear as drive, reverse, neutral or lockup
-  | solve(box: cli.File, gears: List<Text>, Solve)  // give every speed, in these gears or in all
+  // give the speeds and torques in these gears, or all
+  | solve(box: cli.File, gears: List<Text>, Solve)
 
 data Solve {
   apply: List<Text>,  // solve with just these bands and clutches applied

@@ -91,7 +91,7 @@ test "a Wilson box's chart has a gear for each band" with scenarios {
   )
 }
 
-test "solving a gear gives every speed" with scenarios {
+test "solving a gear gives every speed and torque" with scenarios {
   expect_output(
     "solve model-t low",
     """
@@ -103,6 +103,17 @@ test "solving a gear gives every speed" with scenarios {
         low-drum          0  0.000
         reverse-drum  27/55  0.491
         triple        18/11  1.636
+
+        on            from           torque
+        flywheel      the engine          1   1.000
+        flywheel      triple             -1  -1.000
+        tailshaft     triple           11/4   2.750
+        tailshaft     the load        -11/4  -2.750
+        low-drum      triple           -7/4  -1.750
+        low-drum      low-band          7/4   1.750
+        reverse-drum  triple              0   0.000
+        case          low-band         -7/4  -1.750
+        case          the mountings     7/4   1.750
       """,
   )
 }
@@ -119,6 +130,8 @@ test "neutral and lockup get no ratio, and a free part gets no speed" with scena
         low-drum       free
         reverse-drum   free
         triple         free
+
+        No torque passes from the input to the output.
 
       selection: lockup, with low-band + high-clutch applied
 

@@ -32,6 +32,17 @@ pub fn speed_rows(train: Train) -> List<Row> {
   train.links.map(link => link_row(train.member_count, link)) + [row(train.member_count, [(0, 1)])]
 }
 
+// The unknowns are the load on each link, then the engine's torque and then the load's.
+pub fn torque_rows(train: Train) -> List<Row> {
+  var rows = List<Row>()
+  for member in 1..train.member_count {
+    outside = [train.input, train.output].map(shaft => if shaft == member { 1 } else { 0 })
+    rows.push(train.links.map(link => link_row(train.member_count, link)[member]) + outside)
+  }
+
+  rows
+}
+
 // Whether every solution of `rows` makes the sum of `terms` 0.
 pub fn implies(rows: [Row], terms: [(Int, Int)]) -> Bool {
   rank(copy rows + [row(rows[0].size, terms)]) == rank(rows)
@@ -63,5 +74,19 @@ fn rank(take rows: List<Row>) -> Int {
 pub fn parts(fraction: Fraction) -> (Int, Int) {
   top = fraction.numerator.to_int() else panic("the model's numbers are small")
   bottom = fraction.denominator.to_int() else panic("the model's numbers are small")
+  (top, bottom)
+}
+
+pub fn add_up(fractions: [Fraction]) -> (Int, Int) {
+  var top = 0, bottom = 1
+  for fraction in fractions {
+    (next_top, next_bottom) = parts(fraction)
+    top = top * next_bottom + next_top * bottom
+    bottom *= next_bottom
+    common = top.gcd(bottom)
+    top /= common
+    bottom /= common
+  }
+
   (top, bottom)
 }

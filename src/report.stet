@@ -3,6 +3,7 @@ import unicode
 import ./fraction { Fraction }
 import ./gearbox { Gear, Gearbox }
 import ./speed
+import ./torque { Torque }
 import ./train { Tie, Train, casing }
 import ./verdict { Verdict, judge }
 
@@ -11,9 +12,8 @@ pub fn chart(box: Gearbox) -> Text {
   var rows: List<List<Text>> = [["gear", "applies", "result", "ratio"]]
   for gear in box.gears {
     verdict = judge(box.train(gear.applied))
-    var row: List<Text> = [gear.name, list_controls(gear.applied), describe(verdict)]
-    if verdict.ratio() is some(ratio) { row += number_cells(ratio) }
-    rows.push(row)
+    cells: List<Text> = [gear.name, list_controls(gear.applied), describe(verdict)]
+    rows.push(cells + cells_or(verdict.ratio(), ""))
   }
 
   unicode.format_table(rows, [:left, :left, :left, :right, :right])
@@ -29,24 +29,42 @@ pub fn solution(box: Gearbox, gear: Gear) -> Text {
     return heading + indent("The input can't turn, so there are no speeds or torques.")
   }
 
-  heading + indent(speed_table(box, train))
+  torques = if verdict.ratio() is some(exact) {
+    torque_table(box, torque.all(train, exact))
+  } else {
+    "No torque passes from the input to the output."
+  }
+
+  heading + indent(speed_table(box, train)) + indent(torques)
 }
 
 fn speed_table(box: Gearbox, train: Train) -> Text {
   var rows: List<List<Text>> = [["part", "speed"]]
   for member, name in box.names {
-    if member == casing { continue }
-    var row: List<Text> = [name]
-    if speed.of(train, member) is some(found) {
-      row += number_cells(found)
-    } else {
-      row.push("free")
+    if member != casing {
+      rows.push([name] + cells_or(speed.of(train, member), "free"))
     }
-
-    rows.push(row)
   }
 
   unicode.format_table(rows, [:left, :right, :right])
+}
+
+// Planets are left out, since their teeth alone turn them and those torques cancel.
+fn torque_table(box: Gearbox, torques: [Torque]) -> Text {
+  var rows: List<List<Text>> = [["on", "from", "torque"]]
+  for torque in torques.sorted_by(torque => (torque.member == casing, torque.member)) {
+    if box.planets.any(planet => planet.member == torque.member) { continue }
+    source: Text = match torque.source {
+      :engine => "the engine"
+      :load => "the load"
+      :mountings => "the mountings"
+      :part(name) => name
+    }
+
+    rows.push([box.names[torque.member], source] + cells_or(torque.amount, "shared"))
+  }
+
+  unicode.format_table(rows, [:left, :left, :right, :right])
 }
 
 // Sets a paragraph under its heading.
@@ -65,4 +83,7 @@ fn list_controls(controls: [Tie]) -> Text {
   if controls.is_empty() { "nothing" } else { controls.map(control => control.name).join(" + ") }
 }
 
-fn number_cells(number: Fraction) -> List<Text> { [number.text(), number.decimal()] }
+// The cells for an exact number and its decimal, or else a word for why there's no number.
+fn cells_or(number: Fraction?, word: Str) -> List<Text> {
+  if number is some(exact) { [exact.text(), exact.decimal()] } else { [word] }
+}

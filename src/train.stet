@@ -54,6 +54,14 @@ pub spec fn allows(train: Train, speeds: [Integer]) -> Bool {
   entry(speeds, casing) == 0 and every link in train.links { obeys(link, speeds) }
 }
 
+// The name of the gearset, band or clutch that makes this link.
+pub fn Link.part(self) -> Str {
+  match self {
+    :mesh(mesh) => mesh.gearset
+    :tie(tie) => tie.name
+  }
+}
+
 // Returns a sum of speeds that the link keeps at 0. A link does no work, so the coefficients are
 // also the proportions of the torques that it puts on those members.
 pub fn Link.equation(self) -> Sum {
