@@ -6,6 +6,7 @@ import ./box_file
 import ./gearbox { Gear, Gearbox, UnknownName }
 import ./train { Tie }
 import ./report
+import ./subsets
 
 // Solves a planetary gearbox exactly, and diagnoses its faults. BOX is a file of tooth counts and
 // connections, in the format that README.md describes.
@@ -13,6 +14,7 @@ type Command =
   | chart(box: cli.File)  // list each gear as drive, reverse, neutral or lockup
   // give the speeds and torques in these gears, or all
   | solve(box: cli.File, gears: List<Text>, Solve)
+  | survey(box: cli.File)  // try every combination of bands and clutches
 
 data Solve {
   apply: List<Text>,  // solve with just these bands and clutches applied
@@ -54,10 +56,18 @@ fn solve(box: Gearbox, gear_names: [Text], options: Solve) {
   print(gears.map(gear => report.solution(box, gear)).join("\n"))
 }
 
+// There may be a great many lines, so each is printed as it's ready.
+fn survey(box: Gearbox) {
+  for chosen in subsets.of(box.controls.size) {
+    print(report.survey_line(box, chosen.map(at => box.controls[at])))
+  }
+}
+
 fn run(command: Command) {
   match command {
     :chart(file) => print(report.chart(read_box(file)))
     :solve(file, gear_names, options) => solve(read_box(file), gear_names, options)
+    :survey(file) => survey(read_box(file))
   }
 }
 

@@ -146,6 +146,30 @@ test "with no gear named, all of them are solved" with scenarios {
   })
 }
 
+test "a survey tries every combination" with scenarios {
+  expect_output(
+    "survey simpson",
+    """
+      nothing: neutral
+      forward-clutch: neutral
+      direct-clutch: neutral
+      kickdown-band: neutral
+      rear-band: neutral
+      forward-clutch + direct-clutch: drive, ratio 1 (1.000)
+      forward-clutch + kickdown-band: drive, ratio 45/31 (1.452)
+      forward-clutch + rear-band: drive, ratio 76/31 (2.452)
+      direct-clutch + kickdown-band: lockup (input held)
+      direct-clutch + rear-band: reverse, ratio -31/14 (-2.214)
+      kickdown-band + rear-band: lockup (output held)
+      forward-clutch + direct-clutch + kickdown-band: lockup
+      forward-clutch + direct-clutch + rear-band: lockup
+      forward-clutch + kickdown-band + rear-band: lockup
+      direct-clutch + kickdown-band + rear-band: lockup
+      forward-clutch + direct-clutch + kickdown-band + rear-band: lockup
+      """,
+  )
+}
+
 test "an unknown name is refused, with the names that the box has" with scenarios {
   with_examples(() => {
     known = "(the box has first, second, third, top, reverse)"

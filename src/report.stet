@@ -19,12 +19,15 @@ pub fn chart(box: Gearbox) -> Text {
   unicode.format_table(rows, [:left, :left, :left, :right, :right])
 }
 
+pub fn survey_line(box: Gearbox, applied: [Tie]) -> Text {
+  "{list_controls(applied)}: {summarize(judge(box.train(applied)))}\n"
+}
+
 // The full working for one selection.
 pub fn solution(box: Gearbox, gear: Gear) -> Text {
   train = box.train(gear.applied)
   verdict = judge(train)
-  ratio = if verdict.ratio() is some(exact) { ", ratio {exact} ({exact.decimal()})" } else { "" }
-  heading = "{gear.name}: {describe(verdict)}{ratio}, with {list_controls(gear.applied)} applied\n"
+  heading = "{gear.name}: {summarize(verdict)}, with {list_controls(gear.applied)} applied\n"
   if verdict is :lockup(:input) | :lockup(:both) {
     return heading + indent("The input can't turn, so there are no speeds or torques.")
   }
@@ -69,6 +72,11 @@ fn torque_table(box: Gearbox, torques: [Torque]) -> Text {
 
 // Sets a paragraph under its heading.
 fn indent(paragraph: Str) -> Text { "\n" + paragraph.lines().map(line => "  {line}\n").join("") }
+
+fn summarize(verdict: Verdict) -> Text {
+  ratio = verdict.ratio() else return describe(verdict)
+  "{describe(verdict)}, ratio {ratio} ({ratio.decimal()})"
+}
 
 table describe(verdict: Verdict) -> Str {
   :drive(_)         => "drive"
