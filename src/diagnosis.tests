@@ -1,0 +1,59 @@
+import ./box_file
+import ./samples { TrainSketch }
+
+const model_t: Str = embed "../examples/model-t.box"
+const simpson: Str = embed "../examples/simpson.box"
+const ravigneaux: Str = embed "../examples/ravigneaux.box"
+const wilson: Str = embed "../examples/wilson.box"
+
+fn observe(box: Gearbox, reports: [(Str, Symptom)]) -> List<Observation> {
+  var observations = List<Observation>()
+  for (name, symptom) in reports {
+    observations.push(Observation { gear: box.gear(name), symptom })
+  }
+
+  observations
+}
+
+test "the gears that still work narrow the faults down" {
+  box = box_file.parse(simpson)
+  direct_clutch = Fault.slipping(box.control("direct-clutch"))
+  rear_band = Fault.slipping(box.control("rear-band"))
+  reverse_alone = suspects(box, observe(box, [("reverse", :slips)]))
+  expect reverse_alone.has(direct_clutch) and reverse_alone.has(rear_band)
+  expect suspects(box, observe(box, [("reverse", :slips), ("first", :works)])) == [direct_clutch]
+}
+
+test "a gear that slips and one that binds need two faults" {
+  box = box_file.parse(simpson)
+  expect suspects(box, observe(box, [("first", :slips), ("third", :binds)])).is_empty()
+}
+
+test "a stuck band makes neutral creep, and makes a brake that held only the output bind" {
+  box = box_file.parse(model_t)
+  seen = observe(box, [("neutral", :creeps), ("brake", :binds), ("low", :works)])
+  expect suspects(box, seen) == [Fault.stuck(box.control("low-band"))]
+}
+
+test "every fault is found again from its own symptoms" {
+  box = box_file.parse(each(model_t, simpson, ravigneaux, wilson))
+  for planted in fault.all(box) {
+    seen = box.gears.map(gear => Observation { gear, symptom: predict(box, planted, gear) })
+    expect suspects(box, seen).has(planted)
+  }
+}
+
+// This is why there's no symptom for a wrong ratio.
+test "no single fault turns one ratio into another" (sketch: TrainSketch) {
+  train = sketch.train()
+  for link in train.links {
+    weakened = match link {
+      :mesh(mesh) => Fault.stripped(mesh).damage(train)
+      :tie(tie) => Fault.slipping(tie).damage(train)
+    }
+
+    if judge(train).ratio() is some(before) and judge(weakened).ratio() is some(after) {
+      expect before == after
+    }
+  }
+}
