@@ -39,6 +39,31 @@ table symptom_of_change(faulty: Verdict) -> Symptom {
   :drive(_) or :reverse_drive(_) => :creeps
 }
 
+// Returns why a driver can't have meant these observations, if there's a reason. Otherwise such a
+// slip of the pen would be blamed on several faults at once.
+pub fn objection(box: Gearbox, observations: [Observation]) -> Text? {
+  for seen in observations {
+    name = seen.gear.name
+    if observations.any(other => other.gear.name == name and other.symptom != seen.symptom) {
+      return "'{name}' is reported with two different symptoms"
+    }
+
+    if is_normal(seen.symptom, judge(box.train(seen.gear.applied))) {
+      return "'{name}' does that in a sound box too, so report it with --works"
+    }
+  }
+
+  none
+}
+
+// A gear that should hold only the output can still bind, by stalling the engine too.
+table is_normal(symptom: Symptom, sound: Verdict) -> Bool {
+  :slips  | :neutral                          => true
+  :binds  | :lockup(:input) or :lockup(:both) => true
+  :creeps | :drive(_) or :reverse_drive(_)    => true
+  _       | _                                 => false
+}
+
 pub fn suspects(box: Gearbox, observations: [Observation]) -> List<Fault> {
   // A fault is listed exactly when the box can have it and it predicts every symptom.
   claim every suspect: Fault {

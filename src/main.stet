@@ -3,6 +3,7 @@ import cli
 import io
 import system
 import ./box_file
+import ./diagnosis { Observation, Symptom }
 import ./gearbox { Gear, Gearbox, UnknownName }
 import ./train { Tie }
 import ./report
@@ -14,14 +15,29 @@ type Command =
   | chart(box: cli.File)  // list each gear as drive, reverse, neutral or lockup
   // give the speeds and torques in these gears, or all
   | solve(box: cli.File, gears: List<Text>, Solve)
-  | survey(box: cli.File)  // try every combination of bands and clutches
+  | survey(box: cli.File)              // try every combination of bands and clutches
+  | diagnose(box: cli.File, Symptoms)  // list the single faults that explain how the gears behave
 
 data Solve {
   apply: List<Text>,  // solve with just these bands and clutches applied
 }
 
+data Symptoms {
+  works: List<Text>,   // gears that behave as they should
+  slips: List<Text>,   // gears in which the engine races and the output is free
+  binds: List<Text>,   // gears in which the box locks up
+  creeps: List<Text>,  // gears that drive but shouldn't, such as neutral
+}
+
 Command is cli.Cli
 Solve is cli.Cli { apply as "--apply NAME,..." }
+
+Symptoms is cli.Cli {
+  works as "--works GEAR,...",
+  slips as "--slips GEAR,...",
+  binds as "--binds GEAR,...",
+  creeps as "--creeps GEAR,..."
+}
 
 // Each case holds the message for the user.
 type Failure = bad_box(Text) | bad_request(Text) | lost_output(Text)
@@ -63,11 +79,34 @@ fn survey(box: Gearbox) {
   }
 }
 
+fn observe(box: Gearbox, gear_names: [Text], symptom: Symptom) -> List<Observation> {
+  var observations = List<Observation>()
+  for name in split_names(gear_names) {
+    observations.push(Observation { gear: box.gear(name), symptom })
+  }
+
+  observations
+}
+
+fn diagnose(box: Gearbox, symptoms: Symptoms) {
+  observations = observe(box, symptoms.slips, :slips)
+    + observe(box, symptoms.binds, :binds)
+    + observe(box, symptoms.creeps, :creeps)
+    + observe(box, symptoms.works, :works)
+  if observations.is_empty() {
+    fail Failure.bad_request("name at least one gear with --works, --slips, --binds or --creeps")
+  }
+
+  if diagnosis.objection(box, observations) is some(reason) { fail Failure.bad_request(reason) }
+  print(report.diagnosis(box, observations))
+}
+
 fn run(command: Command) {
   match command {
     :chart(file) => print(report.chart(read_box(file)))
     :solve(file, gear_names, options) => solve(read_box(file), gear_names, options)
     :survey(file) => survey(read_box(file))
+    :diagnose(file, symptoms) => diagnose(read_box(file), symptoms)
   }
 }
 

@@ -170,6 +170,74 @@ test "a survey tries every combination" with scenarios {
   )
 }
 
+test "a diagnosis shows how the other gears would tell its faults apart" with scenarios {
+  expect_output(
+    "diagnose simpson --slips reverse --works second",
+    """
+      5 single faults would explain all the symptoms:
+
+        fault                                      first  second  third  reverse  neutral
+        direct-clutch never holds                  works  works   slips  slips    works
+        rear-band never holds                      slips  works   works  slips    works
+        teeth stripped between sun-shell and rear  slips  works   works  slips    works
+        teeth stripped between tailshaft and rear  slips  works   works  slips    works
+        planet rear is broken                      slips  works   works  slips    works
+      """,
+  )
+}
+
+test "a neutral that creeps at engine speed has two causes" with scenarios {
+  expect_output(
+    "diagnose model-t --creeps neutral --binds low,reverse",
+    """
+      2 single faults would explain all the symptoms:
+
+        fault                               low    high   reverse  neutral  brake
+        high-clutch never releases          binds  works  binds    creeps   binds
+        planet triple is seized on its pin  binds  works  binds    creeps   binds
+      """,
+  )
+}
+
+test "symptoms that need two faults get no suggestion" with scenarios {
+  expect_output(
+    "diagnose simpson --slips first --binds third",
+    "No single fault explains all the symptoms.",
+  )
+}
+
+test "gears that all work may still hide a fault" with scenarios {
+  expect_output(
+    "diagnose model-t --works low,high --works reverse",
+    """
+      Nothing is wrong in those gears, but 1 single fault could hide from them:
+
+        fault                   low    high   reverse  neutral  brake
+        brake-band never holds  works  works  works    works    slips
+      """,
+  )
+}
+
+test "if every gear works, no fault is left" with scenarios {
+  expect_output(
+    "diagnose simpson --works first,second,third,reverse,neutral",
+    "Nothing is wrong in those gears, and no single fault could hide from them.",
+  )
+}
+
+test "symptoms that can't be meant are refused" with scenarios {
+  (options, message) = each(
+    ("", "name at least one gear with --works, --slips, --binds or --creeps"),
+    ("--slips low --works high,low", "'low' is reported with two different symptoms"),
+    ("--slips neutral", "'neutral' does that in a sound box too, so report it with --works"),
+    ("--creeps low", "'low' does that in a sound box too, so report it with --works"),
+    ("--binds top", "there's no gear named 'top' (the box has low, high, reverse, neutral, brake)"),
+  )
+  with_examples(() => {
+    expect run_command("diagnose model-t {options}") == refusal(2, message)
+  })
+}
+
 test "an unknown name is refused, with the names that the box has" with scenarios {
   with_examples(() => {
     known = "(the box has first, second, third, top, reverse)"

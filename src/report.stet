@@ -1,5 +1,7 @@
 // Words the answers for a person to read.
 import unicode
+import ./diagnosis { Observation, predict, suspects }
+import ./fault { Fault }
 import ./fraction { Fraction }
 import ./gearbox { Gear, Gearbox }
 import ./speed
@@ -72,6 +74,46 @@ fn torque_table(box: Gearbox, torques: [Torque]) -> Text {
 
 // Sets a paragraph under its heading.
 fn indent(paragraph: Str) -> Text { "\n" + paragraph.lines().map(line => "  {line}\n").join("") }
+
+// Lists the suspects, and how every gear would behave with each, so that the driver can see which
+// gear to try next.
+pub fn diagnosis(box: Gearbox, observations: [Observation]) -> Text {
+  faults = suspects(box, observations)
+  has_trouble = observations.any(seen => seen.symptom != :works)
+  if faults.is_empty() {
+    return if has_trouble {
+      "No single fault explains all the symptoms.\n"
+    } else {
+      "Nothing is wrong in those gears, and no single fault could hide from them.\n"
+    }
+  }
+
+  count = faults.size.with_noun("single fault", "single faults")
+  heading = if has_trouble {
+    "{count} would explain all the symptoms:\n"
+  } else {
+    "Nothing is wrong in those gears, but {count} could hide from them:\n"
+  }
+
+  var rows: List<List<Text>> = [["fault"] + box.gears.map(gear => gear.name)]
+  for fault in faults {
+    symptoms = box.gears.map(gear => "{predict(box, fault, gear).name}")
+    rows.push([describe_fault(box, fault)] + symptoms)
+  }
+
+  heading + indent(unicode.format_table(rows, []))
+}
+
+fn describe_fault(box: Gearbox, fault: Fault) -> Text {
+  match fault {
+    :slipping(control) => "{control.name} never holds"
+    :stuck(control) => "{control.name} never releases"
+    :stripped(mesh) =>
+      "teeth stripped between {box.names[mesh.member]} and {box.names[mesh.planet]}"
+    :broken(planet) => "planet {box.names[planet.member]} is broken"
+    :seized(planet) => "planet {box.names[planet.member]} is seized on its pin"
+  }
+}
 
 fn summarize(verdict: Verdict) -> Text {
   ratio = verdict.ratio() else return describe(verdict)
