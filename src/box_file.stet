@@ -209,8 +209,7 @@ fn parse_teeth(word: Str) -> Teeth {
 fn Draft.finish(take self) -> Gearbox {
   input = @input else fail Mistake { line_number: none, message: "the box has no input line" }
   output = @output else fail Mistake { line_number: none, message: "the box has no output line" }
-  one_for_each_control = @controls.map(control => Gear { name: control.name, applied: [control] })
-  gears = if @gears.is_empty() { one_for_each_control } else { @gears }
+  gears = if @gears.is_empty() { default_gears(@controls) } else { @gears }
   Gearbox {
     names: @names,
     input,
@@ -220,4 +219,12 @@ fn Draft.finish(take self) -> Gearbox {
     controls: @controls,
     gears,
   }
+}
+
+// Each band or clutch alone, and then none of them.
+fn default_gears(controls: [Tie]) -> List<Gear> {
+  var gears = controls.map(control => Gear { name: control.name, applied: [control] })
+  released = Gear { name: "released", applied: [] }
+  if not gears.any(gear => gear.name == released.name) { gears.push(released) }
+  gears
 }

@@ -30,8 +30,12 @@ test "a file from Windows, with tabs and comments, reads the same" {
   expect parse(untidy) == parse(model_t)
 }
 
-test "if no gears are named, each band or clutch is one" {
-  expect parse(start + "clutch top joins in out").gears.map(gear => gear.name) == ["stop", "top"]
+fn gear_names(text: Str) -> Text { parse(text).gears.map(gear => gear.name).join(" ") }
+
+test "if no gears are named, each band or clutch is one, and so is releasing them all" {
+  expect gear_names(start + "clutch top joins in out") == "stop top released"
+  expect gear_names("input in\noutput out") == "released"
+  expect gear_names(start + "band released holds in") == "stop released"
 }
 
 test "each mistake is explained, with its line" {

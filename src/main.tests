@@ -81,12 +81,13 @@ test "a Wilson box's chart has a gear for each band" with scenarios {
   expect_output(
     "chart wilson",
     """
-      gear     applies  result     ratio
-      first    first    drive          4   4.000
-      second   second   drive       16/7   2.286
-      third    third    drive      46/31   1.484
-      top      top      drive          1   1.000
-      reverse  reverse  reverse  -178/29  -6.138
+      gear      applies  result     ratio
+      first     first    drive          4   4.000
+      second    second   drive       16/7   2.286
+      third     third    drive      46/31   1.484
+      top       top      drive          1   1.000
+      reverse   reverse  reverse  -178/29  -6.138
+      released  nothing  neutral
       """,
   )
 }
@@ -142,7 +143,8 @@ test "neutral and lockup get no ratio, and a free part gets no speed" with scena
 
 test "with no gear named, all of them are solved" with scenarios {
   with_examples(() => {
-    expect run_command("solve wilson") == run_command("solve wilson first second third top reverse")
+    expect run_command("solve wilson")
+      == run_command("solve wilson first second third top reverse released")
   })
 }
 
@@ -240,10 +242,11 @@ test "symptoms that can't be meant are refused" with scenarios {
 
 test "an unknown name is refused, with the names that the box has" with scenarios {
   with_examples(() => {
-    known = "(the box has first, second, third, top, reverse)"
-    expect run_command("solve wilson fifth") == refusal(2, "there's no gear named 'fifth' {known}")
+    known = "first, second, third, top, reverse"
+    expect run_command("solve wilson fifth")
+      == refusal(2, "there's no gear named 'fifth' (the box has {known}, released)")
     expect run_command("solve wilson --apply top,")
-      == refusal(2, "there's no band or clutch named '' {known}")
+      == refusal(2, "there's no band or clutch named '' (the box has {known})")
   })
 }
 
