@@ -1,0 +1,43 @@
+#!/bin/sh
+# Runs each command of the built program, $PROGRAM, on a box far larger than any car's.
+set -eu
+
+# Writes a row of gearsets. Each gives 101/30 with its band on, and 1 with its clutch on.
+write_box() {
+  echo "input s0"
+  bands=
+  clutches=
+  for i in $(seq "$1"); do
+    if [ "$i" = "$1" ]; then echo "output s$i"; else echo "shaft s$i"; fi
+    echo "shaft r$i"
+    echo "carrier s$i carries p$i"
+    echo "sun s$((i - 1)) 30 meshes p$i 20"
+    echo "ring r$i 71 meshes p$i 20"
+    echo "band b$i holds r$i"
+    echo "clutch c$i joins r$i s$i"
+    bands="$bands b$i"
+    clutches="$clutches c$i"
+  done
+  echo "gear low applies $bands"
+  echo "gear top applies $clutches"
+}
+
+write_box 20 > twenty.box
+
+# This is 101^20 / 30^20, which no machine word holds.
+ratio=12201900399479668244827490915525641902001/348678440100000000000000000000
+"$PROGRAM" chart twenty.box > out
+grep -q "drive  *$ratio " out
+
+"$PROGRAM" solve twenty.box low > out
+grep -q "the load  *-$ratio " out
+
+# Any of the 20 clutches may be stuck, or any of the 20 planets seized.
+"$PROGRAM" diagnose twenty.box --binds low --works top > out
+grep -q '^40 single faults' out
+
+# A box drives only if each gearset has just one of its band and its clutch on.
+write_box 6 > six.box
+"$PROGRAM" survey six.box > out
+test "$(wc -l < out)" -eq 4096
+test "$(grep -c ratio out)" -eq 64
