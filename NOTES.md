@@ -12,3 +12,13 @@
 4. No single fault that explains all my symptoms is left off the list.
 5. The torques on every shaft balance, and the box neither makes nor loses power.
 6. A speed or a torque that the gears don't settle is never given a number.
+
+## Other rules
+- A selection that holds only the output, as a transmission brake does, is a lockup, and its speeds are still given. One that holds the input is a lockup even if the output is free.
+- Decimals have three places, and halves are rounded away from zero. The fraction beside each is exact.
+- Names are case-sensitive. They can't begin with a dash, or hold a comma or a control character. Shafts, planets, bands and clutches can't share a name, but a gear may share one with any of them.
+- A ring needs more teeth than its planet. Nothing else about the fit of the gears is checked, since real boxes often break the rule that a ring has the teeth of the sun and two planets.
+- A mesh can't be entered twice, a planet can't mesh with itself or its own carrier, and a clutch can't join a shaft to itself.
+- A diagnosis needs at least one symptom. It refuses two different symptoms for one gear, and a symptom that the gear has in a sound box, such as a neutral that slips. A gear that should hold only the output can be reported as binding, which means that it now holds the input.
+- A gear that isn't reported says nothing about a fault. If every reported gear works, the faults that could hide from those gears are listed.
+- A survey goes from the fewest bands and clutches applied to the most.
