@@ -69,11 +69,7 @@ fn add_torques(edit net: Vector, torques: Sum, load: Integer) {
     power(net, speeds) == power(old net, speeds) + load.value() * total(torques, speeds)
   }
 
-  for at, torque in torques {
-    invariant every speeds: Vector {
-      power(net, speeds) == power(old net, speeds) + load.value() * total(torques[..at], speeds)
-    }
-
+  for torque in torques {
     add_torque(edit net, torque.unknown, torque.coefficient.mul(load))
   }
 }
