@@ -86,7 +86,7 @@ The faults that are tried are a band or a clutch that never holds or never relea
 
 ## What's proved, and what's tested
 
-Checked on every call, by a check that's proved right. If the solver ever slipped, the program would stop and not print a wrong answer:
+Checked on every call, by a check that's proved right. If the solver ever got one of these wrong, the program would stop with an error:
 - A ratio holds in every motion that satisfies all the meshes and the applied bands and clutches. So does each speed, and a part that's free gets none.
 - A selection gets no ratio exactly when the input or the output can't turn, or the output is free. Drive, reverse, neutral and lockup are told apart rightly.
 
