@@ -57,3 +57,12 @@ test "no single fault turns one ratio into another" (sketch: TrainSketch) {
     }
   }
 }
+
+test "a gear can be reported as binding only if its input turns in a sound box" {
+  box = box_file.parse(
+    simpson
+      + "gear stall applies direct-clutch kickdown-band\ngear park applies kickdown-band rear-band"
+  )
+  expect objection(box, observe(box, [("stall", :binds)])) is not none
+  expect objection(box, observe(box, [("park", :binds), ("park", :binds)])) is none
+}
