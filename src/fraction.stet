@@ -1,4 +1,6 @@
 // Exact fractions of any size. Ratios multiply along a gear train, so no fixed width would do.
+part proofs/fraction
+
 import big { Integer }
 
 const decimal_places = 3
@@ -6,18 +8,59 @@ const decimal_places = 3
 // Always in lowest terms, with its sign on the numerator, so `==` compares values.
 pub type Fraction { pub readonly numerator: Integer, pub readonly denominator: Integer }
   claim @denominator.value() > 0
+  claim is_combination(1, @numerator.value(), @denominator.value())
+
+spec data Multiples { first: Int, second: Int }
+
+// Whether `number` is a multiple of `first` plus a multiple of `second`. Any factor of those two is
+// then a factor of `number`.
+spec fn is_combination(number: Int, first: Int, second: Int) -> Bool {
+  any times: Multiples { number == times.first * first + times.second * second }
+}
 
 pub fn Fraction.of(top: Integer, bottom: Integer) -> Fraction {
   require not bottom.is_zero()
   claim result.numerator.value() * bottom.value() == top.value() * result.denominator.value()
 
-  factor = Integer.from_sign_and_magnitude(bottom.negative, top.magnitude.gcd(bottom.magnitude))
-  Fraction { numerator: divide_exactly(top, factor), denominator: divide_exactly(bottom, factor) }
+  factor = greatest_common_factor(top, bottom)
+  numerator = divide_exactly(top, factor)
+  denominator = divide_exactly(bottom, factor)
+  proof factor_cancels(factor.value(), numerator.value(), denominator.value())
+  Fraction { numerator, denominator }
+}
+
+// Euclid's algorithm, since the library's gcd isn't proved. The factor has the sign of `bottom`.
+fn greatest_common_factor(top: Integer, bottom: Integer) -> Integer {
+  require not bottom.is_zero()
+  claim is_combination(result.value(), top.value(), bottom.value())
+  claim result.negative == bottom.negative
+
+  var dividend = copy top, divisor = copy bottom
+  proof combine(Multiples { first: 1, second: 0 }, top.value(), bottom.value())
+  proof combine(Multiples { first: 0, second: 1 }, top.value(), bottom.value())
+  loop {
+    invariant is_combination(dividend.value(), top.value(), bottom.value())
+    invariant is_combination(divisor.value(), top.value(), bottom.value())
+    invariant divisor.negative == bottom.negative
+
+    division = dividend.div_rem_floor(divisor) else panic("a divisor is never 0")
+    if division.remainder.is_zero() { return divisor }
+    proof remainder_combines(
+      dividend.value(),
+      divisor.value(),
+      division.quotient.value(),
+      top.value(),
+      bottom.value(),
+    )
+    dividend = divisor
+    divisor = division.remainder
+  }
 }
 
 pub fn Fraction.whole(number: Int) -> Fraction {
   claim result.numerator.value() == number and result.denominator.value() == 1
 
+  proof combine(Multiples { first: 0, second: 1 }, number, 1)
   Fraction { numerator: Integer.from_int(number), denominator: Integer.from_int(1) }
 }
 
@@ -47,4 +90,33 @@ pub fn divide_exactly(number: Integer, factor: Integer) -> Integer {
   division = number.div_rem_truncated(factor) else panic("a factor is never 0")
   if not division.remainder.is_zero() { panic("a factor leaves no remainder") }
   division.quotient
+}
+
+// Two fractions are `==` exactly when they have the same value.
+pub proof fn equals_by_value(one: Fraction, other: Fraction) {
+  claim (one == other)
+    == (one.numerator.value() * other.denominator.value()
+      == other.numerator.value() * one.denominator.value())
+
+  one.numerator.equals_by_value(other.numerator)
+  one.denominator.equals_by_value(other.denominator)
+  if one.numerator.value() * other.denominator.value()
+      == other.numerator.value() * one.denominator.value() {
+    has_least_denominator(one, other.numerator.value(), other.denominator.value())
+    has_least_denominator(other, one.numerator.value(), one.denominator.value())
+  }
+}
+
+// A fraction is in lowest terms: no smaller denominator gives the same value.
+pub proof fn has_least_denominator(fraction: Fraction, top: Int, bottom: Int) {
+  require bottom > 0, fraction.numerator.value() * bottom == top * fraction.denominator.value()
+  claim fraction.denominator.value() <= bottom
+
+  numerator = fraction.numerator.value()
+  denominator = fraction.denominator.value()
+  prove every times: Multiples {
+    if 1 == times.first * numerator + times.second * denominator { denominator <= bottom }
+  } by {
+    prove bottom == denominator * (times.first * top + times.second * bottom)
+  }
 }

@@ -18,3 +18,9 @@ test "equal values are the same fraction" (top: i32, bottom: i32, factor: i32) {
   if bottom == 0 or factor == 0 { return }
   expect over(Int(top) * factor, Int(bottom) * factor) == over(top, bottom)
 }
+
+test "a common factor of any size cancels" (top: Int, bottom: Int, root: Int) {
+  if bottom == 0 or root == 0 { return }
+  factor = Integer.from_int(root).pow(5)
+  expect Fraction.of(factor.mul_int(top), factor.mul_int(bottom)) == over(top, bottom)
+}
