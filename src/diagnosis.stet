@@ -1,8 +1,9 @@
 // Finds the single faults that explain how the gears behave on the road.
-import ./fault { Fault }
+import ./fault { Fault, keeps_ratio }
+import ./fraction { Fraction }
 import ./gearbox { Gear, Gearbox }
 import ./train { Train }
-import ./verdict { Verdict, has_ratio, is_locked, is_output_free, judge }
+import ./verdict { Verdict, can_turn, has_ratio, is_locked, is_output_free, judge }
 
 // How a gear behaves, compared with the same gear in a sound box. To creep is to drive where a
 // sound box doesn't.
@@ -10,27 +11,54 @@ pub type Symptom = works | slips | binds | creeps
 
 pub data Observation { gear: Gear, symptom: Symptom }
 
+pub spec fn is_neutral(train: Train) -> Bool { not is_locked(train) and is_output_free(train) }
+pub spec fn drives(train: Train) -> Bool { not is_locked(train) and not is_output_free(train) }
+
+pub spec fn is_held_alike(sound: Train, faulty: Train) -> Bool {
+  can_turn(faulty, faulty.input) == can_turn(sound, sound.input)
+    and can_turn(faulty, faulty.output) == can_turn(sound, sound.output)
+}
+
+pub spec fn has_same_ratio(sound: Train, faulty: Train) -> Bool {
+  any ratio: Fraction { has_ratio(sound, ratio) and has_ratio(faulty, ratio) }
+}
+
 // What a driver who reports the symptom is saying about the mechanism.
 pub spec fn is_felt(symptom: Symptom, sound: Train, faulty: Train) -> Bool {
   match symptom {
-    :works => is_locked(faulty) == is_locked(sound)
-      and (is_locked(sound) or is_output_free(faulty) == is_output_free(sound))
-    :slips => not is_locked(faulty) and is_output_free(faulty)
-    :binds => is_locked(faulty)
-    :creeps => not is_locked(faulty) and not is_output_free(faulty)
+    :works => (is_neutral(faulty) and is_neutral(sound))
+      or (is_locked(faulty) and is_held_alike(sound, faulty))
+      or (drives(faulty) and drives(sound) and has_same_ratio(sound, faulty))
+    :slips => is_neutral(faulty) and not is_neutral(sound)
+    :binds => is_locked(faulty) and not is_held_alike(sound, faulty)
+    :creeps => drives(faulty) and not drives(sound)
   }
+}
+
+// Whether a box with this fault would behave as the driver says.
+pub spec fn explains(box: Gearbox, fault: Fault, seen: Observation) -> Bool {
+  sound = box.train(seen.gear.applied)
+  is_felt(seen.symptom, sound, fault.damage(sound))
 }
 
 // Returns how the gear would behave if the box had this fault.
 pub fn predict(box: Gearbox, fault: Fault, gear: Gear) -> Symptom {
   spec sound_train = box.train(gear.applied)
   spec faulty_train = fault.damage(sound_train)
-  claim is_felt(result, sound_train, faulty_train)
+  claim every symptom: Symptom {
+    (result == symptom) == is_felt(symptom, sound_train, faulty_train)
+  }
+
   claim (result is :works) == (judge(faulty_train) == judge(sound_train))
 
   train = box.train(gear.applied)
+  sound = judge(train)
   faulty = judge(fault.damage(train))
-  if faulty == judge(train) { :works } else { symptom_of_change(faulty) }
+  proof if sound.ratio() is some(before) and faulty.ratio() is some(after) {
+    keeps_ratio(fault, sound_train, faulty_train, before, after)
+  }
+
+  if faulty == sound { :works } else { symptom_of_change(faulty) }
 }
 
 table symptom_of_change(faulty: Verdict) -> Symptom {
@@ -74,12 +102,13 @@ pub fn suspects(box: Gearbox, observations: [Observation]) -> List<Fault> {
 
   // Nobody strips a box for a fault with which it couldn't have behaved as it did.
   claim every suspect in result {
-    every seen in observations {
-      is_felt(
-        seen.symptom,
-        box.train(seen.gear.applied),
-        suspect.damage(box.train(seen.gear.applied)),
-      )
+    every seen in observations { explains(box, suspect, seen) }
+  }
+
+  // A driver who reports truly is told of the fault that the box really has.
+  claim every real: Fault {
+    if fault.can_have(box, real) and every seen in observations { explains(box, real, seen) } {
+      result.has(real)
     }
   }
 

@@ -1,5 +1,7 @@
 import ./box_file
+import ./gearbox { Planet }
 import ./samples { TrainSketch }
+import ./train { Tie }
 
 const model_t: Str = embed "../examples/model-t.box"
 const simpson: Str = embed "../examples/simpson.box"
@@ -43,17 +45,30 @@ test "every fault is found again from its own symptoms" {
   }
 }
 
+// Every kind of fault, in each place where the train could have it.
+fn faults_of(train: Train) -> List<Fault> {
+  var faults = train.links.map(link => match link {
+    :mesh(mesh) => Fault.stripped(mesh)
+    :tie(tie) => Fault.slipping(tie)
+  })
+
+  for member in 1..train.member_count {
+    faults.push(:broken(Planet { member, carrier: 0, gearset: "set" }))
+    for other in 0..member {
+      faults.push(:stuck(Tie { name: "clutch", first: member, second: other }))
+      faults.push(:seized(Planet { member, carrier: other, gearset: "set" }))
+    }
+  }
+
+  faults
+}
+
 // This is why there's no symptom for a wrong ratio.
 test "no single fault turns one ratio into another" (sketch: TrainSketch) {
-  train = sketch.train()
-  for link in train.links {
-    weakened = match link {
-      :mesh(mesh) => Fault.stripped(mesh).damage(train)
-      :tie(tie) => Fault.slipping(tie).damage(train)
-    }
-
-    if judge(train).ratio() is some(before) and judge(weakened).ratio() is some(after) {
-      expect before == after
+  for train in sketch.trains_with_ratios() {
+    before = judge(train).ratio()
+    for planted in faults_of(train) {
+      if judge(planted.damage(train)).ratio() is some(after) { expect before == after }
     }
   }
 }

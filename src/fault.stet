@@ -1,7 +1,9 @@
 // The single faults that a box can have, and what each does to its gear train.
+import ./fraction { Fraction, equals_by_value }
 import ./gearbox { Gearbox, Planet }
 import ./linear { Vector, entry }
 import ./train { Link, Mesh, Tie, Train, allows, casing, obeys }
+import ./verdict { can_turn, has_ratio }
 
 pub type Fault =
   | slipping(Tie)   // a band or a clutch never holds
@@ -63,4 +65,24 @@ pub fn Fault.damage(self, train: Train) -> Train {
 
 fn is_mesh_of(link: Link, planet: Planet) -> Bool {
   link is :mesh(mesh) and [mesh.member, mesh.planet].has(planet.member)
+}
+
+// No single fault turns one ratio into another, which is why there's no symptom for a wrong ratio.
+// A fault either adds links or takes them away, so the two trains have a motion in common.
+pub proof fn keeps_ratio(
+  fault: Fault,
+  sound: Train,
+  faulty: Train,
+  before: Fraction,
+  after: Fraction,
+) {
+  require faulty == fault.damage(sound)
+  require can_turn(sound, sound.output), has_ratio(sound, before)
+  require can_turn(faulty, faulty.output), has_ratio(faulty, after)
+  claim before == after
+
+  equals_by_value(before, after)
+  prove any speeds: Vector {
+    allows(sound, speeds) and allows(faulty, speeds) and entry(speeds, sound.output) != 0
+  }
 }

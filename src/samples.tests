@@ -1,5 +1,6 @@
 // Gear trains for the tests of several modules.
 import ./train { GearKind, Link, Member, Mesh, Tie, Train }
+import ./verdict { judge }
 
 // The members of `simple_train`.
 pub const sun: Member = 1
@@ -56,4 +57,15 @@ pub fn TrainSketch.train(self) -> Train {
   }
 
   Train { member_count: 6, input: 1, output: 2, links }
+}
+
+// Few generated trains have a ratio, so this tries each with every input and output.
+pub fn TrainSketch.trains_with_ratios(self) -> List<Train> {
+  train = @train()
+  var trains = List<Train>()
+  for input in 1..train.member_count {
+    for output in 1..input { trains.push(Train { ..train, input, output }) }
+  }
+
+  trains.filter(choice => judge(choice).ratio() is not none)
 }

@@ -30,19 +30,8 @@ test "two bands on one drum get no number, though the gearset does" {
   expect amount(train, ring, :part("set")) == "-12/5"
 }
 
-// Few generated trains have a ratio, so this tries each with every input and output.
-fn trains_with_ratios(sketch: TrainSketch) -> List<Train> {
-  train = sketch.train()
-  var trains = List<Train>()
-  for input in 1..train.member_count {
-    for output in 1..input { trains.push(Train { ..train, input, output }) }
-  }
-
-  trains.filter(choice => judge(choice).ratio() is not none)
-}
-
 test "every member's torques balance, and no power is made or lost" (sketch: TrainSketch) {
-  for train in trains_with_ratios(sketch) {
+  for train in sketch.trains_with_ratios() {
     torques = torques_of(train)
     for member in 0..train.member_count {
       own = torques.filter(torque => torque.member == member)
@@ -63,7 +52,7 @@ test "every member's torques balance, and no power is made or lost" (sketch: Tra
 
 // The model's unknowns are each link's load, then the engine's torque and then the load's.
 test "a part's torque has a number just when the model settles it" (sketch: TrainSketch) {
-  for train in trains_with_ratios(sketch) {
+  for train in sketch.trains_with_ratios() {
     engine = train.links.size
     rows = model.torque_rows(train)
     engine_off = rows + [model.row(engine + 2, [(engine, 1)])]
