@@ -86,6 +86,10 @@ pub fn Link.equation(self) -> Sum {
 
 // Solves the speed equations. The unknowns are the members' speeds.
 pub fn Train.motions(self) -> Solutions {
+  claim every speeds: Vector {
+    result.has(speeds) == (speeds.size == @member_count and allows(self, speeds))
+  }
+
   var motions = Solutions.all(@member_count).where_zero(only(casing))
   for link in @links { motions = motions.where_zero(link.equation()) }
   motions
