@@ -6,7 +6,7 @@ import ./train { Member, Train, allows, casing }
 
 // Finds the loads on the links that balance a multiple of the torques in `outside`, whose unknowns
 // are members. The result has an unknown for the load on each link, and then one for that multiple.
-pub fn balances(train: Train, outside: Sum) -> Solutions {
+fn balances(train: Train, outside: Sum) -> Solutions {
   sources = train.links.map(link => link.equation()) + [outside]
   var net_torques = List.filled(train.member_count, List<Term>())
   for source, torques in sources {

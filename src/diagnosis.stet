@@ -3,16 +3,13 @@ import ./fault { Fault, keeps_ratio }
 import ./fraction { Fraction }
 import ./gearbox { Gear, Gearbox }
 import ./train { Train }
-import ./verdict { Verdict, can_turn, has_ratio, is_locked, is_output_free, judge }
+import ./verdict { Verdict, can_turn, drives, has_ratio, is_locked, is_neutral, judge }
 
 // How a gear behaves, compared with the same gear in a sound box. To creep is to drive where a
 // sound box doesn't.
 pub type Symptom = works | slips | binds | creeps
 
 pub data Observation { gear: Gear, symptom: Symptom }
-
-pub spec fn is_neutral(train: Train) -> Bool { not is_locked(train) and is_output_free(train) }
-pub spec fn drives(train: Train) -> Bool { not is_locked(train) and not is_output_free(train) }
 
 pub spec fn is_held_alike(sound: Train, faulty: Train) -> Bool {
   can_turn(faulty, faulty.input) == can_turn(sound, sound.input)

@@ -34,8 +34,8 @@ pub fn solution(box: Gearbox, gear: Gear) -> Text {
     return heading + indent("The input can't turn, so there are no speeds or torques.")
   }
 
-  torques = if verdict.ratio() is some(exact) {
-    torque_table(box, torque.all(train, exact))
+  torques = if verdict.ratio() is not none {
+    torque_table(box, torque.all(train))
   } else {
     "No torque passes from the input to the output."
   }

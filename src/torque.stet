@@ -1,9 +1,10 @@
 // The torques on each member at a steady speed with no friction, as multiples of the engine's.
-import ./balance
+part proofs/torque
+
 import ./fraction { Fraction }
-import ./linear { Sum, Term }
-import ./train { Member, Train, casing }
-import ./verdict { outside_torques }
+import ./linear { Solutions, Sum, Term, Vector, entry, only, total }
+import ./train { Link, Member, Train, allows, casing, obeys }
+import ./verdict { drives }
 
 // A part is a gearset, a band or a clutch.
 pub type Source = engine | load | mountings | part(Text)
@@ -12,38 +13,237 @@ pub type Source = engine | load | mountings | part(Text)
 // in a way that depends on their stiffness, as two bands on one drum do.
 pub data Torque { member: Member, source: Source, amount: Fraction? }
 
-// `ratio` has to be the train's own, since a train without one carries no load.
-pub fn all(train: Train, ratio: Fraction) -> List<Torque> {
-  balances = balance.balances(train, outside_torques(train, ratio))
-  multiple = train.links.size
-  var torques = List<Torque>()
-  for (member, source), sum in torque_sums(train, ratio) {
-    // When the multiple of the outside torques is 1, the engine's is the ratio's denominator.
-    amount = balances.value_of(sum, multiple).map(value => {
-      Fraction.of(value.numerator, value.denominator.mul(ratio.denominator))
-    })
+// The unknowns, called `loads`, are the load on each link and then these three torques.
+fn engine_unknown(train: Train) -> Size { train.links.size }
+fn load_unknown(train: Train) -> Size { train.links.size + 1 }
+fn mountings_unknown(train: Train) -> Size { train.links.size + 2 }
 
-    torques.push(Torque { member, source, amount })
+// Each torque, as a sum of the unknowns.
+type Sums = Map<(Member, Source), Sum>
+
+// What `member` gets of a torque that's put on `target`.
+spec fn on(member: Int, target: Int, torque: Int) -> Int {
+  if member == target { torque } else { 0 }
+}
+
+// The torque that a unit of load on the link puts on the member. One force acts on both gears of a
+// mesh, at radii that go by their teeth, and the carrier takes the reaction.
+spec fn leverage(link: Link, member: Int) -> Int {
+  match link {
+    :mesh(mesh) => {
+      radius = if mesh.kind is :ring { -mesh.teeth } else { mesh.teeth }
+      on(member, mesh.member, radius)
+        + on(member, mesh.planet, mesh.planet_teeth)
+        - on(member, mesh.carrier, radius + mesh.planet_teeth)
+    }
+    :tie(tie) => on(member, tie.first, 1) - on(member, tie.second, 1)
+  }
+}
+
+spec fn from_links(links: [Link], loads: Vector, member: Int) -> Int {
+  link = links.last() else return 0
+  at = links.size - 1
+  from_links(links[..at], loads, member) + leverage(link, member) * entry(loads, at)
+}
+
+spec fn from_part(links: [Link], loads: Vector, member: Int, name: Text) -> Int {
+  link = links.last() else return 0
+  at = links.size - 1
+  from_part(links[..at], loads, member, name)
+    + if link.part() == name { leverage(link, member) * entry(loads, at) } else { 0 }
+}
+
+// The torque that the source puts on the member under these loads.
+spec fn exerted(train: Train, loads: Vector, member: Int, source: Source) -> Int {
+  match source {
+    :engine => on(member, train.input, entry(loads, engine_unknown(train)))
+    :load => on(member, train.output, entry(loads, load_unknown(train)))
+    :mountings => on(member, casing, entry(loads, mountings_unknown(train)))
+    :part(name) => from_part(train.links, loads, member, name)
+  }
+}
+
+spec fn net_torque(train: Train, loads: Vector, member: Int) -> Int {
+  exerted(train, loads, member, :engine)
+    + exerted(train, loads, member, :load)
+    + exerted(train, loads, member, :mountings)
+    + from_links(train.links, loads, member)
+}
+
+// Under these loads, nothing speeds up or slows down.
+spec fn is_steady(train: Train, loads: Vector) -> Bool {
+  loads.size == mountings_unknown(train) + 1
+    and every member: Member { net_torque(train, loads, member) == 0 }
+}
+
+spec fn can_carry_load(train: Train) -> Bool {
+  any loads: Vector {
+    is_steady(train, loads) and entry(loads, engine_unknown(train)) != 0
+  }
+}
+
+// Whether the torque is this multiple of the engine's under all steady loads.
+spec fn is_always(train: Train, member: Member, source: Source, amount: Fraction) -> Bool {
+  every loads: Vector {
+    if is_steady(train, loads) {
+      exerted(train, loads, member, source) * amount.denominator.value()
+        == entry(loads, engine_unknown(train)) * amount.numerator.value()
+    }
+  }
+}
+
+// Whether steady loads can make the torque different multiples of the engine's.
+spec fn can_vary(train: Train, member: Member, source: Source) -> Bool {
+  any one: Vector {
+    any other: Vector {
+      is_steady(train, one)
+        and is_steady(train, other)
+        and exerted(train, one, member, source) * entry(other, engine_unknown(train))
+          != exerted(train, other, member, source) * entry(one, engine_unknown(train))
+    }
+  }
+}
+
+spec fn is_right(train: Train, torque: Torque) -> Bool {
+  if torque.amount is some(amount) {
+    is_always(train, torque.member, torque.source, amount)
+  } else {
+    can_vary(train, torque.member, torque.source)
+  }
+}
+
+pub fn all(train: Train) -> List<Torque> {
+  // A train that has no ratio carries no load.
+  proved require drives(train)
+
+  // Each number is right, and a torque lacks one only if the gears don't settle it.
+  claim every torque in result { is_right(train, torque) }
+  claim can_carry_load(train)
+
+  // No torque is left out.
+  claim every member: Member {
+    every source: Source {
+      (any torque in result { torque.member == member and torque.source == source })
+        or every loads: Vector { exerted(train, loads, member, source) == 0 }
+    }
+  }
+
+  sums = torque_sums(train)
+  steady = steady_loads(train, sums)
+  if steady.find_nonzero(engine_unknown(train)) is none {
+    panic("a train with a ratio can carry a load")
+  }
+
+  var torques = List<Torque>()
+  for at, item in sums.entry_list() {
+    invariant torques.size == at
+    invariant every i in 0..at {
+      (torques[i].member, torques[i].source) == sums.entry_list()[i].key
+    }
+
+    invariant every torque in torques { is_right(train, torque) }
+
+    (member, source) = item.key
+    torques.push(settle(train, steady, member, source, item.value))
   }
 
   torques
 }
 
-// Expresses each torque in the unknowns of `balance.balances`. A gearset's meshes are added
-// together, so that its carrier gets one torque.
-fn torque_sums(train: Train, ratio: Fraction) -> Map<(Member, Source), Sum> {
-  multiple = train.links.size
-  var sums = Map<(Member, Source), Sum>()
-  sums[(train.input, :engine)] = [Term { unknown: multiple, coefficient: ratio.denominator }]
-  for at, link in train.links {
-    for torque in link.equation() {
-      term = Term { unknown: at, coefficient: torque.coefficient }
-      sums.get_or_insert((torque.unknown, :part(link.part())), []).push(term)
+fn settle(train: Train, steady: Solutions, member: Member, source: Source, sum: Sum) -> Torque {
+  proved require every loads: Vector { steady.has(loads) == is_steady(train, loads) }
+  proved require every loads: Vector { total(sum, loads) == exerted(train, loads, member, source) }
+  proved require can_carry_load(train)
+  claim result.member == member and result.source == source and is_right(train, result)
+
+  Torque { member, source, amount: steady.value_of(sum, engine_unknown(train)) }
+}
+
+// Solves for the loads under which the torques on each member add up to 0.
+fn steady_loads(train: Train, sums: Sums) -> Solutions {
+  proved require adds_up(train, sums)
+  claim every loads: Vector { result.has(loads) == is_steady(train, loads) }
+
+  nets = net_sums(sums, train.member_count)
+  var steady = Solutions.all(mountings_unknown(train) + 1)
+  for at, net in nets {
+    invariant every loads: Vector {
+      steady.has(loads)
+        == (loads.size == mountings_unknown(train) + 1
+          and every member in 0..at { net_torque(train, loads, member) == 0 })
+    }
+
+    steady = steady.where_zero(net)
+  }
+
+  steady
+}
+
+// Joins the sums of each member's torques.
+fn net_sums(sums: Sums, member_count: Size) -> List<Sum> {
+  claim result.size == member_count
+  claim every loads: Vector {
+    every member: Member {
+      listed_on(sums.entry_list(), loads, member)
+        == if member < member_count { total(result[member], loads) } else { 0 }
     }
   }
 
-  sums[(train.output, :load)] = [Term { unknown: multiple, coefficient: ratio.numerator.neg() }]
-  reaction = ratio.numerator.sub(ratio.denominator)
-  sums[(casing, :mountings)] = [Term { unknown: multiple, coefficient: reaction }]
+  var nets = List.filled(member_count, List<Term>())
+  for at, item in sums.entry_list() {
+    invariant nets.size == member_count
+    invariant every loads: Vector {
+      every member: Member {
+        listed_on(sums.entry_list()[..at], loads, member)
+          == if member < member_count { total(nets[member], loads) } else { 0 }
+      }
+    }
+
+    nets[item.key.0].extend(item.value)
+  }
+
+  nets
+}
+
+// A gearset's meshes are added together, so that its carrier gets one torque.
+fn torque_sums(train: Train) -> Sums {
+  claim adds_up(train, result)
+  claim every loads: Vector {
+    every member: Member {
+      every source: Source {
+        listed(result, loads, member, source) == exerted(train, loads, member, source)
+      }
+    }
+  }
+
+  var sums: Sums = Map()
+  add_torques(edit sums, :engine, engine_unknown(train), only(train.input))
+  add_links(edit sums, train.links)
+  add_torques(edit sums, :load, load_unknown(train), only(train.output))
+  add_torques(edit sums, :mountings, mountings_unknown(train), only(casing))
   sums
+}
+
+fn add_links(edit sums: Sums, links: [Link]) {
+  claim has_gained_links(sums, old sums, links)
+
+  for at, link in links {
+    invariant has_gained_links(sums, old sums, links[..at])
+
+    equation = link.equation()
+    prove every member: Member { share(equation, member) == leverage(link, member) }
+    add_torques(edit sums, :part(link.part()), at, equation)
+  }
+}
+
+// A unit of the unknown makes these `torques`, whose own unknowns are members.
+fn add_torques(edit sums: Sums, source: Source, unknown: Size, torques: Sum) {
+  claim has_gained(sums, old sums, source, unknown, torques)
+
+  for at, torque in torques {
+    invariant has_gained(sums, old sums, source, unknown, torques[..at])
+
+    term = Term { unknown, coefficient: torque.coefficient }
+    sums.get_or_insert((torque.unknown, source), []).push(term)
+  }
 }

@@ -1,15 +1,8 @@
-import ./linear { only }
 import ./model
 import ./samples { TrainSketch, carrier, ring, simple_train, sun }
-import ./verdict { judge }
-
-fn torques_of(train: Train) -> List<Torque> {
-  all(train, judge(train).ratio() else panic("expected a ratio"))
-}
 
 fn amount(train: Train, member: Member, source: Source) -> Text {
-  found =
-    torques_of(train).first_where(torque => torque.member == member and torque.source == source)
+  found = all(train).first_where(torque => torque.member == member and torque.source == source)
   (found else panic("expected a torque")).amount?.text() else "shared"
 }
 
@@ -32,7 +25,7 @@ test "two bands on one drum get no number, though the gearset does" {
 
 test "every member's torques balance, and no power is made or lost" (sketch: TrainSketch) {
   for train in sketch.trains_with_ratios() {
-    torques = torques_of(train)
+    torques = all(train)
     for member in 0..train.member_count {
       own = torques.filter(torque => torque.member == member)
       amounts = own.filter_map(torque => torque.amount)
@@ -56,7 +49,7 @@ test "a part's torque has a number just when the model settles it" (sketch: Trai
     engine = train.links.size
     rows = model.torque_rows(train)
     engine_off = rows + [model.row(engine + 2, [(engine, 1)])]
-    for torque in torques_of(train) {
+    for torque in all(train) {
       at = train.links.find_where(link => torque.source == :part(link.part())) else continue
       share = model.link_row(train.member_count, train.links[at])[torque.member]
       expect (torque.amount is not none) == model.implies(engine_off, [(at, share)])

@@ -34,6 +34,9 @@ pub spec fn is_output_free(train: Train) -> Bool {
   }
 }
 
+pub spec fn is_neutral(train: Train) -> Bool { not is_locked(train) and is_output_free(train) }
+pub spec fn drives(train: Train) -> Bool { not is_locked(train) and not is_output_free(train) }
+
 // In every motion that suits all the links, the two shafts' speeds are in this ratio.
 pub spec fn has_ratio(train: Train, ratio: Fraction) -> Bool {
   every speeds: Vector {
@@ -101,7 +104,7 @@ fn confirm_ratio(train: Train, ratio: Fraction) {
 }
 
 // The torques of the engine and the load, in the proportion that does no net work at this ratio.
-pub fn outside_torques(train: Train, ratio: Fraction) -> List<Term> {
+fn outside_torques(train: Train, ratio: Fraction) -> List<Term> {
   [
     Term { unknown: train.input, coefficient: ratio.denominator },
     Term { unknown: train.output, coefficient: ratio.numerator.neg() },
