@@ -112,6 +112,37 @@ spec fn is_right(train: Train, torque: Torque) -> Bool {
   }
 }
 
+// A value for each torque of a list, in units of which the engine's torque has `engine`.
+spec data Reading { engine: Int, values: List<Int> }
+
+// Whether the reading agrees with every amount that's given, and adds up to 0 on every member.
+spec fn is_balanced(torques: [Torque], reading: Reading) -> Bool {
+  reading.engine != 0
+    and reading.values.size == torques.size
+    and every i, torque in torques {
+      if torque.amount is some(amount) {
+        reading.values[i] * amount.denominator.value() == reading.engine * amount.numerator.value()
+      }
+    }
+    and every member: Member { sum_on(member, torques, reading.values) == 0 }
+}
+
+spec fn sum_on(member: Member, torques: [Torque], values: [Int]) -> Int {
+  if torques.is_empty() or values.is_empty() { return 0 }
+  on(member, torques[0].member, values[0]) + sum_on(member, torques[1..], values[1..])
+}
+
+// Whether a load with this torque takes just the power that the engine gives, in every motion.
+spec fn takes_all_power(train: Train, load: Fraction) -> Bool {
+  every speeds: Vector {
+    if allows(train, speeds) {
+      entry(speeds, train.input) * load.denominator.value()
+          + entry(speeds, train.output) * load.numerator.value()
+        == 0
+    }
+  }
+}
+
 pub fn all(train: Train) -> List<Torque> {
   // A train that has no ratio carries no load.
   proved require drives(train)
@@ -125,6 +156,15 @@ pub fn all(train: Train) -> List<Torque> {
     every source: Source {
       (any torque in result { torque.member == member and torque.source == source })
         or every loads: Vector { exerted(train, loads, member, source) == 0 }
+    }
+  }
+
+  // The list balances, and the box neither makes nor loses power. Neither of these claims relies on
+  // `leverage` being right.
+  claim any reading: Reading { is_balanced(result, reading) }
+  claim every torque in result {
+    if torque.member == train.output and torque.source is :load {
+      torque.amount is some(load) and takes_all_power(train, load)
     }
   }
 
@@ -145,6 +185,15 @@ pub fn all(train: Train) -> List<Torque> {
 
     (member, source) = item.key
     torques.push(settle(train, steady, member, source, item.value))
+  }
+
+  proof list_balances(train, sums, torques)
+  prove every torque in torques {
+    if torque.member == train.output and torque.source is :load {
+      torque.amount is some(load) and takes_all_power(train, load)
+    }
+  } by {
+    load_takes_all_power(train, torque)
   }
 
   torques
