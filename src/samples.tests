@@ -32,8 +32,11 @@ pub fn simple_train(input: Member, output: Member, ties: [(Member, Member)]) -> 
 type FewMembers = Int where 0 <= it <= 5
 type FewTeeth = Int where 1 <= it <= 4
 
+// A mesh joins one of two gearsets, or has one of its own.
+type Gearset = front | rear | own
+
 pub type LinkSketch =
-  | mesh(GearKind, FewMembers, FewTeeth, FewMembers, FewTeeth, FewMembers)
+  | mesh(Gearset, GearKind, FewMembers, FewTeeth, FewMembers, FewTeeth, FewMembers)
   | tie(FewMembers, FewMembers)
 
 pub data TrainSketch { links: [LinkSketch; 6], link_count: Int where 0 <= it <= 6 }
@@ -43,8 +46,8 @@ pub fn TrainSketch.train(self) -> Train {
   for at, sketch in @links[..@link_count] {
     name = "part{at}"
     links.push(match sketch {
-      :mesh(kind, member, teeth, pinion, planet_teeth, cage) => :mesh(Mesh {
-        gearset: name,
+      :mesh(gearset, kind, member, teeth, pinion, planet_teeth, cage) => :mesh(Mesh {
+        gearset: if gearset is :own { name } else { gearset.name },
         kind,
         member,
         teeth,

@@ -1,5 +1,6 @@
 import ./model
 import ./samples { TrainSketch, carrier, ring, simple_train, sun }
+import ./train { Mesh }
 
 fn amount(train: Train, member: Member, source: Source) -> Text {
   found = all(train).first_where(torque => torque.member == member and torque.source == source)
@@ -21,6 +22,27 @@ test "two bands on one drum get no number, though the gearset does" {
   expect amount(train, ring, :part("tie0")) == "shared"
   expect amount(train, ring, :part("tie1")) == "shared"
   expect amount(train, ring, :part("set")) == "-12/5"
+}
+
+// Adds a second planet, just like the first, between the sun and the held ring.
+fn with_twin_planet(gearset: Str) -> Train {
+  train = simple_train(sun, carrier, [(ring, casing)])
+  twins = train.links.filter_map(link => {
+    :mesh(mesh) = link else return none
+    some(Link.mesh(Mesh { ..mesh, gearset, planet: train.member_count }))
+  })
+
+  Train { ..train, member_count: train.member_count + 1, links: train.links + twins }
+}
+
+test "two planets share a load, but their gearset's total is settled" {
+  together = with_twin_planet("set")
+  expect [sun, ring, carrier].map(member => amount(together, member, :part("set")))
+    == ["-1", "-12/5", "17/5"]
+
+  apart = with_twin_planet("twin")
+  expect amount(apart, each(sun, ring, carrier), :part(each("set", "twin"))) == "shared"
+  expect amount(apart, ring, :part("tie0")) == "12/5"
 }
 
 test "every member's torques balance, and no power is made or lost" (sketch: TrainSketch) {
@@ -50,12 +72,20 @@ test "a part's torque has a number just when the model settles it" (sketch: Trai
     rows = model.torque_rows(train)
     engine_off = rows + [model.row(engine + 2, [(engine, 1)])]
     for torque in all(train) {
-      at = train.links.find_where(link => torque.source == :part(link.part())) else continue
-      share = model.link_row(train.member_count, train.links[at])[torque.member]
-      expect (torque.amount is not none) == model.implies(engine_off, [(at, share)])
+      :part(name) = torque.source else continue
+      var shares = List<(Int, Int)>()
+      for at, link in train.links {
+        share = model.link_row(train.member_count, link)[torque.member]
+        if link.part() == name { shares.push((at, share)) }
+      }
+
+      expect (torque.amount is not none) == model.implies(engine_off, shares)
       if torque.amount is some(found) {
         (top, bottom) = model.parts(found)
-        expect model.implies(rows, [(at, share * bottom), (engine, -top)])
+        expect model.implies(
+          rows,
+          shares.map(((at, share)) => (at, share * bottom)) + [(engine, -top)],
+        )
       }
     }
   }
