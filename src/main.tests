@@ -1,5 +1,7 @@
 // These tests run the real main on a simulated machine.
 import server/scenarios { CommandResult, run_command, start_command, write_file }
+import ./plain_box { PlainBox, PlainGear }
+import ./plain_report
 
 const model_t: Str = embed "../examples/model-t.box"
 const simpson: Str = embed "../examples/simpson.box"
@@ -268,4 +270,54 @@ test "a reader that goes away ends the tool with 141" with scenarios {
     process.close_output()
     expect process.wait_for_exit(1m) == 141
   })
+}
+
+// Runs a command on a made-up box. The tests above cover the padding and the blank lines.
+fn expect_lines(box: PlainBox, arguments: Str, expected: [Text]) {
+  scenarios.run(main, autostart: false, files: [("box", box.text)], () => {
+    ran = run_command(arguments)
+    lines = ran.stdout.lines().map(line => line.words().list().join(" "))
+    expect ran.stderr == "" and ran.exit_code == 0
+    expect lines.filter(line => not line.is_empty()) == expected
+  })
+}
+
+test "a made-up box gets the model's chart" (seed: u64) with scenarios {
+  box = PlainBox.from_seed(seed)
+  expect_lines(box, "chart box", plain_report.chart(box))
+}
+
+test "a made-up box gets the model's survey" (seed: u64) with scenarios {
+  box = PlainBox.from_seed(seed)
+  expect_lines(box, "survey box", plain_report.survey(box))
+}
+
+fn solutions(box: PlainBox) -> List<Text> {
+  box.gears.flat_map(gear => plain_report.solution(box, gear))
+}
+
+test "a made-up box gets the model's speeds and torques" (seed: u64) with scenarios {
+  box = PlainBox.from_seed(seed)
+  expect_lines(box, "solve box", solutions(box))
+}
+
+test "a made-up box is solved with any bands and clutches, even if one is named twice" (
+  seed: u64,
+  picks: [u8; 3],
+) with scenarios {
+  box = PlainBox.from_seed(seed)
+  named = picks.map(pick => box.controls[Int(pick) % box.controls.size])
+  gear = PlainGear { name: "selection", applied: Set.of(named).keys() }
+  names = named.map(control => control.part).join(",")
+  expect_lines(box, "solve box --apply {names}", plain_report.solution(box, gear))
+}
+
+// Otherwise the tests above could pass without having tried much.
+test "made-up boxes often give each kind of answer" {
+  answers = List.filled_by(200, seed => solutions(PlainBox.from_seed(u64(seed))).join("\n"))
+  kinds = [
+    ": drive", ": reverse", ": neutral", "lockup,", "(input held)", "(output held)", " free",
+    " shared", " and planet", "case planet",
+  ]
+  for kind in kinds { expect answers.count(answer => answer.contains(kind)) >= 10 }
 }

@@ -1,4 +1,4 @@
-// A plain model of a gear train, which shares no code with the solver. It answers every question by
+// A plain model of a gear train, which shares no code with the solver. It answers most questions by
 // counting independent equations, in numbers small enough for an Int.
 import ./fraction { Fraction }
 import ./train { Link, Train }
@@ -48,26 +48,48 @@ pub fn implies(rows: [Row], terms: [(Int, Int)]) -> Bool {
   rank(copy rows + [row(rows[0].size, terms)]) == rank(rows)
 }
 
+// Returns the sum of `terms` when the unknown `unit` is 1, as a numerator and a denominator, or
+// none if `rows` leave it open. They have to allow `unit` to be 1.
+pub fn value(rows: [Row], terms: [(Int, Int)], unit: Int) -> (Int, Int)? {
+  // The sum becomes one more unknown, and all but it and `unit` are eliminated.
+  sum = rows[0].size
+  var left = rows.map(given => given + [0]) + [row(sum, terms) + [-1]]
+  for column in 0..sum {
+    if column != unit and left.find_where(other => other[column] != 0) is some(at) {
+      pivot = left.remove(at)
+      eliminate(edit left, pivot, column)
+    }
+  }
+
+  found = try left.first_where(other => other[sum] != 0)
+  factor = found[unit].gcd(found[sum]) * found[sum].sign()
+  (-found[unit] / factor, found[sum] / factor)
+}
+
 fn rank(take rows: List<Row>) -> Int {
   var left = rows, count = 0
   while left.pop() is some(pivot) {
     column = pivot.find_where(number => number != 0) else continue
     count += 1
-    for edit other in left {
-      factor = other[column]
-      var common = 0
-      for i, edit number in other {
-        number = number * pivot[column] - pivot[i] * factor
-        common = common.gcd(number)
-      }
-
-      if common > 1 {
-        for edit number in other { number /= common }
-      }
-    }
+    eliminate(edit left, pivot, column)
   }
 
   count
+}
+
+fn eliminate(edit rows: List<Row>, pivot: Row, column: Int) {
+  for edit other in rows {
+    factor = other[column]
+    var common = 0
+    for i, edit number in other {
+      number = number * pivot[column] - pivot[i] * factor
+      common = common.gcd(number)
+    }
+
+    if common > 1 {
+      for edit number in other { number /= common }
+    }
+  }
 }
 
 // Returns the numerator and the denominator.

@@ -1,0 +1,130 @@
+// Makes up a gearbox, both as the text of its file and as equations for the model. It uses none of
+// the program's code, so a slip in reading a file can't be in both.
+import random { Rng }
+
+// A mesh, a band or a clutch. It keeps a sum of speeds at 0, whose terms are (member, coefficient).
+pub data Joint { part: Text, terms: List<(Int, Int)> }
+
+pub data PlainMesh { gear: Int, planet: Int, joint: Joint }
+pub data PlainPlanet { member: Int, carrier: Int }
+pub data PlainGear { name: Text, applied: List<Joint> }
+
+pub data PlainBox {
+  text: Text = "",
+  names: List<Text> = ["case"],
+  input: Int = 0,
+  output: Int = 0,
+  shafts: List<Int> = [],
+  planets: List<PlainPlanet> = [],
+  meshes: List<PlainMesh> = [],
+  controls: List<Joint> = [],
+  gears: List<PlainGear> = [],
+}
+
+// With so few teeth, meshes often agree and share a load, and the model's numbers fit in an Int.
+const most_teeth = 5
+
+pub fn PlainBox.from_seed(seed: u64) -> PlainBox {
+  var rng = random.new(seed), box = PlainBox {}
+  for keyword in rng.sample(["input", "output", "shaft"], 3) { box.add_shaft(keyword) }
+  for _ in 0..rng.between(1, 2) {
+    if rng.chance(0.5) { box.add_shaft("shaft") }
+    box.add_gearset(edit rng)
+  }
+
+  for _ in 0..rng.between(1, 4) { box.add_control(edit rng) }
+  for _ in 0..rng.between(0, 4) { box.add_gear(edit rng) }
+  if box.gears.is_empty() {
+    box.gears = box.controls.map(control => PlainGear { name: control.part, applied: [control] })
+    box.gears.push(PlainGear { name: "released", applied: [] })
+  }
+
+  box
+}
+
+pub fn tie(part: Str, first: Int, second: Int) -> Joint {
+  Joint { part, terms: [(first, 1), (second, -1)] }
+}
+
+fn PlainBox.add_member(edit self, kind: Str) -> Int {
+  member = @names.size
+  @names.push("{kind}{member}")
+  member
+}
+
+fn PlainBox.add_shaft(edit self, keyword: Str) {
+  shaft = @add_member("shaft")
+  @shafts.push(shaft)
+  if keyword == "input" { @input = shaft }
+  if keyword == "output" { @output = shaft }
+  @text.add("{keyword} {@names[shaft]}\n")
+}
+
+// Adds one planet or a meshing pair, with a sun or a ring on each of two or three shafts.
+fn PlainBox.add_gearset(edit self, edit rng: Rng) {
+  var shafts = copy @shafts
+  if rng.chance(0.3) { shafts.push(0) }
+  rng.shuffle(edit shafts)
+  carrier = shafts.remove(0)
+
+  var planets = List<PlainPlanet>()
+  for _ in 0..rng.between(1, 2) {
+    planets.push(PlainPlanet { member: @add_member("planet"), carrier })
+  }
+
+  @planets.extend(planets)
+  names = planets.map(planet => "{@names[planet.member]}")
+  @text.add("carrier {@names[carrier]} carries {names.join(" ")}\n")
+
+  gearset = names.join(" and ")
+  if planets is [first, second] { @add_mesh(edit rng, gearset, "planet", first.member, second) }
+  for shaft in shafts.first_items(if rng.chance(0.25) { 3 } else { 2 }) {
+    keyword = if rng.chance(0.5) { "sun" } else { "ring" }
+    planet = planets[rng.below(planets.size)]
+    @add_mesh(edit rng, gearset, keyword, shaft, planet)
+  }
+}
+
+fn PlainBox.add_mesh(
+  edit self,
+  edit rng: Rng,
+  gearset: Str,
+  keyword: Str,
+  gear: Int,
+  planet: PlainPlanet,
+) {
+  is_ring = keyword == "ring"
+  planet_teeth = rng.between(1, most_teeth)
+  teeth = rng.between(1, most_teeth) + if is_ring { planet_teeth } else { 0 }
+  @text.add("{keyword} {@names[gear]} {teeth} meshes {@names[planet.member]} {planet_teeth}\n")
+
+  // Willis's equation.
+  spin = if is_ring { -planet_teeth } else { planet_teeth }
+  joint = Joint {
+    part: gearset,
+    terms: [(gear, teeth), (planet.member, spin), (planet.carrier, -teeth - spin)],
+  }
+
+  @meshes.push(PlainMesh { gear, planet: planet.member, joint })
+}
+
+fn PlainBox.add_control(edit self, edit rng: Rng) {
+  name = "control{@controls.size}"
+  [first, second] = rng.sample(@shafts, 2) else panic("a box has at least two shafts")
+  if rng.chance(0.6) {
+    @text.add("band {name} holds {@names[first]}\n")
+    @controls.push(tie(name, first, 0))
+  } else {
+    @text.add("clutch {name} joins {@names[first]} {@names[second]}\n")
+    @controls.push(tie(name, first, second))
+  }
+}
+
+fn PlainBox.add_gear(edit self, edit rng: Rng) {
+  name = "gear{@gears.size}"
+  count = min(@controls.size, [0, 1, 1, 1, 1, 2, 2, 3][rng.below(8)])
+  applied = rng.sample(@controls, count)
+  names = applied.map(control => control.part).join(" ")
+  @text.add(if count == 0 { "gear {name}\n" } else { "gear {name} applies {names}\n" })
+  @gears.push(PlainGear { name, applied })
+}

@@ -1,0 +1,131 @@
+// The lines that each command should print for a made-up box, worked out by the model. Columns are
+// one space apart.
+import ./model { Row }
+import ./plain_box { Joint, PlainBox, PlainGear }
+
+type Ratio = (Int, Int)
+type Outcome = ratio(Ratio) | neutral | input_held | output_held | both_held
+
+fn joints_with(box: PlainBox, applied: [Joint]) -> List<Joint> {
+  box.meshes.map(mesh => mesh.joint) + applied
+}
+
+fn speed_rows(box: PlainBox, joints: [Joint]) -> List<Row> {
+  joints.map(joint => model.row(box.names.size, joint.terms))
+    + [model.row(box.names.size, [(0, 1)])]
+}
+
+fn outcome_of(box: PlainBox, joints: [Joint]) -> Outcome {
+  rows = speed_rows(box, joints)
+  match (model.implies(rows, [(box.input, 1)]), model.implies(rows, [(box.output, 1)])) {
+    (true, true) => :both_held
+    (true, false) => :input_held
+    (false, true) => :output_held
+    (false, false) => :ratio(model.value(rows, [(box.input, 1)], box.output) else return :neutral)
+  }
+}
+
+fn describe(outcome: Outcome) -> Str {
+  match outcome {
+    :ratio((top, _)) => if top > 0 { "drive" } else { "reverse" }
+    :neutral => "neutral"
+    :input_held => "lockup (input held)"
+    :output_held => "lockup (output held)"
+    :both_held => "lockup"
+  }
+}
+
+fn exact(ratio: Ratio) -> Text {
+  if ratio.1 == 1 { "{ratio.0}" } else { "{ratio.0}/{ratio.1}" }
+}
+
+fn rounded(ratio: Ratio) -> Text {
+  (top, bottom) = ratio
+  thousandths = (2000 * top.abs() + bottom) / (2 * bottom)
+  sign = if top < 0 and thousandths > 0 { "-" } else { "" }
+  "{sign}{thousandths / 1000}.{(thousandths % 1000).zero_pad(3)}"
+}
+
+fn number_or(number: Ratio?, word: Str) -> Text {
+  if number is some(ratio) { "{exact(ratio)} {rounded(ratio)}" } else { word }
+}
+
+fn summary(outcome: Outcome) -> Text {
+  :ratio(ratio) = outcome else return describe(outcome)
+  "{describe(outcome)}, ratio {exact(ratio)} ({rounded(ratio)})"
+}
+
+fn names_of(applied: [Joint]) -> Text {
+  if applied.is_empty() { "nothing" } else { applied.map(joint => joint.part).join(" + ") }
+}
+
+pub fn chart(box: PlainBox) -> List<Text> {
+  ["gear applies result ratio"] + box.gears.map(gear => {
+    outcome = outcome_of(box, joints_with(box, gear.applied))
+    line = "{gear.name} {names_of(gear.applied)} {describe(outcome)}"
+    if outcome is :ratio(ratio) { "{line} {exact(ratio)} {rounded(ratio)}" } else { line }
+  })
+}
+
+pub fn survey(box: PlainBox) -> List<Text> {
+  var choices: List<List<Joint>> = [[]]
+  for control in box.controls { choices += choices.map(choice => choice + [control]) }
+  choices.sort_by(choice => (choice.size, names_of(choice)))
+  choices.map(choice => "{names_of(choice)}: {summary(outcome_of(box, joints_with(box, choice)))}")
+}
+
+pub fn solution(box: PlainBox, gear: PlainGear) -> List<Text> {
+  joints = joints_with(box, gear.applied)
+  outcome = outcome_of(box, joints)
+  heading = "{gear.name}: {summary(outcome)}, with {names_of(gear.applied)} applied"
+  match outcome {
+    :input_held | :both_held => [
+      heading,
+      "The input can't turn, so there are no speeds or torques.",
+    ]
+    :neutral | :output_held =>
+      [heading] + speeds(box, joints) + ["No torque passes from the input to the output."]
+    :ratio(_) => [heading] + speeds(box, joints) + torques(box, joints)
+  }
+}
+
+fn speeds(box: PlainBox, joints: [Joint]) -> List<Text> {
+  rows = speed_rows(box, joints)
+  var lines: List<Text> = ["part speed"]
+  for member in 1..box.names.size {
+    speed = model.value(rows, [(member, 1)], box.input)
+    lines.push("{box.names[member]} {number_or(speed, "free")}")
+  }
+
+  lines
+}
+
+// There's an unknown for each source of torque, and the engine's is the first.
+fn torques(box: PlainBox, joints: [Joint]) -> List<Text> {
+  sources = [Joint { part: "the engine", terms: [(box.input, 1)] }]
+    + joints
+    + [Joint { part: "the load", terms: [(box.output, 1)] }]
+    + [Joint { part: "the mountings", terms: [(0, 1)] }]
+  rows = List.filled_by(box.names.size, member => model.row(sources.size, pushes(sources, member)))
+
+  var lines: List<Text> = ["on from torque"]
+  for shaft in box.shafts + [0] {
+    for part, terms in pushes(sources, shaft).group_by(((at, _)) => "{sources[at].part}") {
+      lines.push("{box.names[shaft]} {part} {number_or(model.value(rows, terms, 0), "shared")}")
+    }
+  }
+
+  lines
+}
+
+// Returns (source, coefficient) for each torque on the member.
+fn pushes(sources: [Joint], member: Int) -> List<(Int, Int)> {
+  var terms = List<(Int, Int)>()
+  for at, source in sources {
+    for (target, coefficient) in source.terms {
+      if target == member { terms.push((at, coefficient)) }
+    }
+  }
+
+  terms
+}
