@@ -4,6 +4,7 @@
 - **What is "lockup"?** Some manuals use the word for direct drive. The spec says that a selection that locks the box has no ratio, so here it means that the input or the output can't turn. Direct drive is a drive with the ratio 1.
 - **Which faults count as single faults?** The spec lists none. Here they are a band or a clutch that never holds or never releases, a stripped mesh, and a planet that is broken or seized on its pin.
 - **Are freewheels needed?** The spec names only bands and clutches, so there are none. A freewheel is entered as a band that is applied in the gears where it holds.
+- **When does a gear that always stalls the engine "work"?** It can't be reported as binding, so here it works as long as it still locks up, whichever shafts are held. That may list a fault that a very close look would rule out, but it never drops the real one.
 
 ## Rules that must always hold
 1. Every ratio is an exact fraction that satisfies all the meshes together.
@@ -12,6 +13,8 @@
 4. No single fault that explains all my symptoms is left off the list.
 5. The torques on every shaft balance, and the box neither makes nor loses power.
 6. A speed or a torque that the gears don't settle is never given a number.
+7. No single fault turns one ratio into another, so there's no symptom for a wrong ratio.
+8. A true report of what one fault does is never refused.
 
 ## Other rules
 - A selection that holds only the output, as a transmission brake does, is a lockup, and its speeds are still given. One that holds the input is a lockup even if the output is free.

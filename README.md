@@ -80,7 +80,7 @@ $ epicyclic diagnose examples/simpson.box --slips reverse --works second
   planet rear is broken                      slips  works   works  slips    works
 ```
 
-The table shows how every gear would behave with each fault, so here you'd try first or third next. A gear *works* if it does just what it does in a sound box. Otherwise it *slips* if the output is free, *binds* if the box locks up, and *creeps* if it drives where it shouldn't.
+The table shows how every gear would behave with each fault, so here you'd try first or third next. A gear *works* if it does just what it does in a sound box. Otherwise it *slips* if the output is free, *binds* if the box locks up, and *creeps* if it drives where it shouldn't. A gear that stalls the engine even in a sound box works as long as it still locks up.
 
 The faults that are tried are a band or a clutch that never holds or never releases, a stripped mesh, and a planet that's broken or seized on its pin. To suspect a bush between two shafts as well, enter it as a clutch that no gear applies.
 
@@ -92,7 +92,7 @@ Checked on every call, by a check that's proved right. If the solver ever got on
 
 Proved, on top of those checks:
 - A fault is listed exactly when it's one of the kinds above and predicts every symptom that was reported.
-- With a listed fault, the output really is free in each gear that slips, the box is locked in each gear that binds, and each gear that works has the sound box's result.
+- With a listed fault, the output really is free in each gear that slips, the box is locked in each gear that binds, and each gear that works has the sound box's result, or still locks up if it always stalled the engine.
 
 Only tested:
 - The torques: that they're right, that they balance on every shaft with no power made or lost, and which are `shared`. Torques, speeds and ratios are compared with a separate model on generated gear trains.

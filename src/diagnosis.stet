@@ -11,9 +11,12 @@ pub type Symptom = works | slips | binds | creeps
 
 pub data Observation { gear: Gear, symptom: Symptom }
 
+// A gear that stalls the engine even in a sound box can't be reported as binding, so there all
+// lockups count as the same.
 pub spec fn is_held_alike(sound: Train, faulty: Train) -> Bool {
-  can_turn(faulty, faulty.input) == can_turn(sound, sound.input)
-    and can_turn(faulty, faulty.output) == can_turn(sound, sound.output)
+  not can_turn(sound, sound.input)
+    or (can_turn(faulty, faulty.input)
+      and can_turn(faulty, faulty.output) == can_turn(sound, sound.output))
 }
 
 pub spec fn has_same_ratio(sound: Train, faulty: Train) -> Bool {
@@ -46,7 +49,15 @@ pub fn predict(box: Gearbox, fault: Fault, gear: Gear) -> Symptom {
     (result == symptom) == is_felt(symptom, sound_train, faulty_train)
   }
 
-  claim (result is :works) == (judge(faulty_train) == judge(sound_train))
+  claim (result is :works)
+    == if can_turn(sound_train, box.input) {
+      judge(faulty_train) == judge(sound_train)
+    } else {
+      is_locked(faulty_train)
+    }
+
+  // No fault gives a symptom that the driver would be told to report as working.
+  claim not is_normal(result, judge(sound_train))
 
   train = box.train(gear.applied)
   sound = judge(train)
@@ -55,7 +66,8 @@ pub fn predict(box: Gearbox, fault: Fault, gear: Gear) -> Symptom {
     keeps_ratio(fault, sound_train, faulty_train, before, after)
   }
 
-  if faulty == sound { :works } else { symptom_of_change(faulty) }
+  symptom = symptom_of_change(faulty)
+  if faulty == sound or is_normal(symptom, sound) { :works } else { symptom }
 }
 
 table symptom_of_change(faulty: Verdict) -> Symptom {
@@ -64,9 +76,24 @@ table symptom_of_change(faulty: Verdict) -> Symptom {
   :drive(_) or :reverse_drive(_) => :creeps
 }
 
+spec fn has_one_gear_per_name(observations: [Observation]) -> Bool {
+  every one in observations {
+    every other in observations { one.gear.name != other.gear.name or one.gear == other.gear }
+  }
+}
+
 // Returns why a driver can't have meant these observations, if there's a reason. Otherwise such a
 // slip of the pen would be blamed on several faults at once.
 pub fn objection(box: Gearbox, observations: [Observation]) -> Text? {
+  // A true report of what one fault does is never refused.
+  claim every real: Fault {
+    if fault.can_have(box, real)
+        and has_one_gear_per_name(observations)
+        and every seen in observations { predict(box, real, seen.gear) == seen.symptom } {
+      result is none
+    }
+  }
+
   for seen in observations {
     name = seen.gear.name
     if observations.any(other => other.gear.name == name and other.symptom != seen.symptom) {

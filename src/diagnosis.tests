@@ -81,3 +81,11 @@ test "a gear can be reported as binding only if its input turns in a sound box" 
   expect objection(box, observe(box, [("stall", :binds)])) is not none
   expect objection(box, observe(box, [("park", :binds), ("park", :binds)])) is none
 }
+
+// A stuck rear band makes this gear hold the output too, but the driver is told to say it works.
+test "a gear that always stalls the engine doesn't hide the real fault" {
+  box = box_file.parse(simpson + "gear stall applies direct-clutch kickdown-band")
+  found = suspects(box, observe(box, [("second", :binds), ("stall", :works)]))
+  expect found.has(:stuck(box.control("rear-band")))
+  expect predict(box, :slipping(box.control("kickdown-band")), box.gear("stall")) == :slips
+}
