@@ -312,6 +312,21 @@ test "a made-up box is solved with any bands and clutches, even if one is named 
   expect_lines(box, "solve box --apply {names}", plain_report.solution(box, gear))
 }
 
+test "a fault in a made-up box gets the model's diagnosis" (seed: u64, picks: [u8; 3])
+    with scenarios {
+  box = PlainBox.from_seed(seed)
+  tried = picks.map(pick => Int(pick) % box.gears.size)
+
+  // Faults that feel the same in those gears would give the same command line.
+  reports = plain_report.faults(box).group_by(real => {
+    tried.map(at => "--{real.symptoms[at]} {box.gears[at].name}").join(" ")
+  })
+
+  for options, faults in reports {
+    expect_lines(box, "diagnose box {options}", plain_report.diagnosis(box, faults[0], tried))
+  }
+}
+
 // Otherwise the tests above could pass without having tried much.
 test "made-up boxes often give each kind of answer" {
   answers = List.filled_by(200, seed => solutions(PlainBox.from_seed(u64(seed))).join("\n"))
@@ -320,4 +335,12 @@ test "made-up boxes often give each kind of answer" {
     " shared", " and planet", "case planet",
   ]
   for kind in kinds { expect answers.count(answer => answer.contains(kind)) >= 10 }
+}
+
+test "made-up boxes often give each symptom" {
+  symptoms = List.filled_by(50, seed => {
+    plain_report.faults(PlainBox.from_seed(u64(seed))).flat_map(fault => fault.symptoms)
+  })
+
+  for symptom in Symptom.all { expect symptoms.count(felt => felt.has(symptom.name)) >= 10 }
 }

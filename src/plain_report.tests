@@ -1,7 +1,7 @@
 // The lines that each command should print for a made-up box, worked out by the model. Columns are
 // one space apart.
 import ./model { Row }
-import ./plain_box { Joint, PlainBox, PlainGear }
+import ./plain_box { Joint, PlainBox, PlainGear, tie }
 
 type Ratio = (Int, Int)
 type Outcome = ratio(Ratio) | neutral | input_held | output_held | both_held
@@ -128,4 +128,64 @@ fn pushes(sources: [Joint], member: Int) -> List<(Int, Int)> {
   }
 
   terms
+}
+
+// A fault, and how each of the box's gears behaves with it.
+pub data PlainFault { name: Text, symptoms: List<Text> }
+
+pub fn faults(box: PlainBox) -> List<PlainFault> {
+  slipping = box.controls.map(control => fault(box, "{control.part} never holds", lost: [control]))
+  stuck =
+    box.controls.map(control => fault(box, "{control.part} never releases", gained: [control]))
+  stripped = box.meshes.map(mesh => {
+    name = "teeth stripped between {box.names[mesh.gear]} and {box.names[mesh.planet]}"
+    fault(box, name, lost: [mesh.joint])
+  })
+
+  broken = box.planets.map(planet => {
+    meshes = box.meshes.filter(mesh => mesh.gear == planet.member or mesh.planet == planet.member)
+    fault(box, "planet {box.names[planet.member]} is broken", lost: meshes.map(mesh => mesh.joint))
+  })
+
+  seized = box.planets.map(planet => {
+    pin = tie("pin", planet.member, planet.carrier)
+    fault(box, "planet {box.names[planet.member]} is seized on its pin", gained: [pin])
+  })
+
+  slipping + stuck + stripped + broken + seized
+}
+
+fn fault(box: PlainBox, name: Str, lost: [Joint] = [], gained: [Joint] = []) -> PlainFault {
+  symptoms = box.gears.map(gear => {
+    sound = joints_with(box, gear.applied)
+    faulty = sound.filter(joint => not lost.has(joint)) + gained
+    symptom(outcome_of(box, sound), outcome_of(box, faulty))
+  })
+
+  PlainFault { name, symptoms }
+}
+
+fn symptom(sound: Outcome, faulty: Outcome) -> Text {
+  if faulty == sound { return "works" }
+  match (sound, faulty) {
+    (_, :neutral) => "slips"
+    (:ratio(_), :ratio(_)) => panic("no single fault turns one ratio into another")
+    (_, :ratio(_)) => "creeps"
+    (:input_held | :both_held, _) => "works"
+    else => "binds"
+  }
+}
+
+// The answer to a driver whose box has the fault `real`, and who has tried the gears in `tried`.
+pub fn diagnosis(box: PlainBox, real: PlainFault, tried: [Int]) -> List<Text> {
+  suspects = faults(box).filter(other => tried.all(at => other.symptoms[at] == real.symptoms[at]))
+  count = if suspects.size == 1 { "1 single fault" } else { "{suspects.size} single faults" }
+  heading = if tried.all(at => real.symptoms[at] == "works") {
+    "Nothing is wrong in those gears, but {count} could hide from them:"
+  } else {
+    "{count} would explain all the symptoms:"
+  }
+
+  [heading, "fault {box.gears.map(gear => gear.name).join(" ")}"]
+    + suspects.map(suspect => "{suspect.name} {suspect.symptoms.join(" ")}")
 }
