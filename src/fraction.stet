@@ -66,10 +66,18 @@ pub fn Fraction.whole(number: Int) -> Fraction {
 
 pub fn Fraction.is_negative(self) -> Bool { @numerator.negative }
 
+pub spec fn Fraction.spelling(self) -> [u8] {
+  top = signed_decimal(@numerator.value())
+  if @denominator.value() == 1 { top } else { top + ['/'] + signed_decimal(@denominator.value()) }
+}
+
 // Writes "11/4", or "-4" for a whole number.
 pub Fraction is Shown {
   fn text(self) -> Text {
-    if @denominator == Integer.from_int(1) { "{@numerator}" } else { "{@numerator}/{@denominator}" }
+    claim result == @spelling()
+
+    top = @numerator.decimal()
+    if @denominator.to_int() == 1 { top } else { "{top}/{@denominator.decimal()}" }
   }
 }
 

@@ -6,19 +6,36 @@ import ./fraction { Fraction }
 import ./gearbox { Gear, Gearbox }
 import ./speed
 import ./torque { Torque }
-import ./train { Tie, Train, casing }
-import ./verdict { Verdict, judge }
+import ./train { Member, Tie, Train, casing }
+import ./verdict { Verdict, drives, has_ratio, is_neutral, judge }
 
 // A line for each gear, with its ratio if it has one.
 pub fn chart(box: Gearbox) -> Text {
   var rows: List<List<Text>> = [["gear", "applies", "result", "ratio"]]
   for gear in box.gears {
-    verdict = judge(box.train(gear.applied))
-    cells: List<Text> = [gear.name, list_controls(gear.applied), describe(verdict)]
-    rows.push(cells + cells_or(verdict.ratio(), ""))
+    rows.push([gear.name, list_controls(gear.applied)] + result_cells(box.train(gear.applied)))
   }
 
   unicode.format_table(rows, [:left, :left, :left, :right, :right])
+}
+
+fn result_cells(train: Train) -> List<Text> {
+  // A train that drives shows its exact ratio, and any other shows no number at all.
+  claim if drives(train) {
+    result.size == 3 and any ratio: Fraction {
+      has_ratio(train, ratio)
+        and result[1] == ratio.spelling()
+        and result[0] == if ratio.numerator.value() > 0 { "drive" } else { "reverse" }
+    }
+  } else if is_neutral(train) {
+    result == ["neutral"]
+  } else {
+    result is ["lockup" | "lockup (input held)" | "lockup (output held)"]
+  }
+
+  verdict = judge(train)
+  ratio = verdict.ratio() else return [describe(verdict)]
+  [describe(verdict), ratio.text(), ratio.decimal()]
 }
 
 pub fn survey_line(box: Gearbox, applied: [Tie]) -> Text {
@@ -46,12 +63,22 @@ pub fn solution(box: Gearbox, gear: Gear) -> Text {
 fn speed_table(box: Gearbox, train: Train) -> Text {
   var rows: List<List<Text>> = [["part", "speed"]]
   for member, name in box.names {
-    if member != casing {
-      rows.push([name] + cells_or(speed.of(train, member), "free"))
-    }
+    if member != casing { rows.push([name] + speed_cells(train, member)) }
   }
 
   unicode.format_table(rows, [:left, :right, :right])
+}
+
+fn speed_cells(train: Train, member: Member) -> List<Text> {
+  claim if speed.is_settled(train, member) {
+    result.size == 2 and any exact: Fraction {
+      speed.turns_at(train, member, exact) and result[0] == exact.spelling()
+    }
+  } else {
+    result == ["free"]
+  }
+
+  cells_or(speed.of(train, member), "free")
 }
 
 // Planets are left out, since their teeth alone turn them and those torques cancel.
@@ -135,5 +162,11 @@ fn list_controls(controls: [Tie]) -> Text {
 
 // The cells for an exact number and its decimal, or else a word for why there's no number.
 fn cells_or(number: Fraction?, word: Str) -> List<Text> {
+  claim if number is some(exact) {
+    result.size == 2 and result[0] == exact.spelling()
+  } else {
+    result == [word]
+  }
+
   if number is some(exact) { [exact.text(), exact.decimal()] } else { [word] }
 }

@@ -4,19 +4,24 @@ import ./linear { Vector, entry }
 import ./train { Member, Train, allows }
 import ./verdict { can_turn, is_output_free, judge }
 
-// Returns none if the input can't turn, or if the member can turn without it.
-pub fn of(train: Train, member: Member) -> Fraction? {
-  claim if result is some(speed) {
-    every speeds: Vector {
-      if allows(train, speeds) {
-        entry(speeds, member) * speed.denominator.value()
-          == entry(speeds, train.input) * speed.numerator.value()
-      }
+// In every motion, the member turns at this multiple of the input's speed.
+pub spec fn turns_at(train: Train, member: Member, speed: Fraction) -> Bool {
+  every speeds: Vector {
+    if allows(train, speeds) {
+      entry(speeds, member) * speed.denominator.value()
+        == entry(speeds, train.input) * speed.numerator.value()
     }
   }
+}
 
-  claim (result is none)
-    == (not can_turn(train, train.input) or is_output_free(Train { ..train, output: member }))
+// The input can turn, and the member can't turn without it.
+pub spec fn is_settled(train: Train, member: Member) -> Bool {
+  can_turn(train, train.input) and not is_output_free(Train { ..train, output: member })
+}
+
+pub fn of(train: Train, member: Member) -> Fraction? {
+  claim if result is some(speed) { turns_at(train, member, speed) }
+  claim (result is not none) == is_settled(train, member)
 
   // Judging the member as if it were the output gives a speed the same check as a ratio.
   match judge(Train { ..train, output: member }) {
