@@ -33,8 +33,52 @@ type Draft {
   controls: List<Tie> = [],
   gears: List<Gear> = [],
 }
+  claim every _, part in @parts {
+    match part {
+      :shaft(_) => true
+      :planet(planet) => @planets.has(planet)
+      :control(control) => @controls.has(control)
+    }
+  }
+  claim have_own_names(@controls) and every control in @controls { @parts.has(control.name) }
+  claim are_meshes_valid(@meshes, @planets) and are_gears_valid(@gears, @controls)
+
+// Each mesh is on one of the planets, and no two members mesh twice.
+spec fn are_meshes_valid(meshes: [Mesh], planets: [Planet]) -> Bool {
+  every at, mesh in meshes {
+    planets.has(Planet { member: mesh.planet, carrier: mesh.carrier, gearset: mesh.gearset })
+      and mesh.member != mesh.planet
+      and mesh.member != mesh.carrier
+      and (mesh.kind != :ring or mesh.teeth > mesh.planet_teeth)
+      and every earlier in meshes[..at] {
+        (earlier.member, earlier.planet) != (mesh.member, mesh.planet)
+          and (earlier.member, earlier.planet) != (mesh.planet, mesh.member)
+      }
+  }
+}
+
+// Each gear has a name of its own, and applies only these bands and clutches.
+spec fn are_gears_valid(gears: [Gear], controls: [Tie]) -> Bool {
+  every at, gear in gears {
+    (every control in gear.applied { controls.has(control) })
+      and every earlier in 0..at { gears[earlier].name != gear.name }
+  }
+}
+
+spec fn have_own_names(controls: [Tie]) -> Bool {
+  every at, control in controls {
+    every earlier in 0..at { controls[earlier].name != control.name }
+  }
+}
 
 pub fn parse(text: Str) -> Gearbox {
+  // A diagnosis tries the faults of the box's lists, so a part that was left off one, or a mesh
+  // that was there twice, would hide a fault.
+  claim if succeeds {
+    are_meshes_valid(result.meshes, result.planets)
+      and are_gears_valid(result.gears, result.controls)
+  }
+
   var draft = Draft {}
   for index, line in text.trim_prefix("\u{feff}").lines() {
     (content, _) = line.cut('#')
@@ -76,26 +120,26 @@ fn Draft.add_line(edit self, first_word: Str, words: [Str]) {
   }
 }
 
-fn Draft.add_part(edit self, name: Str, take part: Part) {
+fn Draft.check_new_part(self, name: Str) {
   check_name(name)
   if @parts.has(name) {
     fail BadLine { message: "there's already a part named '{name}'" }
   }
-
-  @parts[name] = part
 }
 
 fn Draft.add_shaft(edit self, name: Str) -> Member {
+  @check_new_part(name)
   member = @names.size
-  @add_part(name, :shaft(member))
+  @parts[name] = :shaft(member)
   @names.push(name)
   member
 }
 
 fn Draft.add_gearset(edit self, carrier: Member, names: [Str]) {
   for name in names {
+    @check_new_part(name)
     planet = Planet { member: @names.size, carrier, gearset: names.join(" and ") }
-    @add_part(name, :planet(planet))
+    @parts[name] = :planet(planet)
     @names.push(name)
     @planets.push(planet)
   }
@@ -149,8 +193,9 @@ fn Draft.add_control(edit self, name: Str, first: Member, second: Member) {
     fail BadLine { message: "'{name}' would tie '{@names[first]}' to itself" }
   }
 
+  @check_new_part(name)
   control = Tie { name, first, second }
-  @add_part(name, :control(control))
+  @parts[name] = :control(control)
   @controls.push(control)
 }
 
