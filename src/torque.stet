@@ -46,11 +46,15 @@ spec fn from_links(links: [Link], loads: Vector, member: Int) -> Int {
   from_links(links[..at], loads, member) + leverage(link, member) * entry(loads, at)
 }
 
+spec fn belongs_to(link: Link, name: Text) -> Bool {
+  (link is :mesh(mesh) and mesh.gearset == name) or (link is :tie(tie) and tie.name == name)
+}
+
 spec fn from_part(links: [Link], loads: Vector, member: Int, name: Text) -> Int {
   link = links.last() else return 0
   at = links.size - 1
   from_part(links[..at], loads, member, name)
-    + if link.part() == name { leverage(link, member) * entry(loads, at) } else { 0 }
+    + if belongs_to(link, name) { leverage(link, member) * entry(loads, at) } else { 0 }
 }
 
 // The torque that the source puts on the member under these loads.
