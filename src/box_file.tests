@@ -38,6 +38,15 @@ test "if no gears are named, each band or clutch is one, and so is releasing the
   expect gear_names(start + "band released holds in") == "stop released"
 }
 
+test "names are case-sensitive, and a gear may share one with a part" {
+  expect gear_names(start + "shaft In\ngear in\ngear In\ngear long\ngear stop applies stop")
+    == "in In long stop"
+}
+
+test "a gearset that doesn't fit together is accepted" {
+  expect complaint(start + "sun in 90 meshes long 17\nring case 18 meshes long 17") == "accepted"
+}
+
 test "each mistake is explained, with its line" {
   (line, message) = each(
     ("input again", "the box already has an input"),

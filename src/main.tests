@@ -249,6 +249,10 @@ test "an unknown name is refused, with the names that the box has" with scenario
       == refusal(2, "there's no gear named 'fifth' (the box has {known}, released)")
     expect run_command("solve wilson --apply top,")
       == refusal(2, "there's no band or clutch named '' (the box has {known})")
+
+    write_file("bare", "input a\noutput b\n")
+    expect run_command("solve bare --apply top")
+      == refusal(2, "there's no band or clutch named 'top' (the box has none)")
   })
 }
 

@@ -32,6 +32,13 @@ BOX
 expect_exit 0 chart overdrive.box
 expect_line out '^overdrive +overdrive +drive +25/32 +0\.781$'
 
+if [ -w /dev/full ]; then
+  code=0
+  "$PROGRAM" chart overdrive.box > /dev/full 2> err || code=$?
+  test "$code" -eq 3
+  expect_line err 'output was lost'
+fi
+
 expect_exit 2 chart missing
 expect_line err 'no such file or folder'
 
