@@ -108,6 +108,8 @@ pub proof fn equals_by_value(one: Fraction, other: Fraction) {
 
   one.numerator.equals_by_value(other.numerator)
   one.denominator.equals_by_value(other.denominator)
+
+  // If the values are equal, neither denominator can be above the other.
   if one.numerator.value() * other.denominator.value()
       == other.numerator.value() * one.denominator.value() {
     has_least_denominator(one, other.numerator.value(), other.denominator.value())
@@ -122,6 +124,8 @@ pub proof fn has_least_denominator(fraction: Fraction, top: Int, bottom: Int) {
 
   numerator = fraction.numerator.value()
   denominator = fraction.denominator.value()
+
+  // Multiplying both sides of the combination by `bottom` shows that the denominator divides it.
   prove every times: Multiples {
     if 1 == times.first * numerator + times.second * denominator { denominator <= bottom }
   } by {

@@ -79,9 +79,7 @@ pub fn Solutions.where_zero(take self, sum: Sum) -> Solutions {
   pivot_error = evaluate(sum, pivot)
   spec others = basis
   for done, edit vector in basis {
-    invariant basis.size == others.size
     invariant every i in 0..done { is_corrected(basis[i], others[i], pivot, sum) }
-    invariant every i in done..basis.size { basis[i] == others[i] }
 
     cancel_error(edit vector, sum, pivot, pivot_error)
   }
@@ -103,14 +101,9 @@ fn cancel_error(edit vector: Vector, sum: Sum, pivot: Vector, pivot_error: Integ
   claim is_corrected(vector, old vector, pivot, sum)
 
   error = evaluate(sum, vector)
-  if error.is_zero() {
-    proof corrects(vector, vector, pivot, sum, pivot_error.value())
-    return
-  }
+  if error.is_zero() { return }
 
   for i, edit number in vector {
-    invariant vector.size == pivot.size
-      and every j in i..vector.size { vector[j] == (old vector)[j] }
     invariant every j in 0..i {
       vector[j].value()
         == (old vector)[j].value() * pivot_error.value() - pivot[j].value() * error.value()
@@ -201,8 +194,6 @@ fn remove_common_factor(edit vector: Vector) -> Integer {
 
   factor = common.to_integer()
   for i, edit number in vector {
-    invariant vector.size == old vector.size
-      and every j in i..vector.size { vector[j] == (old vector)[j] }
     invariant every j in 0..i {
       vector[j].value() * factor.value() == (old vector)[j].value()
     }

@@ -185,8 +185,6 @@ pub fn all(train: Train) -> List<Torque> {
       (torques[i].member, torques[i].source) == sums.entry_list()[i].key
     }
 
-    invariant every torque in torques { is_right(train, torque) }
-
     (member, source) = item.key
     torques.push(settle(train, steady, member, source, item.value))
   }

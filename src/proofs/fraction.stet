@@ -36,8 +36,5 @@ proof fn factor_cancels(factor: Int, first: Int, second: Int) {
     if factor == times.first * (first * factor) + times.second * (second * factor) {
       is_combination(1, first, second)
     }
-  } by {
-    prove factor * (times.first * first + times.second * second - 1) == 0
-    combine(times, first, second)
   }
 }

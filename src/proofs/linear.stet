@@ -231,6 +231,5 @@ proof fn loses_no_solution(before: [Vector], at: Int, after: [Vector], sum: Sum,
     }
 
     prove solves(before, earlier)
-    prove apply(earlier, vector) == 0
   }
 }

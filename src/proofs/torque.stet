@@ -147,7 +147,6 @@ proof fn links_do_no_work(links: [Link], loads: Vector, speeds: Vector) {
   if links.last() is some(link) {
     links_do_no_work(links[..links.size - 1], loads, speeds)
     unit_power_by_member(link, speeds, speeds.size)
-    prove unit_power(link, speeds, speeds.size) == 0
   }
 }
 
