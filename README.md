@@ -86,16 +86,28 @@ The faults that are tried are a band or a clutch that never holds or never relea
 
 ## What's proved, and what's tested
 
-Checked on every call, by a check that's proved right. If the solver ever got one of these wrong, the program would stop with an error:
+The proofs are about the answers that the program gives. That it always gives one, and never stops at one of its own checks, is only tested.
+
+Checked on every call, by a check that's proved right. If one of these were ever wrong, the program would stop with an error:
 - A ratio holds in every motion that satisfies all the meshes and the applied bands and clutches. So does each speed, and a part that's free gets none.
 - A selection gets no ratio exactly when the input or the output can't turn, or the output is free. Drive, reverse, neutral and lockup are told apart rightly.
+- A selection whose torques are given can carry a load.
+- Dividing by a common factor leaves no remainder.
 
 Proved, on top of those checks:
-- A fault is listed exactly when it's one of the kinds above and predicts every symptom that was reported.
-- With a listed fault, the output really is free in each gear that slips, the box is locked in each gear that binds, and each gear that works has the sound box's result, or still locks up if it always stalled the engine.
+- The solver finds all the solutions of its equations, and no others.
+- Fractions are in lowest terms, and two are equal exactly when their values are.
+- A torque that has a number is that multiple of the engine's, however the parts divide the load. A torque is `shared` only if it really can differ, and the solver leaves none out.
+- The torques on every shaft and planet add up to 0. Where some are `shared`, there are values for them that make all the sums 0 at once.
+- The load's torque always has a number, and the load takes just the power that the engine gives.
+- No single fault, of any kind above, turns one ratio into another.
+- A fault is listed exactly when it's one of the kinds above, and a box that had it would work, slip, bind or creep in each gear as was reported. A true report of one fault's symptoms is never refused as contradictory or normal.
+- In a box that has been read, no mesh is there twice, and no two gears share a name. The planet that each mesh line ends with, and each band or clutch that a gear applies, is among the parts whose faults are tried.
+- The result and ratio cells of a chart spell out the right result and the exact ratio, with no number for neutral or lockup. A speed's cell spells out the exact speed, or says `free`.
 
 Only tested:
-- The torques: that they're right, that they balance on every shaft with no power made or lost, and which are `shared`. Torques, speeds and ratios are compared with a separate model on generated gear trains.
-- That the solver always passes its checks.
-- That fractions are in lowest terms, which a diagnosis relies on to see that a ratio hasn't changed.
-- Reading the file and the command line, listing the combinations for a survey, and printing.
+- That the box that's read is the one that the file describes, and reading the command line.
+- The rest of what's printed: the decimals, the headings, the lines of a survey, the tables of torques and of faults, and which name goes beside which cell.
+- Listing the combinations for a survey.
+
+To test those, made-up boxes of one or two gearsets are written out as files, and the lines that all four commands print are compared with a separate model's. For a diagnosis, each of the box's faults is planted in the model. Mistakes in a file or a command line, the padding of columns, and larger boxes are tried on fixed examples.
