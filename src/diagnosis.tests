@@ -89,3 +89,11 @@ test "a gear that always stalls the engine doesn't hide the real fault" {
   expect found.has(:stuck(box.control("rear-band")))
   expect predict(box, :slipping(box.control("kickdown-band")), box.gear("stall")) == :slips
 }
+
+// Without the clutch, this gear no longer stalls the engine. Without the band, the car rolls.
+test "a gear that should hold both shafts slips if it lets one go" {
+  box = box_file.parse(simpson + "gear lock applies direct-clutch kickdown-band rear-band")
+  real = Fault.slipping(box.control(each("direct-clutch", "rear-band")))
+  expect not suspects(box, observe(box, [("lock", :works)])).has(real)
+  expect suspects(box, observe(box, [("reverse", :slips), ("lock", :slips)])).has(real)
+}
