@@ -4,7 +4,7 @@
 - **What is "lockup"?** Some manuals use the word for direct drive. The spec says that a selection that locks the box has no ratio, so here it means that the input or the output can't turn. Direct drive is a drive with the ratio 1.
 - **Which faults count as single faults?** The spec lists none. Here they are a band or a clutch that never holds or never releases, a stripped mesh, and a planet that is broken or seized on its pin.
 - **Are freewheels needed?** The spec names only bands and clutches, so there are none. A freewheel is entered as a band that is applied in the gears where it holds.
-- **When does a gear that always stalls the engine "work"?** It can't be reported as binding, so here it works as long as it still locks up, whichever shafts are held. That may list a fault that a very close look would rule out, but it never drops the real one.
+- **Can a gear that always stalls the engine "bind"?** Here it can't, so one that should leave the wheels free still "works" if a fault locks them too. That may list a fault that pushing the car in that gear would rule out. The alternative is to call that binding, but then a driver who said "binds" of the usual stall would lose the real fault from the list.
 
 ## Rules that must always hold
 1. Every ratio is an exact fraction that satisfies all the meshes together.

@@ -80,7 +80,7 @@ $ epicyclic diagnose examples/simpson.box --slips reverse --works second
   planet rear is broken                      slips  works   works  slips    works
 ```
 
-The table shows how every gear would behave with each fault, so here you'd try first or third next. A gear *works* if it does just what it does in a sound box. Otherwise it *slips* if the output is free, *binds* if the box locks up, and *creeps* if it drives where it shouldn't. A gear that stalls the engine even in a sound box works as long as it still locks up.
+The table shows how every gear would behave with each fault, so here you'd try first or third next. A gear *works* if it does just what it does in a sound box. Otherwise it *creeps* if it drives where it shouldn't, *slips* if it wrongly frees the engine or the output, and *binds* if it holds one of them that should turn. A gear that stalls the engine even in a sound box never counts as binding, so it works as long as it holds all that it should.
 
 The faults that are tried are a band or a clutch that never holds or never releases, a stripped mesh, and a planet that's broken or seized on its pin. To suspect a bush between two shafts as well, enter it as a clutch that no gear applies.
 
@@ -102,6 +102,7 @@ Proved, on top of those checks:
 - The load's torque always has a number, and the load takes just the power that the engine gives.
 - No single fault, of any kind above, turns one ratio into another.
 - A fault is listed exactly when it's one of the kinds above, and a box that had it would work, slip, bind or creep in each gear as was reported. A true report of one fault's symptoms is never refused as contradictory or normal.
+- A gear is never said to work with a fault that makes it stall the engine, or let go of the input or the output where it should hold them.
 - In a box that has been read, no mesh is there twice, and no two gears share a name. The planet that each mesh line ends with, and each band or clutch that a gear applies, is among the parts whose faults are tried.
 - The result and ratio cells of a chart spell out the right result and the exact ratio, with no number for neutral or lockup. A speed's cell spells out the exact speed, or says `free`.
 

@@ -11,12 +11,18 @@ pub type Symptom = works | slips | binds | creeps
 
 pub data Observation { gear: Gear, symptom: Symptom }
 
-// A gear that stalls the engine even in a sound box can't be reported as binding, so there all
-// lockups count as the same.
-pub spec fn is_held_alike(sound: Train, faulty: Train) -> Bool {
-  not can_turn(sound, sound.input)
-    or (can_turn(faulty, faulty.input)
-      and can_turn(faulty, faulty.output) == can_turn(sound, sound.output))
+// The input or the output should be held, but can turn.
+pub spec fn lets_go(sound: Train, faulty: Train) -> Bool {
+  (can_turn(faulty, faulty.input) and not can_turn(sound, sound.input))
+    or (can_turn(faulty, faulty.output) and not can_turn(sound, sound.output))
+}
+
+// The input or the output should be able to turn, but is held. A gear that stalls the engine even
+// in a sound box can't be reported as binding, so it never counts.
+pub spec fn jams(sound: Train, faulty: Train) -> Bool {
+  can_turn(sound, sound.input)
+    and (not can_turn(faulty, faulty.input)
+      or (can_turn(sound, sound.output) and not can_turn(faulty, faulty.output)))
 }
 
 pub spec fn has_same_ratio(sound: Train, faulty: Train) -> Bool {
@@ -27,10 +33,11 @@ pub spec fn has_same_ratio(sound: Train, faulty: Train) -> Bool {
 pub spec fn is_felt(symptom: Symptom, sound: Train, faulty: Train) -> Bool {
   match symptom {
     :works => (is_neutral(faulty) and is_neutral(sound))
-      or (is_locked(faulty) and is_held_alike(sound, faulty))
+      or (is_locked(faulty) and not lets_go(sound, faulty) and not jams(sound, faulty))
       or (drives(faulty) and drives(sound) and has_same_ratio(sound, faulty))
-    :slips => is_neutral(faulty) and not is_neutral(sound)
-    :binds => is_locked(faulty) and not is_held_alike(sound, faulty)
+    :slips => (is_neutral(faulty) and not is_neutral(sound))
+      or (is_locked(faulty) and lets_go(sound, faulty))
+    :binds => jams(sound, faulty) and not lets_go(sound, faulty)
     :creeps => drives(faulty) and not drives(sound)
   }
 }
@@ -50,11 +57,8 @@ pub fn predict(box: Gearbox, fault: Fault, gear: Gear) -> Symptom {
   }
 
   claim (result is :works)
-    == if can_turn(sound_train, box.input) {
-      judge(faulty_train) == judge(sound_train)
-    } else {
-      is_locked(faulty_train)
-    }
+    == (judge(faulty_train) == judge(sound_train)
+      or (judge(sound_train) is :lockup(:input) and judge(faulty_train) is :lockup(:both)))
 
   // A gear is never said to work if it lets go of a shaft that it should hold, or newly stalls the
   // engine. This doesn't rely on `is_felt` being right.
@@ -73,14 +77,15 @@ pub fn predict(box: Gearbox, fault: Fault, gear: Gear) -> Symptom {
     keeps_ratio(fault, sound_train, faulty_train, before, after)
   }
 
-  symptom = symptom_of_change(faulty)
-  if faulty == sound or is_normal(symptom, sound) { :works } else { symptom }
+  if faulty == sound { :works } else { symptom_of_change(sound, faulty) }
 }
 
-table symptom_of_change(faulty: Verdict) -> Symptom {
-  :neutral                       => :slips
-  :lockup(_)                     => :binds
-  :drive(_) or :reverse_drive(_) => :creeps
+table symptom_of_change(sound: Verdict, faulty: Verdict) -> Symptom {
+  _               | :neutral                            => :slips
+  :lockup(_)      | :lockup(:input) or :lockup(:output) => :slips
+  :lockup(:input) | :lockup(:both)                      => :works
+  _               | :lockup(_)                          => :binds
+  _               | :drive(_) or :reverse_drive(_)      => :creeps
 }
 
 spec fn has_one_gear_per_name(observations: [Observation]) -> Bool {
@@ -108,7 +113,13 @@ pub fn objection(box: Gearbox, observations: [Observation]) -> Text? {
     }
 
     if is_normal(seen.symptom, judge(box.train(seen.gear.applied))) {
-      return "'{name}' does that in a sound box too, so report it with --works"
+      advice = if seen.symptom is :binds {
+        "--works, or with --slips if a shaft that it should hold can turn"
+      } else {
+        "--works"
+      }
+
+      return "'{name}' does that in a sound box too, so report it with {advice}"
     }
   }
 

@@ -24,7 +24,7 @@ data Solve {
 
 data Symptoms {
   works: List<Text>,   // gears that behave as they should
-  slips: List<Text>,   // gears in which the engine races and the output is free
+  slips: List<Text>,   // gears that wrongly free the engine or the output
   binds: List<Text>,   // gears in which the box locks up
   creeps: List<Text>,  // gears that drive but shouldn't, such as neutral
 }

@@ -242,6 +242,15 @@ test "symptoms that can't be meant are refused" with scenarios {
   })
 }
 
+test "a driver is told both ways to report a gear that always locks up" with scenarios {
+  with_examples(() => {
+    write_file("box", model_t + "gear lock applies high-clutch brake-band")
+    advice = "--works, or with --slips if a shaft that it should hold can turn"
+    expect run_command("diagnose box --binds lock")
+      == refusal(2, "'lock' does that in a sound box too, so report it with {advice}")
+  })
+}
+
 test "an unknown name is refused, with the names that the box has" with scenarios {
   with_examples(() => {
     known = "first, second, third, top, reverse"

@@ -171,7 +171,8 @@ fn symptom(sound: Outcome, faulty: Outcome) -> Text {
     (_, :neutral) => "slips"
     (:ratio(_), :ratio(_)) => panic("no single fault turns one ratio into another")
     (_, :ratio(_)) => "creeps"
-    (:input_held | :both_held, _) => "works"
+    (:both_held, _) => "slips"
+    (:input_held, :both_held) => "works"
     else => "binds"
   }
 }
