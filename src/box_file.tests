@@ -88,3 +88,11 @@ test "a damaged file is refused or solved, and never crashes" (position: u16, ne
   box = parse(damaged.utf8_lossy()) catch _ { return }
   for gear in box.gears { _ = verdict.judge(box.train(gear.applied)) }
 }
+
+test "a comment doesn't hide the line after a lone carriage return" {
+  expect parse(model_t.replace("33\n", "33 # recut\r")) == parse(model_t)
+}
+
+test "a gear that's pasted with no-break spaces still applies its band" {
+  expect parse(model_t.replace("low applies ", "low\u{a0}applies\u{a0}")) == parse(model_t)
+}
