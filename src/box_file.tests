@@ -1,3 +1,5 @@
+import random
+import ./plain_box { PlainBox }
 import ./verdict
 
 const model_t: Str = embed "../examples/model-t.box"
@@ -95,4 +97,33 @@ test "a comment doesn't hide the line after a lone carriage return" {
 
 test "a gear that's pasted with no-break spaces still applies its band" {
   expect parse(model_t.replace("low applies ", "low\u{a0}applies\u{a0}")) == parse(model_t)
+}
+
+// All of Unicode's white space.
+const line_endings: List<Text> = [
+  "\n",
+  "\r\n",
+  "\r",
+  "\u{b}",
+  "\u{c}",
+  "\u{85}",
+  "\u{2028}",
+  "\u{2029}",
+]
+
+const spaces = " \t\u{a0}\u{1680}\u{2000}\u{2001}\u{2002}\u{2003}\u{2004}\u{2005}\u{2006}\u{2007}"
+  + "\u{2008}\u{2009}\u{200a}\u{202f}\u{205f}\u{3000}"
+
+test "a box reads the same with any spaces, line endings and comments" (seed: u64) {
+  tidy = PlainBox.from_seed(seed).text
+  var rng = random.new(seed), untidy = ""
+  for line in tidy.lines() {
+    space = spaces.char_list()[rng.below(spaces.char_count())]
+    untidy.add(line.replace(" ", "{space}"))
+    if rng.chance(0.5) { untidy.add("{space}#{space}{line}") }
+    untidy.add(line_endings[rng.below(line_endings.size)])
+  }
+
+  expect parse(untidy) == parse(tidy)
+  expect complaint(untidy + "oops") == complaint(tidy + "oops")
 }
