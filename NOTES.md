@@ -19,6 +19,7 @@
 ## Other rules
 - A selection that holds only the output, as a transmission brake does, is a lockup, and its speeds are still given. One that holds the input is a lockup even if the output is free.
 - Decimals have three places, and halves are rounded away from zero. The fraction beside each is exact.
+- A box's file is UTF-8. Any of Unicode's spaces separates words, and any of its line breaks ends a line and its comment.
 - Names are case-sensitive. They can't begin with a dash, or hold a comma or a control character. Shafts, planets, bands and clutches can't share a name, but a gear may share one with any of them.
 - A ring needs more teeth than its planet. Nothing else about the fit of the gears is checked, since real boxes often break the rule that a ring has the teeth of the sun and two planets.
 - A mesh can't be entered twice, a planet can't mesh with itself or its own carrier, and a clutch can't join a shaft to itself.

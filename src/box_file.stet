@@ -1,4 +1,5 @@
 // Reads the text that describes a gearbox. README.md gives the format.
+import unicode
 import ./gearbox { Gear, Gearbox, Planet }
 import ./train { GearKind, Member, Mesh, Teeth, Tie, casing }
 
@@ -80,9 +81,9 @@ pub fn parse(text: Str) -> Gearbox {
   }
 
   var draft = Draft {}
-  for index, line in text.trim_prefix("\u{feff}").lines() {
+  for index, line in split_lines(text.trim_prefix("\u{feff}")) {
     (content, _) = line.cut('#')
-    words = content.words().list()
+    words = unicode.words(content)
     if words.is_empty() { continue }
     draft.add_line(words[0], words[1..]) catch e {
       fail Mistake { line_number: index + 1, message: e.message }
@@ -91,6 +92,13 @@ pub fn parse(text: Str) -> Gearbox {
 
   draft.finish()
 }
+
+// A line ends wherever an editor may show it ending, or a comment could hide the next one.
+fn split_lines(text: Str) -> List<Str> {
+  text.lines().flat_map(line => unicode.split_where(line, is_line_break))
+}
+
+fn is_line_break(char: Char) -> Bool { char is '\n'..='\r' | '\u{85}' | '\u{2028}' | '\u{2029}' }
 
 fn Draft.add_line(edit self, first_word: Str, words: [Str]) {
   keyword = Keyword.from_name(first_word) else {
