@@ -7,7 +7,7 @@ import ./gearbox { Gear, Gearbox }
 import ./speed
 import ./torque { Torque }
 import ./train { Member, Tie, Train, casing }
-import ./verdict { Verdict, drives, has_ratio, is_neutral, judge }
+import ./verdict { Verdict, can_turn, drives, has_ratio, is_neutral, judge }
 
 // A line for each gear, with its ratio if it has one.
 pub fn chart(box: Gearbox) -> Text {
@@ -29,8 +29,12 @@ fn result_cells(train: Train) -> List<Text> {
     }
   } else if is_neutral(train) {
     result == ["neutral"]
+  } else if can_turn(train, train.input) {
+    result == ["lockup (output held)"]
+  } else if can_turn(train, train.output) {
+    result == ["lockup (input held)"]
   } else {
-    result is ["lockup" | "lockup (input held)" | "lockup (output held)"]
+    result == ["lockup"]
   }
 
   verdict = judge(train)
@@ -39,14 +43,14 @@ fn result_cells(train: Train) -> List<Text> {
 }
 
 pub fn survey_line(box: Gearbox, applied: [Tie]) -> Text {
-  "{list_controls(applied)}: {summarize(judge(box.train(applied)))}\n"
+  "{list_controls(applied)}: {summarize(box.train(applied))}\n"
 }
 
 // The full working for one selection.
 pub fn solution(box: Gearbox, gear: Gear) -> Text {
   train = box.train(gear.applied)
   verdict = judge(train)
-  heading = "{gear.name}: {summarize(verdict)}, with {list_controls(gear.applied)} applied\n"
+  heading = "{gear.name}: {summarize(train)}, with {list_controls(gear.applied)} applied\n"
   if verdict is :lockup(:input) | :lockup(:both) {
     return heading + indent("The input can't turn, so there are no speeds or torques.")
   }
@@ -142,9 +146,25 @@ fn describe_fault(box: Gearbox, fault: Fault) -> Text {
   }
 }
 
-fn summarize(verdict: Verdict) -> Text {
-  ratio = verdict.ratio() else return describe(verdict)
-  "{describe(verdict)}, ratio {ratio} ({ratio.decimal()})"
+fn summarize(train: Train) -> Text {
+  // As in a chart, only a train that drives shows a number, which is its exact ratio.
+  claim if drives(train) {
+    any ratio: Fraction {
+      direction = if ratio.numerator.value() > 0 { "drive" } else { "reverse" }
+      has_ratio(train, ratio)
+        and result.bytes.starts_with(
+          direction.bytes + ", ratio ".bytes + ratio.spelling() + " (".bytes
+        )
+    }
+  } else if is_neutral(train) {
+    result == "neutral"
+  } else {
+    result is "lockup" | "lockup (input held)" | "lockup (output held)"
+  }
+
+  cells = result_cells(train)
+  [kind, ratio, decimal] = cells else return cells[0]
+  "{kind}, ratio {ratio} ({decimal})"
 }
 
 table describe(verdict: Verdict) -> Str {
