@@ -101,7 +101,7 @@ Proved, on top of those checks:
 - The torques on every shaft and planet add up to 0. Where some are `shared`, there are values for them that make all the sums 0 at once.
 - The load's torque always has a number, and the load takes just the power that the engine gives.
 - No single fault, of any kind above, turns one ratio into another.
-- A fault is listed exactly when it's one of the kinds above, and a box that had it would work, slip, bind or creep in each gear as was reported. A true report of one fault's symptoms is never refused as contradictory or normal.
+- A fault is listed exactly when it's one of the kinds above, and a box that had it would work, slip, bind or creep in each gear as was reported. A true report of one fault's symptoms is never refused as contradictory or normal. One that gives a gear two symptoms, or complains of what a sound box does, always is.
 - A gear is never said to work with a fault that makes it stall the engine, or let go of the input or the output where it should hold them.
 - In a box that has been read, no mesh is there twice, and no two gears share a name. The planet that each mesh line ends with, and each band or clutch that a gear applies, is among the parts whose faults are tried.
 - The result and ratio cells of a chart spell out the right result and the exact ratio, with no number for neutral or lockup. So does the summary in a survey's line or a solution's heading, apart from which shaft is held. A speed's cell spells out the exact speed, or says `free`.

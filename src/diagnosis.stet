@@ -94,6 +94,16 @@ spec fn has_one_gear_per_name(observations: [Observation]) -> Bool {
   }
 }
 
+// Whether the symptom complains of what the gear does in a sound box.
+spec fn is_false_alarm(symptom: Symptom, sound: Train) -> Bool {
+  match symptom {
+    :works => false
+    :slips => is_neutral(sound)
+    :binds => not can_turn(sound, sound.input)
+    :creeps => drives(sound)
+  }
+}
+
 // Returns why a driver can't have meant these observations, if there's a reason. Otherwise such a
 // slip of the pen would be blamed on several faults at once.
 pub fn objection(box: Gearbox, observations: [Observation]) -> Text? {
@@ -103,6 +113,13 @@ pub fn objection(box: Gearbox, observations: [Observation]) -> Text? {
         and has_one_gear_per_name(observations)
         and every seen in observations { predict(box, real, seen.gear) == seen.symptom } {
       result is none
+    }
+  }
+
+  // A report is accepted exactly when it gives each gear one symptom, and none is a false alarm.
+  claim (result is none) == every seen in observations {
+    not is_false_alarm(seen.symptom, box.train(seen.gear.applied)) and every other in observations {
+      other.gear.name != seen.gear.name or other.symptom == seen.symptom
     }
   }
 

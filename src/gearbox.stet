@@ -44,12 +44,16 @@ pub UnknownName is Shown {
 
 pub fn Gearbox.gear(self, name: Str) -> Gear {
   claim if succeeds { result.name == name and @gears.has(result) }
+  claim succeeds == any gear in @gears { gear.name == name }
 
   @gears.first_where(gear => gear.name == name)
     else fail UnknownName { kind: "gear", name, known: @gears.map(gear => gear.name) }
 }
 
 pub fn Gearbox.control(self, name: Str) -> Tie {
+  claim if succeeds { result.name == name and @controls.has(result) }
+  claim succeeds == any control in @controls { control.name == name }
+
   @controls.first_where(control => control.name == name) else {
     known = @controls.map(control => control.name)
     fail UnknownName { kind: "band or clutch", name, known }
