@@ -103,7 +103,7 @@ Proved, on top of those checks:
 - No single fault, of any kind above, turns one ratio into another.
 - A fault is listed exactly when it's one of the kinds above, and a box that had it would work, slip, bind or creep in each gear as was reported. A true report of one fault's symptoms is never refused as contradictory or normal. One that gives a gear two symptoms, or complains of what a sound box does, always is.
 - A gear is never said to work with a fault that makes it stall the engine, or let go of the input or the output where it should hold them.
-- In a box that has been read, no mesh is there twice, and no two gears share a name. The planet that each mesh line ends with, and each band or clutch that a gear applies, is among the parts whose faults are tried.
+- In a box that has been read, every shaft or planet that a part refers to exists, no mesh is there twice, and no two gears share a name. The planet that each mesh line ends with, and each band or clutch that a gear applies, is among the parts whose faults are tried.
 - The result and ratio cells of a chart spell out the right result and the exact ratio, with no number for neutral or lockup. So does the summary in a survey's line or a solution's heading, apart from which shaft is held. A speed's cell spells out the exact speed, or says `free`.
 
 Only tested:

@@ -36,13 +36,23 @@ type Draft {
 }
   claim every _, part in @parts {
     match part {
-      :shaft(_) => true
+      :shaft(member) => member < @names.size
       :planet(planet) => @planets.has(planet)
       :control(control) => @controls.has(control)
     }
   }
   claim have_own_names(@controls) and every control in @controls { @parts.has(control.name) }
   claim are_meshes_valid(@meshes, @planets) and are_gears_valid(@gears, @controls)
+  claim (@input else casing) < @names.size and (@output else casing) < @names.size
+  claim are_members_below(@names.size, @planets, @meshes, @controls)
+
+spec fn are_members_below(count: Size, planets: [Planet], meshes: [Mesh], controls: [Tie]) -> Bool {
+  (every planet in planets { planet.member < count and planet.carrier < count })
+    and (every mesh in meshes {
+      mesh.member < count and mesh.planet < count and mesh.carrier < count
+    })
+    and every control in controls { control.first < count and control.second < count }
+}
 
 // Each mesh is on one of the planets, and no two members mesh twice.
 spec fn are_meshes_valid(meshes: [Mesh], planets: [Planet]) -> Bool {
@@ -78,6 +88,13 @@ pub fn parse(text: Str) -> Gearbox {
   claim if succeeds {
     are_meshes_valid(result.meshes, result.planets)
       and are_gears_valid(result.gears, result.controls)
+  }
+
+  // The solver would stop at a member that doesn't exist, and its claims would then say nothing.
+  claim if succeeds {
+    result.input < result.names.size
+      and result.output < result.names.size
+      and are_members_below(result.names.size, result.planets, result.meshes, result.controls)
   }
 
   var draft = Draft {}
@@ -144,6 +161,8 @@ fn Draft.add_shaft(edit self, name: Str) -> Member {
 }
 
 fn Draft.add_gearset(edit self, carrier: Member, names: [Str]) {
+  proved require carrier < @names.size
+
   for name in names {
     @check_new_part(name)
     planet = Planet { member: @names.size, carrier, gearset: names.join(" and ") }
@@ -197,6 +216,8 @@ fn Draft.objection_to(self, mesh: Mesh) -> Text? {
 }
 
 fn Draft.add_control(edit self, name: Str, first: Member, second: Member) {
+  proved require first < @names.size and second < @names.size
+
   if first == second {
     fail BadLine { message: "'{name}' would tie '{@names[first]}' to itself" }
   }
