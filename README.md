@@ -9,9 +9,9 @@ Build it with `stet build`, and copy `tmp/main` to your PATH as `epicyclic`.
 | `epicyclic chart BOX` | Each gear as drive, reverse, neutral or lockup, with its ratio |
 | `epicyclic solve BOX [GEAR...]` | Every speed and torque, in those gears or in all. `--apply NAME,...` tries any bands and clutches together |
 | `epicyclic survey BOX` | The result of every combination of bands and clutches |
-| `epicyclic diagnose BOX` | The single faults that explain the gears that you list after `--works`, `--slips`, `--binds` and `--creeps` |
+| `epicyclic diagnose BOX` | The single faults that explain the gears that you list after `--works`, `--slips`, `--binds` and `--creeps`, with commas between them |
 
-It exits with 0 for any answer, 1 for a mistake in the box's file, 2 for a wrong command line or a file that can't be read, and 3 if its output was lost.
+It exits with 0 for any answer, 1 for a mistake in the box's file, 2 for a wrong command line or a file that can't be read, and 3 if its answer couldn't be written. A pipe that closes early, as with `| head`, ends it quietly with 141.
 
 ## Describing a box
 
@@ -29,7 +29,7 @@ examples/ has a Ford Model T and boxes in the Simpson, Ravigneaux and Wilson lay
 | `clutch NAME joins SHAFT SHAFT` | When it's applied, the shafts turn together |
 | `gear NAME applies NAME...` | A gear that the driver can select. `gear NAME` alone applies nothing. With no gear lines, each band or clutch is a gear, and so is `released` |
 
-Enter a freewheel as a band, and apply it in the gears where it holds.
+Enter a freewheel as a band, and apply it in the gears where it holds. That's right for a sound box, but a diagnosis doesn't know that a freewheel can take hold by itself. So a gear that it says slips may really drop to a lower ratio. Report such a gear with `--slips`.
 
 ## Solving it
 
@@ -82,7 +82,7 @@ $ epicyclic diagnose examples/simpson.box --slips reverse --works second
 
 The table shows how every gear would behave with each fault, so here you'd try first or third next. A gear *works* if it does just what it does in a sound box. Otherwise it *creeps* if it drives where it shouldn't, *slips* if it wrongly frees the engine or the output, and *binds* if it holds one of them that should turn. A gear that stalls the engine even in a sound box never counts as binding, so it works as long as it holds all that it should.
 
-The faults that are tried are a band or a clutch that never holds or never releases, a stripped mesh, and a planet that's broken or seized on its pin. To suspect a bush between two shafts as well, enter it as a clutch that no gear applies.
+The faults that are tried are a band or a clutch that never holds or never releases, a stripped mesh, and a planet that's broken or seized on its pin. A stripped mesh or a broken planet stands for all the identical planets. To suspect a bush between two shafts as well, enter it as a clutch that no gear line applies, and read its "never releases" as seized. Its "never holds" is no fault.
 
 ## What's proved, and what's tested
 
@@ -100,7 +100,7 @@ Proved, on top of those checks:
 - A torque that has a number is that multiple of the engine's, however the parts divide the load. A torque is `shared` only if it really can differ, and the solver leaves none out.
 - The torques on every shaft and planet add up to 0. Where some are `shared`, there are values for them that make all the sums 0 at once.
 - The load's torque always has a number, and the load takes just the power that the engine gives.
-- No single fault, of any kind above, turns one ratio into another.
+- No single fault, of any kind above, turns one ratio into another. That leaves out a freewheel that takes hold.
 - A fault is listed exactly when it's one of the kinds above, and a box that had it would work, slip, bind or creep in each gear as was reported. A true report of one fault's symptoms is never refused as contradictory or normal. One that gives a gear two symptoms, or complains of what a sound box does, always is.
 - A gear is never said to work with a fault that makes it stall the engine, or let go of the input or the output where it should hold them.
 - In a box that has been read, every shaft or planet that a part refers to exists, no mesh is there twice, and no two gears share a name. The planet that each mesh line ends with, and each band or clutch that a gear applies, is among the parts whose faults are tried.
