@@ -1,10 +1,7 @@
 # Notes
 
 ## Open questions about the spec
-- **What is "lockup"?** Some manuals use the word for direct drive. The spec says that a selection that locks the box has no ratio, so here it means that the input or the output can't turn. Direct drive is a drive with the ratio 1.
-- **Which faults count as single faults?** The spec lists none. Here they are a band or a clutch that never holds or never releases, a stripped mesh, and a planet that is broken or seized on its pin. A sheared shaft isn't one, and nor is a wheel that loses two meshes at once. So if a Simpson box's common sun strips and every gear slips, the answer is that no single fault explains it.
-- **Are freewheels needed?** The spec names only bands and clutches, so there are none. A freewheel is entered as a band that is applied in the gears where it holds. A Simpson box whose kickdown band fails is then said to slip in second, where a real one drops to first's ratio. The alternative is a part that holds one way, and a symptom for a wrong ratio.
-- **Can a gear that always stalls the engine "bind"?** Here it can't, so one that should leave the wheels free still "works" if a fault locks them too. That may list a fault that pushing the car in that gear would rule out. The alternative is to call that binding, but then a driver who said "binds" of the usual stall would lose the real fault from the list.
+None.
 
 ## Rules that must always hold
 1. Every ratio is an exact fraction that satisfies all the meshes together.
@@ -17,6 +14,10 @@
 8. A true report of what one fault does is never refused.
 
 ## Other rules
+- Lockup means that the input or the output can't turn. Direct drive is a drive with the ratio 1.
+- A gear that always stalls the engine can't bind, and works as long as it holds all that it should.
+- The single faults are a band or a clutch that never holds or never releases, a stripped mesh, a planet that's broken or seized on its pin, a stripped wheel, a snapped input or output, and a sheared drum.
+- For now a freewheel is entered as a band, with README.md's warning.
 - A selection that holds only the output, as a transmission brake does, is a lockup, and its speeds are still given. One that holds the input is a lockup even if the output is free.
 - Decimals have three places, and halves are rounded away from zero. The fraction beside each is exact.
 - A box's file is UTF-8. Any of Unicode's spaces separates words, and any of its line breaks ends a line and its comment.
