@@ -150,6 +150,14 @@ test "with no gear named, all of them are solved" with scenarios {
   })
 }
 
+const use_commas = "put commas between the names for --apply, or solve gears in a separate run"
+
+test "a space for a comma in --apply is refused" with scenarios {
+  with_examples(() => {
+    expect run_command("solve wilson --apply first second") == refusal(2, use_commas)
+  })
+}
+
 test "a survey tries every combination" with scenarios {
   expect_output(
     "survey simpson",
