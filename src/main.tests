@@ -333,6 +333,24 @@ test "a made-up box is solved with any bands and clutches, even if one is named 
   expect_lines(box, "solve box --apply {names}", plain_report.solution(box, gear))
 }
 
+test "--apply solves just the one selection that was named, or refuses" (seed: u64, picks: [u8; 3])
+    with scenarios {
+  box = PlainBox.from_seed(seed)
+  named = picks.map(pick => box.controls[Int(pick) % box.controls.size])
+  lead = each("", "{box.gears[0].name} ")
+  gaps = [each(",", " --apply ", " "), each(",", " --apply ", " ")]
+  names = "{named[0].part}{gaps[0]}{named[1].part}{gaps[1]}{named[2].part}"
+  arguments = "solve box {lead}--apply {names}"
+  if lead.is_empty() and not gaps.has(" ") {
+    gear = PlainGear { name: "selection", applied: Set.of(named).keys() }
+    expect_lines(box, arguments, plain_report.solution(box, gear))
+  } else {
+    scenarios.run(main, autostart: false, files: [("box", box.text)], () => {
+      expect run_command(arguments) == refusal(2, use_commas)
+    })
+  }
+}
+
 test "a fault in a made-up box gets the model's diagnosis" (seed: u64, picks: [u8; 3])
     with scenarios {
   box = PlainBox.from_seed(seed)
