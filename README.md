@@ -7,7 +7,8 @@ Build it with `stet build`, and copy `tmp/main` to your PATH as `epicyclic`.
 | Command | What it gives |
 |-|-|
 | `epicyclic chart BOX` | Each gear as drive, reverse, neutral or lockup, with its ratio |
-| `epicyclic solve BOX [GEAR...]` | Every speed and torque, in those gears or in all. `--apply NAME,...` tries any bands and clutches together |
+| `epicyclic solve BOX [GEAR...]` | Every speed and torque, in those gears or in all |
+| `epicyclic solve BOX --apply NAME,...` | The same, with any bands and clutches applied together. Put commas between them or repeat `--apply`, and name no gear |
 | `epicyclic survey BOX` | The result of every combination of bands and clutches |
 | `epicyclic diagnose BOX` | The single faults that explain the gears that you list after `--works`, `--slips`, `--binds` and `--creeps`, with commas between them |
 

@@ -19,7 +19,7 @@ type Command =
   | diagnose(box: cli.File, Symptoms)  // list the single faults that explain how the gears behave
 
 data Solve {
-  apply: List<Text>,  // solve with just these bands and clutches applied
+  apply: List<Text>,  // apply just these bands and clutches, in place of naming gears
 }
 
 data Symptoms {
@@ -67,7 +67,15 @@ fn choose_gears(box: Gearbox, gear_names: [Text], control_names: [Text]) -> List
   if gears.is_empty() { box.gears } else { gears }
 }
 
-fn solve(box: Gearbox, gear_names: [Text], options: Solve) {
+fn solve(file: cli.File, gear_names: [Text], options: Solve) {
+  // A gear may have a band's name, so a space for a comma would pass for two selections.
+  if not gear_names.is_empty() and not options.apply.is_empty() {
+    fail Failure.bad_request(
+      "put commas between the names for --apply, or solve gears in a separate run"
+    )
+  }
+
+  box = read_box(file)
   gears = choose_gears(box, gear_names, options.apply)
   print(gears.map(gear => report.solution(box, gear)).join("\n"))
 }
@@ -104,7 +112,7 @@ fn diagnose(box: Gearbox, symptoms: Symptoms) {
 fn run(command: Command) {
   match command {
     :chart(file) => print(report.chart(read_box(file)))
-    :solve(file, gear_names, options) => solve(read_box(file), gear_names, options)
+    :solve(file, gear_names, options) => solve(file, gear_names, options)
     :survey(file) => survey(read_box(file))
     :diagnose(file, symptoms) => diagnose(read_box(file), symptoms)
   }

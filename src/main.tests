@@ -123,7 +123,7 @@ test "solving a gear gives every speed and torque" with scenarios {
 
 test "neutral and lockup get no ratio, and a free part gets no speed" with scenarios {
   expect_output(
-    "solve model-t neutral --apply low-band,high-clutch",
+    "solve model-t neutral",
     """
       neutral: neutral, with nothing applied
 
@@ -135,7 +135,11 @@ test "neutral and lockup get no ratio, and a free part gets no speed" with scena
         triple         free
 
         No torque passes from the input to the output.
-
+      """,
+  )
+  expect_output(
+    "solve model-t --apply low-band,high-clutch",
+    """
       selection: lockup, with low-band + high-clutch applied
 
         The input can't turn, so there are no speeds or torques.
