@@ -215,6 +215,15 @@ test "a neutral that creeps at engine speed has two causes" with scenarios {
   )
 }
 
+test "a stripped common sun explains a Simpson box with no drive" with scenarios {
+  with_examples(() => {
+    ran = run_command("diagnose simpson --slips first,second,third,reverse")
+    expect ran.stdout.lines().has(
+      "  teeth stripped on the 28-tooth sun of sun-shell  slips  slips   slips  slips    works"
+    )
+  })
+}
+
 test "symptoms that need two faults get no suggestion" with scenarios {
   expect_output(
     "diagnose simpson --slips first --binds third",
