@@ -366,7 +366,7 @@ test "--apply solves just the one selection that was named, or refuses" (seed: u
 
 test "a fault in a made-up box gets the model's diagnosis" (seed: u64, picks: [u8; 3])
     with scenarios {
-  box = PlainBox.from_seed(seed)
+  box = each(PlainBox.from_seed(seed), PlainBox.with_shared_wheels(seed))
   tried = picks.map(pick => Int(pick) % box.gears.size)
 
   // Faults that feel the same in those gears would give the same command line.
@@ -395,4 +395,14 @@ test "made-up boxes often give each symptom" {
   })
 
   for symptom in Symptom.all { expect symptoms.count(felt => felt.has(symptom.name)) >= 10 }
+}
+
+test "made-up boxes often have each of the faults that need a certain layout" {
+  names = List.filled_by(200, seed => {
+    plain_report.faults(PlainBox.with_shared_wheels(u64(seed))).map(fault => fault.name).join("\n")
+  })
+
+  for kind in ["-tooth sun", "-tooth ring", "of case"] {
+    expect names.count(listed => listed.contains(kind)) >= 10
+  }
 }

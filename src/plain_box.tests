@@ -5,8 +5,8 @@ import random { Rng }
 // A mesh, a band or a clutch. It keeps a sum of speeds at 0, whose terms are (member, coefficient).
 pub data Joint { part: Text, terms: List<(Int, Int)> }
 
-pub data PlainMesh { gear: Int, planet: Int, joint: Joint }
-pub data PlainPlanet { member: Int, carrier: Int }
+pub data PlainMesh { keyword: Text, gear: Int, teeth: Int, planet: Int, joint: Joint }
+pub data PlainPlanet { member: Int, carrier: Int, gearset: Text }
 pub data PlainGear { name: Text, applied: List<Joint> }
 
 pub data PlainBox {
@@ -42,6 +42,13 @@ pub fn PlainBox.from_seed(seed: u64) -> PlainBox {
   box
 }
 
+// By chance alone, few boxes would have a wheel with several meshes.
+pub fn PlainBox.with_shared_wheels(seed: u64) -> PlainBox {
+  var rng = random.new(~seed), box = PlainBox.from_seed(seed)
+  for _ in 0..4 { box.share_wheel(edit rng) }
+  box
+}
+
 pub fn tie(part: Str, first: Int, second: Int) -> Joint {
   Joint { part, terms: [(first, 1), (second, -1)] }
 }
@@ -67,45 +74,57 @@ fn PlainBox.add_gearset(edit self, edit rng: Rng) {
   rng.shuffle(edit shafts)
   carrier = shafts.remove(0)
 
-  var planets = List<PlainPlanet>()
-  for _ in 0..rng.between(1, 2) {
-    planets.push(PlainPlanet { member: @add_member("planet"), carrier })
-  }
+  var members = List<Int>()
+  for _ in 0..rng.between(1, 2) { members.push(@add_member("planet")) }
 
+  names = members.map(member => "{@names[member]}")
+  planets = members.map(member => PlainPlanet { member, carrier, gearset: names.join(" and ") })
   @planets.extend(planets)
-  names = planets.map(planet => "{@names[planet.member]}")
   @text.add("carrier {@names[carrier]} carries {names.join(" ")}\n")
 
-  gearset = names.join(" and ")
-  if planets is [first, second] { @add_mesh(edit rng, gearset, "planet", first.member, second) }
+  if planets is [first, second] { @add_mesh(edit rng, "planet", first.member, second) }
   for shaft in shafts.first_items(if rng.chance(0.25) { 3 } else { 2 }) {
     keyword = if rng.chance(0.5) { "sun" } else { "ring" }
     planet = planets[rng.below(planets.size)]
-    @add_mesh(edit rng, gearset, keyword, shaft, planet)
+    @add_mesh(edit rng, keyword, shaft, planet)
   }
 }
 
-fn PlainBox.add_mesh(
+// Meshes a sun or a ring with one more planet, if the file would allow it.
+fn PlainBox.share_wheel(edit self, edit rng: Rng) {
+  mesh = @meshes[rng.below(@meshes.size)]
+  planet = @planets[rng.below(@planets.size)]
+  if mesh.keyword == "planet" or mesh.gear == planet.carrier { return }
+  if @meshes.any(other => other.gear == mesh.gear and other.planet == planet.member) { return }
+
+  planet_teeth = rng.between(1, if mesh.keyword == "ring" { mesh.teeth - 1 } else { most_teeth })
+  @write_mesh(mesh.keyword, mesh.gear, mesh.teeth, planet, planet_teeth)
+}
+
+fn PlainBox.add_mesh(edit self, edit rng: Rng, keyword: Str, gear: Int, planet: PlainPlanet) {
+  planet_teeth = rng.between(1, most_teeth)
+  teeth = rng.between(1, most_teeth) + if keyword == "ring" { planet_teeth } else { 0 }
+  @write_mesh(keyword, gear, teeth, planet, planet_teeth)
+}
+
+fn PlainBox.write_mesh(
   edit self,
-  edit rng: Rng,
-  gearset: Str,
   keyword: Str,
   gear: Int,
+  teeth: Int,
   planet: PlainPlanet,
+  planet_teeth: Int,
 ) {
-  is_ring = keyword == "ring"
-  planet_teeth = rng.between(1, most_teeth)
-  teeth = rng.between(1, most_teeth) + if is_ring { planet_teeth } else { 0 }
   @text.add("{keyword} {@names[gear]} {teeth} meshes {@names[planet.member]} {planet_teeth}\n")
 
   // Willis's equation.
-  spin = if is_ring { -planet_teeth } else { planet_teeth }
+  spin = if keyword == "ring" { -planet_teeth } else { planet_teeth }
   joint = Joint {
-    part: gearset,
+    part: planet.gearset,
     terms: [(gear, teeth), (planet.member, spin), (planet.carrier, -teeth - spin)],
   }
 
-  @meshes.push(PlainMesh { gear, planet: planet.member, joint })
+  @meshes.push(PlainMesh { keyword, gear, teeth, planet: planet.member, joint })
 }
 
 fn PlainBox.add_control(edit self, edit rng: Rng) {

@@ -152,7 +152,21 @@ pub fn faults(box: PlainBox) -> List<PlainFault> {
     fault(box, "planet {box.names[planet.member]} is seized on its pin", gained: [pin])
   })
 
-  slipping + stuck + stripped + broken + seized
+  slipping + stuck + stripped + broken + seized + stripped_wheels(box)
+}
+
+fn stripped_wheels(box: PlainBox) -> List<PlainFault> {
+  wheels = box.meshes.filter(mesh => mesh.keyword != "planet").group_by(mesh => {
+    "the {mesh.teeth}-tooth {mesh.keyword} of {box.names[mesh.gear]}"
+  })
+
+  var found = List<PlainFault>()
+  for wheel, meshes in wheels {
+    if meshes.size == 1 { continue }
+    found.push(fault(box, "teeth stripped on {wheel}", lost: meshes.map(mesh => mesh.joint)))
+  }
+
+  found
 }
 
 fn fault(box: PlainBox, name: Str, lost: [Joint] = [], gained: [Joint] = []) -> PlainFault {
