@@ -85,6 +85,9 @@ The table shows how every gear would behave with each fault, so here you'd try f
 
 The faults that are tried are a band or a clutch that never holds or never releases, a stripped mesh, and a planet that's broken or seized on its pin. A stripped mesh or a broken planet stands for all the identical planets. To suspect a bush between two shafts as well, enter it as a clutch that no gear line applies, and read its "never releases" as seized. Its "never holds" is no fault.
 
+These are tried too, and listed after those:
+- **A stripped wheel,** which loses all its meshes at once. Two or more `sun` lines with the same shaft and the same count of teeth on that shaft are one wheel. So are two or more such `ring` lines, and the shaft may be `case`. Each mesh keeps its own row, and a wheel with only one mesh gets no other.
+
 ## What's proved, and what's tested
 
 The proofs are about the answers that the program gives. That it always gives one, and never stops at one of its own checks, is only tested.

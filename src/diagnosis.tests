@@ -1,4 +1,5 @@
 import ./box_file
+import ./fault { Wheel }
 import ./gearbox { Planet }
 import ./samples { TrainSketch }
 import ./train { Tie }
@@ -51,6 +52,11 @@ fn faults_of(train: Train) -> List<Fault> {
     :mesh(mesh) => Fault.stripped(mesh)
     :tie(tie) => Fault.slipping(tie)
   })
+
+  for link in train.links {
+    :mesh(mesh) = link else continue
+    faults.push(:stripped_wheel(Wheel { kind: mesh.kind, shaft: mesh.member, teeth: mesh.teeth }))
+  }
 
   for member in 1..train.member_count {
     faults.push(:broken(Planet { member, carrier: 0, gearset: "set" }))

@@ -2,21 +2,31 @@
 import ./fraction { Fraction, equals_by_value }
 import ./gearbox { Gearbox, Planet }
 import ./linear { Vector, entry }
-import ./train { Link, Mesh, Tie, Train, allows, casing, obeys }
+import ./train { GearKind, Link, Member, Mesh, Teeth, Tie, Train, allows, casing, obeys }
 import ./verdict { can_turn, has_ratio }
 
+// The gear on `shaft` in every mesh that has this kind and this count of teeth.
+pub data Wheel { kind: GearKind, shaft: Member, teeth: Teeth }
+
 pub type Fault =
-  | slipping(Tie)   // a band or a clutch never holds
-  | stuck(Tie)      // a band or a clutch never releases
-  | stripped(Mesh)  // two gears no longer mesh
-  | broken(Planet)  // a planet meshes with nothing
-  | seized(Planet)  // a planet can't turn on its pin
+  | slipping(Tie)          // a band or a clutch never holds
+  | stuck(Tie)             // a band or a clutch never releases
+  | stripped(Mesh)         // two gears no longer mesh
+  | broken(Planet)         // a planet meshes with nothing
+  | seized(Planet)         // a planet can't turn on its pin
+  | stripped_wheel(Wheel)  // a sun or a ring loses several meshes at once
+
+spec fn is_on(mesh: Mesh, wheel: Wheel) -> Bool {
+  mesh.kind == wheel.kind and mesh.member == wheel.shaft and mesh.teeth == wheel.teeth
+}
 
 pub spec fn can_have(box: Gearbox, fault: Fault) -> Bool {
   match fault {
     :slipping(control) | :stuck(control) => box.controls.has(control)
     :stripped(mesh) => box.meshes.has(mesh)
     :broken(planet) | :seized(planet) => box.planets.has(planet)
+    :stripped_wheel(wheel) =>
+      wheel.kind != :planet and box.meshes.count(mesh => is_on(mesh, wheel)) >= 2
   }
 }
 
@@ -28,6 +38,24 @@ pub fn all(box: Gearbox) -> List<Fault> {
     + box.meshes.map(mesh => Fault.stripped(mesh))
     + box.planets.map(planet => Fault.broken(planet))
     + box.planets.map(planet => Fault.seized(planet))
+    + shared_wheels(box).map(wheel => Fault.stripped_wheel(wheel))
+}
+
+// Returns the suns and rings that have several meshes, in the order of their first.
+fn shared_wheels(box: Gearbox) -> List<Wheel> {
+  var wheels = List<Wheel>()
+  for mesh in box.meshes {
+    wheel = wheel_of(mesh)
+    if wheel.kind != :planet and box.meshes.count(other => wheel_of(other) == wheel) >= 2 {
+      wheels.push_unique(wheel)
+    }
+  }
+
+  wheels
+}
+
+fn wheel_of(mesh: Mesh) -> Wheel {
+  Wheel { kind: mesh.kind, shaft: mesh.member, teeth: mesh.teeth }
 }
 
 // Whether the members can turn at these speeds once the train has the fault.
@@ -42,6 +70,9 @@ pub spec fn allows_with(train: Train, fault: Fault, speeds: Vector) -> Bool {
     :stuck(control) => allows(train, speeds) and obeys(:tie(control), speeds)
     :seized(planet) =>
       allows(train, speeds) and entry(speeds, planet.member) == entry(speeds, planet.carrier)
+    :stripped_wheel(wheel) => every link in train.links {
+      (link is :mesh(mesh) and is_on(mesh, wheel)) or obeys(link, speeds)
+    }
   }
 }
 
@@ -58,6 +89,8 @@ pub fn Fault.damage(self, train: Train) -> Train {
       pin = Tie { name: planet.gearset, first: planet.member, second: planet.carrier }
       train.links + [Link.tie(pin)]
     }
+    :stripped_wheel(wheel) =>
+      train.links.filter(link => not (link is :mesh(mesh) and wheel_of(mesh) == wheel))
   }
 
   Train { ..train, links }

@@ -27,3 +27,27 @@ test "each kind of fault spoils just the gears that it should" {
 }
 
 expect all(box_file.parse(ravigneaux)).size == 4 * 2 + 4 + 2 * 2
+
+test "sun or ring lines are one wheel only if the kind, the shaft and the teeth all agree" {
+  box = box_file.parse("""
+    input in
+    output out
+    carrier out carries a b c d
+    ring case 60 meshes a 10
+    sun in 30 meshes a 10
+    ring in 30 meshes b 10
+    sun in 31 meshes c 10
+    sun in 30 meshes d 11
+    sun case 30 meshes b 10
+    ring case 60 meshes c 10
+    ring case 60 meshes d 11
+    planet a 10 meshes b 10
+    planet a 10 meshes c 10
+    """)
+  expect shared_wheels(box)
+    == [Wheel { kind: :ring, shaft: casing, teeth: 60 }, Wheel { kind: :sun, shaft: 1, teeth: 30 }]
+
+  sound = box.train([])
+  faulty = Fault.stripped_wheel(Wheel { kind: :sun, shaft: 1, teeth: 30 }).damage(sound)
+  expect faulty.links == [0, 2, 3, 5, 6, 7, 8, 9].map(at => sound.links[at])
+}

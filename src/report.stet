@@ -143,6 +143,8 @@ fn describe_fault(box: Gearbox, fault: Fault) -> Text {
       "teeth stripped between {box.names[mesh.member]} and {box.names[mesh.planet]}"
     :broken(planet) => "planet {box.names[planet.member]} is broken"
     :seized(planet) => "planet {box.names[planet.member]} is seized on its pin"
+    :stripped_wheel(wheel) =>
+      "teeth stripped on the {wheel.teeth}-tooth {wheel.kind.name} of {box.names[wheel.shaft]}"
   }
 }
 
