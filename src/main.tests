@@ -215,13 +215,32 @@ test "a neutral that creeps at engine speed has two causes" with scenarios {
   )
 }
 
-test "a stripped common sun explains a Simpson box with no drive" with scenarios {
-  with_examples(() => {
-    ran = run_command("diagnose simpson --slips first,second,third,reverse")
-    expect ran.stdout.lines().has(
-      "  teeth stripped on the 28-tooth sun of sun-shell  slips  slips   slips  slips    works"
-    )
-  })
+test "a stripped common sun or a snapped shaft explains a Simpson box with no drive"
+    with scenarios {
+  expect_output(
+    "diagnose simpson --slips first,second,third,reverse",
+    """
+      3 single faults would explain all the symptoms:
+
+        fault                                            first  second  third  reverse  neutral
+        teeth stripped on the 28-tooth sun of sun-shell  slips  slips   slips  slips    works
+        input shaft turbine is snapped                   slips  slips   slips  slips    works
+        output shaft tailshaft is snapped                slips  slips   slips  slips    works
+      """,
+  )
+}
+
+test "a transmission brake tells a snapped output from a snapped input" with scenarios {
+  expect_output(
+    "diagnose model-t --slips low,high,reverse",
+    """
+      2 single faults would explain all the symptoms:
+
+        fault                              low    high   reverse  neutral  brake
+        input shaft flywheel is snapped    slips  slips  slips    works    works
+        output shaft tailshaft is snapped  slips  slips  slips    works    slips
+      """,
+  )
 }
 
 test "symptoms that need two faults get no suggestion" with scenarios {
