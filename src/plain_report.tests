@@ -152,7 +152,7 @@ pub fn faults(box: PlainBox) -> List<PlainFault> {
     fault(box, "planet {box.names[planet.member]} is seized on its pin", gained: [pin])
   })
 
-  slipping + stuck + stripped + broken + seized + stripped_wheels(box)
+  slipping + stuck + stripped + broken + seized + stripped_wheels(box) + broken_shafts(box)
 }
 
 fn stripped_wheels(box: PlainBox) -> List<PlainFault> {
@@ -167,6 +167,39 @@ fn stripped_wheels(box: PlainBox) -> List<PlainFault> {
   }
 
   found
+}
+
+fn broken_shafts(box: PlainBox) -> List<PlainFault> {
+  everything = joints_with(box, box.controls)
+  var found = List<PlainFault>()
+  for shaft in box.shafts {
+    name = box.names[shaft]
+    if shaft == box.input {
+      found.push(broken_shaft(box, "input shaft {name} is snapped", shaft, moving: everything))
+    } else if shaft == box.output {
+      found.push(broken_shaft(box, "output shaft {name} is snapped", shaft, moving: everything))
+    }
+  }
+
+  found
+}
+
+// The joints in `moving` leave the shaft for a new piece, and all else stays behind.
+fn broken_shaft(box: PlainBox, name: Str, shaft: Int, moving: [Joint]) -> PlainFault {
+  piece = box.names.size
+  broken = PlainBox { ..box, names: box.names + ["piece"] }
+  symptoms = box.gears.map(gear => {
+    sound = joints_with(box, gear.applied)
+    faulty = sound.map(joint => if moving.has(joint) { moved(joint, shaft, piece) } else { joint })
+    symptom(outcome_of(box, sound), outcome_of(broken, faulty))
+  })
+
+  PlainFault { name, symptoms }
+}
+
+fn moved(joint: Joint, from: Int, to: Int) -> Joint {
+  terms = joint.terms.map(((member, factor)) => (if member == from { to } else { member }, factor))
+  Joint { ..joint, terms }
 }
 
 fn fault(box: PlainBox, name: Str, lost: [Joint] = [], gained: [Joint] = []) -> PlainFault {
