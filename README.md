@@ -87,6 +87,7 @@ The faults that are tried are a band or a clutch that never holds or never relea
 
 These are tried too, and listed after those:
 - **A stripped wheel,** which loses all its meshes at once. Two or more `sun` lines with the same shaft and the same count of teeth on that shaft are one wheel. So are two or more such `ring` lines, and the shaft may be `case`. Each mesh keeps its own row, and a wheel with only one mesh gets no other.
+- **A snapped input or output,** which parts the engine or the load from its shaft. Everything else on that shaft stays together, bands and clutches too. The symptoms are what the engine and the load then feel, so a transmission brake slips once the output has snapped.
 
 ## What's proved, and what's tested
 

@@ -63,8 +63,8 @@ pub fn predict(box: Gearbox, fault: Fault, gear: Gear) -> Symptom {
   // A gear is never said to work if it lets go of a shaft that it should hold, or newly stalls the
   // engine. This doesn't rely on `is_felt` being right.
   claim if result is :works {
-    can_turn(faulty_train, box.input) == can_turn(sound_train, box.input)
-      and (can_turn(sound_train, box.output) or not can_turn(faulty_train, box.output))
+    can_turn(faulty_train, faulty_train.input) == can_turn(sound_train, box.input)
+      and (can_turn(sound_train, box.output) or not can_turn(faulty_train, faulty_train.output))
   }
 
   // No fault gives a symptom that the driver would be told to report as working.

@@ -53,6 +53,7 @@ fn faults_of(train: Train) -> List<Fault> {
     :tie(tie) => Fault.slipping(tie)
   })
 
+  faults += [:snapped_input, :snapped_output]
   for link in train.links {
     :mesh(mesh) = link else continue
     faults.push(:stripped_wheel(Wheel { kind: mesh.kind, shaft: mesh.member, teeth: mesh.teeth }))
@@ -102,4 +103,16 @@ test "a gear that should hold both shafts slips if it lets one go" {
   real = Fault.slipping(box.control(each("direct-clutch", "rear-band")))
   expect not suspects(box, observe(box, [("lock", :works)])).has(real)
   expect suspects(box, observe(box, [("reverse", :slips), ("lock", :slips)])).has(real)
+}
+
+test "a snapped shaft frees only the engine or only the load" {
+  box = box_file.parse(
+    simpson
+      + "gear stall applies direct-clutch kickdown-band\n"
+      + "gear park applies kickdown-band rear-band\n"
+      + "gear lock applies direct-clutch kickdown-band rear-band"
+  )
+  locked = box.gears.last_items(3)
+  expect locked.map(gear => predict(box, :snapped_input, gear)) == [:slips, :works, :slips]
+  expect locked.map(gear => predict(box, :snapped_output, gear)) == [:works, :slips, :slips]
 }

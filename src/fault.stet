@@ -15,6 +15,8 @@ pub type Fault =
   | broken(Planet)         // a planet meshes with nothing
   | seized(Planet)         // a planet can't turn on its pin
   | stripped_wheel(Wheel)  // a sun or a ring loses several meshes at once
+  | snapped_input          // the engine is parted from its shaft
+  | snapped_output         // the load is parted from its shaft
 
 spec fn is_on(mesh: Mesh, wheel: Wheel) -> Bool {
   mesh.kind == wheel.kind and mesh.member == wheel.shaft and mesh.teeth == wheel.teeth
@@ -27,6 +29,7 @@ pub spec fn can_have(box: Gearbox, fault: Fault) -> Bool {
     :broken(planet) | :seized(planet) => box.planets.has(planet)
     :stripped_wheel(wheel) =>
       wheel.kind != :planet and box.meshes.count(mesh => is_on(mesh, wheel)) >= 2
+    :snapped_input | :snapped_output => true
   }
 }
 
@@ -39,6 +42,7 @@ pub fn all(box: Gearbox) -> List<Fault> {
     + box.planets.map(planet => Fault.broken(planet))
     + box.planets.map(planet => Fault.seized(planet))
     + shared_wheels(box).map(wheel => Fault.stripped_wheel(wheel))
+    + broken_shafts(box)
 }
 
 // Returns the suns and rings that have several meshes, in the order of their first.
@@ -58,6 +62,12 @@ fn wheel_of(mesh: Mesh) -> Wheel {
   Wheel { kind: mesh.kind, shaft: mesh.member, teeth: mesh.teeth }
 }
 
+// Returns the faults that break a shaft, in the order in which the file introduces the shafts.
+fn broken_shafts(box: Gearbox) -> List<Fault> {
+  breaks = [(box.input, Fault.snapped_input), (box.output, Fault.snapped_output)]
+  breaks.sorted_by(((shaft, _)) => shaft).map(((_, fault)) => fault)
+}
+
 // Whether the members can turn at these speeds once the train has the fault.
 pub spec fn allows_with(train: Train, fault: Fault, speeds: Vector) -> Bool {
   entry(speeds, casing) == 0 and match fault {
@@ -73,13 +83,17 @@ pub spec fn allows_with(train: Train, fault: Fault, speeds: Vector) -> Bool {
     :stripped_wheel(wheel) => every link in train.links {
       (link is :mesh(mesh) and is_on(mesh, wheel)) or obeys(link, speeds)
     }
+    :snapped_input | :snapped_output => allows(train, speeds)
   }
 }
 
+// The piece that breaks off a shaft is a new member, which is numbered after the others.
 pub fn Fault.damage(self, train: Train) -> Train {
-  claim result.input == train.input and result.output == train.output
+  claim result.input == if self is :snapped_input { train.member_count } else { train.input }
+  claim result.output == if self is :snapped_output { train.member_count } else { train.output }
   claim every speeds: Vector { allows(result, speeds) == allows_with(train, self, speeds) }
 
+  piece = train.member_count
   links = match self {
     :slipping(control) => train.links.filter(link => link != :tie(control))
     :stripped(mesh) => train.links.filter(link => link != :mesh(mesh))
@@ -91,6 +105,8 @@ pub fn Fault.damage(self, train: Train) -> Train {
     }
     :stripped_wheel(wheel) =>
       train.links.filter(link => not (link is :mesh(mesh) and wheel_of(mesh) == wheel))
+    :snapped_input => return Train { ..train, member_count: piece + 1, input: piece }
+    :snapped_output => return Train { ..train, member_count: piece + 1, output: piece }
   }
 
   Train { ..train, links }

@@ -24,9 +24,11 @@ test "each kind of fault spoils just the gears that it should" {
   expect results(box, :broken(short)) == "free free free -67/32 free"
   expect results(box, :broken(long)) == "free free free free free"
   expect results(box, :seized(long)) == "locked locked 1 locked free"
+  expect results(box, :snapped_input) == "free free free free free"
+  expect results(box, :snapped_output) == "free free free free free"
 }
 
-expect all(box_file.parse(ravigneaux)).size == 4 * 2 + 4 + 2 * 2
+expect all(box_file.parse(ravigneaux)).size == 4 * 2 + 4 + 2 * 2 + 2
 
 test "sun or ring lines are one wheel only if the kind, the shaft and the teeth all agree" {
   box = box_file.parse("""

@@ -145,6 +145,8 @@ fn describe_fault(box: Gearbox, fault: Fault) -> Text {
     :seized(planet) => "planet {box.names[planet.member]} is seized on its pin"
     :stripped_wheel(wheel) =>
       "teeth stripped on the {wheel.teeth}-tooth {wheel.kind.name} of {box.names[wheel.shaft]}"
+    :snapped_input => "input shaft {box.names[box.input]} is snapped"
+    :snapped_output => "output shaft {box.names[box.output]} is snapped"
   }
 }
 
