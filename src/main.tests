@@ -8,6 +8,24 @@ const simpson: Str = embed "../examples/simpson.box"
 const ravigneaux: Str = embed "../examples/ravigneaux.box"
 const wilson: Str = embed "../examples/wilson.box"
 
+// The link has gearing but no band or clutch, and the coupling has clutches but no gearing.
+const two_stage = """
+  input engine
+  output tailshaft
+  shaft drum link coupling
+  carrier link carries front
+  sun engine 30 meshes front 15
+  ring drum 60 meshes front 15
+  carrier tailshaft carries rear
+  sun link 30 meshes rear 15
+  ring drum 60 meshes rear 15
+  band low-band holds drum
+  clutch near joins engine coupling
+  clutch far joins coupling tailshaft
+  gear low applies low-band
+  gear high applies near far
+  """
+
 fn with_examples(scene: fn()) {
   scenarios.run(
     main,
@@ -17,6 +35,8 @@ fn with_examples(scene: fn()) {
       ("simpson", simpson),
       ("ravigneaux", ravigneaux),
       ("wilson", wilson),
+      ("two-stage", two_stage),
+      ("simpson-lock", simpson + "gear lock applies direct-clutch kickdown-band rear-band"),
     ],
     scene,
   )
@@ -190,7 +210,7 @@ test "a diagnosis shows how the other gears would tell its faults apart" with sc
   expect_output(
     "diagnose simpson --slips reverse --works second",
     """
-      5 single faults would explain all the symptoms:
+      6 single faults would explain all the symptoms:
 
         fault                                      first  second  third  reverse  neutral
         direct-clutch never holds                  works  works   slips  slips    works
@@ -198,6 +218,7 @@ test "a diagnosis shows how the other gears would tell its faults apart" with sc
         teeth stripped between sun-shell and rear  slips  works   works  slips    works
         teeth stripped between tailshaft and rear  slips  works   works  slips    works
         planet rear is broken                      slips  works   works  slips    works
+        rear-carrier is sheared from its gears     slips  works   works  slips    works
       """,
   )
 }
@@ -239,6 +260,69 @@ test "a transmission brake tells a snapped output from a snapped input" with sce
         fault                              low    high   reverse  neutral  brake
         input shaft flywheel is snapped    slips  slips  slips    works    works
         output shaft tailshaft is snapped  slips  slips  slips    works    slips
+      """,
+  )
+}
+
+test "a sheared sun shell leaves a Simpson box with only first" with scenarios {
+  expect_output(
+    "diagnose simpson --works first --slips second,third,reverse",
+    """
+      1 single fault would explain all the symptoms:
+
+        fault                                first  second  third  reverse  neutral
+        sun-shell is sheared from its gears  works  slips   slips  slips    works
+      """,
+  )
+}
+
+test "a band and a clutch on a sheared drum still stall the engine" with scenarios {
+  expect_output(
+    "diagnose simpson-lock --slips second --works first",
+    """
+      2 single faults would explain all the symptoms:
+
+        fault                                first  second  third  reverse  neutral  lock
+        kickdown-band never holds            works  slips   works  works    works    creeps
+        sun-shell is sheared from its gears  works  slips   slips  slips    works    slips
+      """,
+  )
+}
+
+test "wheels and then shafts are listed last, and only a drum can shear" with scenarios {
+  expect_output(
+    "diagnose two-stage --slips low",
+    """
+      11 single faults would explain all the symptoms:
+
+        fault                                        low    high
+        low-band never holds                         slips  works
+        teeth stripped between engine and front      slips  works
+        teeth stripped between drum and front        slips  works
+        teeth stripped between link and rear         slips  works
+        teeth stripped between drum and rear         slips  works
+        planet front is broken                       slips  works
+        planet rear is broken                        slips  works
+        teeth stripped on the 60-tooth ring of drum  slips  works
+        input shaft engine is snapped                slips  slips
+        output shaft tailshaft is snapped            slips  slips
+        drum is sheared from its gears               slips  works
+      """,
+  )
+}
+
+test "a shaft with no gearing hides no sheared drum" with scenarios {
+  expect_output(
+    "diagnose two-stage --works low",
+    """
+      Nothing is wrong in those gears, but 5 single faults could hide from them:
+
+        fault                    low    high
+        near never holds         works  slips
+        far never holds          works  slips
+        low-band never releases  works  binds
+        near never releases      works  works
+        far never releases       works  works
       """,
   )
 }
