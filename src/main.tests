@@ -505,7 +505,7 @@ test "made-up boxes often have each of the faults that need a certain layout" {
     plain_report.faults(PlainBox.with_shared_wheels(u64(seed))).map(fault => fault.name).join("\n")
   })
 
-  for kind in ["-tooth sun", "-tooth ring", "of case"] {
+  for kind in ["-tooth sun", "-tooth ring", "of case", "sheared"] {
     expect names.count(listed => listed.contains(kind)) >= 10
   }
 }

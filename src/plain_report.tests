@@ -170,6 +170,7 @@ fn stripped_wheels(box: PlainBox) -> List<PlainFault> {
 }
 
 fn broken_shafts(box: PlainBox) -> List<PlainFault> {
+  gearing = joints_with(box, [])
   everything = joints_with(box, box.controls)
   var found = List<PlainFault>()
   for shaft in box.shafts {
@@ -178,11 +179,15 @@ fn broken_shafts(box: PlainBox) -> List<PlainFault> {
       found.push(broken_shaft(box, "input shaft {name} is snapped", shaft, moving: everything))
     } else if shaft == box.output {
       found.push(broken_shaft(box, "output shaft {name} is snapped", shaft, moving: everything))
+    } else if acts_on(gearing, shaft) and acts_on(box.controls, shaft) {
+      found.push(broken_shaft(box, "{name} is sheared from its gears", shaft, moving: gearing))
     }
   }
 
   found
 }
+
+fn acts_on(joints: [Joint], member: Int) -> Bool { not pushes(joints, member).is_empty() }
 
 // The joints in `moving` leave the shaft for a new piece, and all else stays behind.
 fn broken_shaft(box: PlainBox, name: Str, shaft: Int, moving: [Joint]) -> PlainFault {
