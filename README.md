@@ -71,7 +71,7 @@ A ratio is the input's turns for one turn of the output. Speeds and torques are 
 
 ```console
 $ epicyclic diagnose examples/simpson.box --slips reverse --works second
-5 single faults would explain all the symptoms:
+6 single faults would explain all the symptoms:
 
   fault                                      first  second  third  reverse  neutral
   direct-clutch never holds                  works  works   slips  slips    works
@@ -79,6 +79,7 @@ $ epicyclic diagnose examples/simpson.box --slips reverse --works second
   teeth stripped between sun-shell and rear  slips  works   works  slips    works
   teeth stripped between tailshaft and rear  slips  works   works  slips    works
   planet rear is broken                      slips  works   works  slips    works
+  rear-carrier is sheared from its gears     slips  works   works  slips    works
 ```
 
 The table shows how every gear would behave with each fault, so here you'd try first or third next. A gear *works* if it does just what it does in a sound box. Otherwise it *creeps* if it drives where it shouldn't, *slips* if it wrongly frees the engine or the output, and *binds* if it holds one of them that should turn. A gear that stalls the engine even in a sound box never counts as binding, so it works as long as it holds all that it should.
@@ -88,6 +89,9 @@ The faults that are tried are a band or a clutch that never holds or never relea
 These are tried too, and listed after those:
 - **A stripped wheel,** which loses all its meshes at once. Two or more `sun` lines with the same shaft and the same count of teeth on that shaft are one wheel. So are two or more such `ring` lines, and the shaft may be `case`. Each mesh keeps its own row, and a wheel with only one mesh gets no other.
 - **A snapped input or output,** which parts the engine or the load from its shaft. Everything else on that shaft stays together, bands and clutches too. The symptoms are what the engine and the load then feel, so a transmission brake slips once the output has snapped.
+- **A sheared drum,** for each shaft of a `shaft` line that has gearing (a sun, a ring, or planets that it carries) and also a band or a clutch. It breaks into two pieces, with all its gearing on one, and all its bands and clutches on the other. So a clutch and a band that are both applied to the loose piece still stall the engine.
+
+Wheels are in the order of their first mesh lines, and then shafts of both kinds in the order in which the file introduces them. A file doesn't say where things sit along a shaft, so no other break is tried.
 
 ## What's proved, and what's tested
 

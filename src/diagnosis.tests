@@ -24,7 +24,11 @@ test "the gears that still work narrow the faults down" {
   rear_band = Fault.slipping(box.control("rear-band"))
   reverse_alone = suspects(box, observe(box, [("reverse", :slips)]))
   expect reverse_alone.has(direct_clutch) and reverse_alone.has(rear_band)
-  expect suspects(box, observe(box, [("reverse", :slips), ("first", :works)])) == [direct_clutch]
+
+  sun_shell = Fault.sheared(box.control("kickdown-band").first)
+  seen = observe(box, [("reverse", :slips), ("first", :works)])
+  expect suspects(box, seen) == [direct_clutch, sun_shell]
+  expect suspects(box, seen + observe(box, [("second", :works)])) == [direct_clutch]
 }
 
 test "a gear that slips and one that binds need two faults" {
@@ -61,6 +65,7 @@ fn faults_of(train: Train) -> List<Fault> {
 
   for member in 1..train.member_count {
     faults.push(:broken(Planet { member, carrier: 0, gearset: "set" }))
+    faults.push(:sheared(member))
     for other in 0..member {
       faults.push(:stuck(Tie { name: "clutch", first: member, second: other }))
       faults.push(:seized(Planet { member, carrier: other, gearset: "set" }))

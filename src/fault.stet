@@ -2,7 +2,7 @@
 import ./fraction { Fraction, equals_by_value }
 import ./gearbox { Gearbox, Planet }
 import ./linear { Vector, entry }
-import ./train { GearKind, Link, Member, Mesh, Teeth, Tie, Train, allows, casing, obeys }
+import ./train { GearKind, Link, Member, Mesh, Teeth, Tie, Train, allows, casing, obeys, rolls }
 import ./verdict { can_turn, has_ratio }
 
 // The gear on `shaft` in every mesh that has this kind and this count of teeth.
@@ -17,6 +17,7 @@ pub type Fault =
   | stripped_wheel(Wheel)  // a sun or a ring loses several meshes at once
   | snapped_input          // the engine is parted from its shaft
   | snapped_output         // the load is parted from its shaft
+  | sheared(Member)        // a drum's bands and clutches are parted from its gearing
 
 spec fn is_on(mesh: Mesh, wheel: Wheel) -> Bool {
   mesh.kind == wheel.kind and mesh.member == wheel.shaft and mesh.teeth == wheel.teeth
@@ -29,7 +30,14 @@ pub spec fn can_have(box: Gearbox, fault: Fault) -> Bool {
     :broken(planet) | :seized(planet) => box.planets.has(planet)
     :stripped_wheel(wheel) =>
       wheel.kind != :planet and box.meshes.count(mesh => is_on(mesh, wheel)) >= 2
-    :snapped_input | :snapped_output => true
+    :snapped_input => box.input < box.names.size
+    :snapped_output => box.output < box.names.size
+    :sheared(drum) => casing < drum < box.names.size
+      and drum != box.input
+      and drum != box.output
+      and (any control in box.controls { control.first == drum or control.second == drum })
+      and ((any mesh in box.meshes { mesh.member == drum })
+        or any planet in box.planets { planet.carrier == drum })
   }
 }
 
@@ -64,8 +72,21 @@ fn wheel_of(mesh: Mesh) -> Wheel {
 
 // Returns the faults that break a shaft, in the order in which the file introduces the shafts.
 fn broken_shafts(box: Gearbox) -> List<Fault> {
-  breaks = [(box.input, Fault.snapped_input), (box.output, Fault.snapped_output)]
-  breaks.sorted_by(((shaft, _)) => shaft).map(((_, fault)) => fault)
+  var faults = List<Fault>()
+  for member in 0..box.names.size {
+    if member == box.input { faults.push(:snapped_input) }
+    if member == box.output { faults.push(:snapped_output) }
+    if can_shear(box, member) { faults.push(:sheared(member)) }
+  }
+
+  faults
+}
+
+fn can_shear(box: Gearbox, member: Member) -> Bool {
+  has_gearing = box.meshes.any(mesh => mesh.member == member)
+    or box.planets.any(planet => planet.carrier == member)
+  has_control = box.controls.any(control => [control.first, control.second].has(member))
+  has_gearing and has_control and not [casing, box.input, box.output].has(member)
 }
 
 // Whether the members can turn at these speeds once the train has the fault.
@@ -84,6 +105,13 @@ pub spec fn allows_with(train: Train, fault: Fault, speeds: Vector) -> Bool {
       (link is :mesh(mesh) and is_on(mesh, wheel)) or obeys(link, speeds)
     }
     :snapped_input | :snapped_output => allows(train, speeds)
+    :sheared(drum) => every link in train.links {
+      match link {
+        :mesh(mesh) => rolls(mesh, speeds)
+        :tie(tie) => entry(speeds, if tie.first == drum { train.member_count } else { tie.first })
+          == entry(speeds, if tie.second == drum { train.member_count } else { tie.second })
+      }
+    }
   }
 }
 
@@ -107,6 +135,10 @@ pub fn Fault.damage(self, train: Train) -> Train {
       train.links.filter(link => not (link is :mesh(mesh) and wheel_of(mesh) == wheel))
     :snapped_input => return Train { ..train, member_count: piece + 1, input: piece }
     :snapped_output => return Train { ..train, member_count: piece + 1, output: piece }
+    :sheared(drum) => {
+      moved = train.links.map(link => move_tie(link, drum, piece))
+      return Train { ..train, member_count: piece + 1, links: moved }
+    }
   }
 
   Train { ..train, links }
@@ -114,6 +146,13 @@ pub fn Fault.damage(self, train: Train) -> Train {
 
 fn is_mesh_of(link: Link, planet: Planet) -> Bool {
   link is :mesh(mesh) and [mesh.member, mesh.planet].has(planet.member)
+}
+
+fn move_tie(link: Link, from: Member, to: Member) -> Link {
+  :tie(tie) = link else return link
+  first = if tie.first == from { to } else { tie.first }
+  second = if tie.second == from { to } else { tie.second }
+  :tie(Tie { ..tie, first, second })
 }
 
 // No single fault turns one ratio into another, which is why there's no symptom for a wrong ratio.

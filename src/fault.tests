@@ -26,9 +26,10 @@ test "each kind of fault spoils just the gears that it should" {
   expect results(box, :seized(long)) == "locked locked 1 locked free"
   expect results(box, :snapped_input) == "free free free free free"
   expect results(box, :snapped_output) == "free free free free free"
+  expect results(box, :sheared(reverse_sun_mesh.member)) == "67/28 free free free free"
 }
 
-expect all(box_file.parse(ravigneaux)).size == 4 * 2 + 4 + 2 * 2 + 2
+expect all(box_file.parse(ravigneaux)).size == 4 * 2 + 4 + 2 * 2 + 2 + 3
 
 test "sun or ring lines are one wheel only if the kind, the shaft and the teeth all agree" {
   box = box_file.parse("""
@@ -52,4 +53,24 @@ test "sun or ring lines are one wheel only if the kind, the shaft and the teeth 
   sound = box.train([])
   faulty = Fault.stripped_wheel(Wheel { kind: :sun, shaft: 1, teeth: 30 }).damage(sound)
   expect faulty.links == [0, 2, 3, 5, 6, 7, 8, 9].map(at => sound.links[at])
+}
+
+test "a shaft can shear if it's from a shaft line, and has both gearing and a band or clutch" {
+  box = box_file.parse("""
+    shaft cage idler
+    output out
+    shaft coupling drum
+    input in
+    carrier cage carries unmeshed
+    carrier case carries pinion
+    sun in 30 meshes pinion 10
+    sun idler 31 meshes pinion 10
+    sun out 32 meshes pinion 10
+    ring drum 60 meshes pinion 10
+    band brake holds out
+    clutch first joins in coupling
+    clutch second joins cage coupling
+    clutch third joins case drum
+    """)
+  expect broken_shafts(box) == [:sheared(1), :snapped_output, :sheared(5), :snapped_input]
 }

@@ -147,6 +147,7 @@ fn describe_fault(box: Gearbox, fault: Fault) -> Text {
       "teeth stripped on the {wheel.teeth}-tooth {wheel.kind.name} of {box.names[wheel.shaft]}"
     :snapped_input => "input shaft {box.names[box.input]} is snapped"
     :snapped_output => "output shaft {box.names[box.output]} is snapped"
+    :sheared(drum) => "{box.names[drum]} is sheared from its gears"
   }
 }
 
