@@ -71,6 +71,8 @@ pub fn predict(box: Gearbox, fault: Fault, gear: Gear) -> Symptom {
   claim not is_normal(result, judge(sound_train))
 
   train = box.train(gear.applied)
+  if not train.counts_every_member() { panic("a box refers only to members that it has") }
+
   sound = judge(train)
   faulty = judge(fault.damage(train))
   proof if sound.ratio() is some(before) and faulty.ratio() is some(after) {

@@ -1,7 +1,10 @@
 // The single faults that a box can have, and what each does to its gear train.
+part proofs/fault
+
+import big { Integer }
 import ./fraction { Fraction, equals_by_value }
 import ./gearbox { Gearbox, Planet }
-import ./linear { Vector, entry }
+import ./linear { Vector, entry, max_vector_size }
 import ./train { GearKind, Link, Member, Mesh, Teeth, Tie, Train, allows, casing, obeys, rolls }
 import ./verdict { can_turn, has_ratio }
 
@@ -18,6 +21,10 @@ pub type Fault =
   | snapped_input          // the engine is parted from its shaft
   | snapped_output         // the load is parted from its shaft
   | sheared(Member)        // a drum's bands and clutches are parted from its gearing
+
+pub spec fn Fault.breaks_shaft(self) -> Bool {
+  self is :snapped_input | :snapped_output | :sheared(_)
+}
 
 spec fn is_on(mesh: Mesh, wheel: Wheel) -> Bool {
   mesh.kind == wheel.kind and mesh.member == wheel.shaft and mesh.teeth == wheel.teeth
@@ -55,8 +62,16 @@ pub fn all(box: Gearbox) -> List<Fault> {
 
 // Returns the suns and rings that have several meshes, in the order of their first.
 fn shared_wheels(box: Gearbox) -> List<Wheel> {
+  claim every wheel: Wheel { result.has(wheel) == can_have(box, :stripped_wheel(wheel)) }
+
   var wheels = List<Wheel>()
-  for mesh in box.meshes {
+  for at, mesh in box.meshes {
+    invariant every wheel: Wheel {
+      wheels.has(wheel)
+        == (can_have(box, :stripped_wheel(wheel))
+          and any done in box.meshes[..at] { is_on(done, wheel) })
+    }
+
     wheel = wheel_of(mesh)
     if wheel.kind != :planet and box.meshes.count(other => wheel_of(other) == wheel) >= 2 {
       wheels.push_unique(wheel)
@@ -72,8 +87,22 @@ fn wheel_of(mesh: Mesh) -> Wheel {
 
 // Returns the faults that break a shaft, in the order in which the file introduces the shafts.
 fn broken_shafts(box: Gearbox) -> List<Fault> {
+  claim every fault: Fault {
+    result.has(fault) == (can_have(box, fault) and fault.breaks_shaft())
+  }
+
   var faults = List<Fault>()
   for member in 0..box.names.size {
+    invariant every fault: Fault {
+      faults.has(fault)
+        == (can_have(box, fault) and match fault {
+          :snapped_input => box.input < member
+          :snapped_output => box.output < member
+          :sheared(drum) => drum < member
+          else => false
+        })
+    }
+
     if member == box.input { faults.push(:snapped_input) }
     if member == box.output { faults.push(:snapped_output) }
     if can_shear(box, member) { faults.push(:sheared(member)) }
@@ -117,6 +146,7 @@ pub spec fn allows_with(train: Train, fault: Fault, speeds: Vector) -> Bool {
 
 // The piece that breaks off a shaft is a new member, which is numbered after the others.
 pub fn Fault.damage(self, train: Train) -> Train {
+  claim result.member_count == train.member_count + if @breaks_shaft() { 1 } else { 0 }
   claim result.input == if self is :snapped_input { train.member_count } else { train.input }
   claim result.output == if self is :snapped_output { train.member_count } else { train.output }
   claim every speeds: Vector { allows(result, speeds) == allows_with(train, self, speeds) }
@@ -156,7 +186,8 @@ fn move_tie(link: Link, from: Member, to: Member) -> Link {
 }
 
 // No single fault turns one ratio into another, which is why there's no symptom for a wrong ratio.
-// A fault either adds links or takes them away, so the two trains have a motion in common.
+// A fault either adds links or takes some away, and the pieces of a broken shaft can still turn
+// together, so the two trains have a motion in common.
 pub proof fn keeps_ratio(
   fault: Fault,
   sound: Train,
@@ -164,13 +195,15 @@ pub proof fn keeps_ratio(
   before: Fraction,
   after: Fraction,
 ) {
-  require faulty == fault.damage(sound)
+  require sound.counts_every_member(), faulty == fault.damage(sound)
+  require faulty.member_count <= max_vector_size
   require can_turn(sound, sound.output), has_ratio(sound, before)
   require can_turn(faulty, faulty.output), has_ratio(faulty, after)
   claim before == after
 
   equals_by_value(before, after)
+  if fault.breaks_shaft() { pieces_can_turn_together(fault, sound, faulty) }
   prove any speeds: Vector {
-    allows(sound, speeds) and allows(faulty, speeds) and entry(speeds, sound.output) != 0
+    is_common(speeds, sound, faulty) and entry(speeds, sound.output) != 0
   }
 }

@@ -13,6 +13,9 @@ pub type Sum = List<Term>
 // A value for each unknown.
 pub type Vector = List<Integer>
 
+// The most items that any list can hold.
+pub const max_vector_size = 1 << 48
+
 pub spec fn entry(vector: [Integer], unknown: Int) -> Int {
   if 0 <= unknown < vector.size { vector[unknown].value() } else { 0 }
 }

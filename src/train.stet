@@ -54,6 +54,18 @@ pub spec fn allows(train: Train, speeds: [Integer]) -> Bool {
   entry(speeds, casing) == 0 and every link in train.links { obeys(link, speeds) }
 }
 
+// Whether no member has the number `member_count` or above, so that a new one can take it.
+pub fn Train.counts_every_member(self) -> Bool {
+  max(@input, @output) < @member_count and @links.all(link => link.last_member() < @member_count)
+}
+
+pub fn Link.last_member(self) -> Member {
+  match self {
+    :mesh(mesh) => max(mesh.member, max(mesh.planet, mesh.carrier))
+    :tie(tie) => max(tie.first, tie.second)
+  }
+}
+
 // The name of the gearset, band or clutch that makes this link.
 pub fn Link.part(self) -> Str {
   match self {

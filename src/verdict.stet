@@ -3,7 +3,7 @@
 // balance of torques that shows what can't.
 import ./balance
 import ./fraction { Fraction }
-import ./linear { Solutions, Term, Vector, entry, only }
+import ./linear { Solutions, Term, Vector, entry, max_vector_size, only }
 import ./train { Member, Train, allows }
 
 // A ratio is the turns of the input for one turn of the output.
@@ -58,6 +58,9 @@ pub fn judge(train: Train) -> Verdict {
   }
 
   claim (result.ratio() is none) == (is_locked(train) or is_output_free(train))
+
+  // A proof about a train that has been judged can give each of its members a speed.
+  claim train.member_count <= max_vector_size
 
   motions = train.motions()
   does_output_turn = find_turning(train, motions, train.output) is not none

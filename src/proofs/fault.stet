@@ -1,0 +1,79 @@
+// Why a broken shaft can still move as it did when it was whole.
+part of fault
+
+// Both trains can move like this, and neither the engine nor the load can tell them apart.
+spec fn is_common(speeds: Vector, sound: Train, faulty: Train) -> Bool {
+  allows(sound, speeds)
+    and allows(faulty, speeds)
+    and entry(speeds, faulty.input) == entry(speeds, sound.input)
+    and entry(speeds, faulty.output) == entry(speeds, sound.output)
+}
+
+spec fn speed_of(speeds: Vector, member: Int) -> Integer {
+  claim result.value() == entry(speeds, member)
+
+  if 0 <= member < speeds.size { speeds[member] } else { Integer.from_int(0) }
+}
+
+// Returns the same speeds for the members below `piece`, and `speed` for that one.
+spec fn with_piece(speeds: Vector, piece: Member, speed: Integer) -> Vector {
+  opaque
+
+  require piece < max_vector_size
+  claim result.size == piece + 1
+  claim every member in 0..piece { result[member].value() == entry(speeds, member) }
+  claim every member in 0..piece { entry(result, member) == entry(speeds, member) }
+  claim entry(result, piece) == speed.value()
+
+  List.filled_by(piece + 1, member => if member == piece {
+    speed
+  } else {
+    speed_of(speeds, member)
+  })
+}
+
+proof fn feels_only_its_members(link: Link, count: Size, one: Vector, other: Vector) {
+  require link.last_member() < count
+  require every member in 0..count { entry(one, member) == entry(other, member) }
+  claim obeys(link, one) == obeys(link, other)
+
+  if link is :mesh(mesh) {
+    prove entry(one, mesh.member) == entry(other, mesh.member)
+    prove entry(one, mesh.planet) == entry(other, mesh.planet)
+    prove entry(one, mesh.carrier) == entry(other, mesh.carrier)
+  }
+}
+
+proof fn pieces_can_turn_together(fault: Fault, sound: Train, faulty: Train) {
+  require sound.counts_every_member(), faulty == fault.damage(sound)
+  require faulty.member_count <= max_vector_size
+  require fault.breaks_shaft()
+  claim every speeds: Vector {
+    if allows(sound, speeds) {
+      any common: Vector {
+        is_common(common, sound, faulty)
+          and entry(common, sound.input) == entry(speeds, sound.input)
+          and entry(common, sound.output) == entry(speeds, sound.output)
+      }
+    }
+  } by {
+    shaft = match fault {
+      :sheared(drum) => drum
+      :snapped_input => sound.input
+      else => sound.output
+    }
+
+    prove sound.member_count < max_vector_size
+    together = with_piece(speeds, sound.member_count, speed_of(speeds, shaft))
+    prove every link in sound.links { link.last_member() < sound.member_count }
+    prove every member in 0..sound.member_count { entry(speeds, member) == entry(together, member) }
+    prove every link in sound.links { obeys(link, together) } by {
+      feels_only_its_members(link, sound.member_count, speeds, together)
+    }
+
+    prove allows(sound, together)
+    prove allows_with(sound, fault, together) by { cases fault }
+    prove allows(faulty, together)
+    prove is_common(together, sound, faulty)
+  }
+}
