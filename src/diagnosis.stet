@@ -1,5 +1,5 @@
 // Finds the single faults that explain how the gears behave on the road.
-import ./fault { Fault, keeps_ratio }
+import ./fault { Fault, holds_nothing, keeps_ratio, passes_no_drive }
 import ./fraction { Fraction }
 import ./gearbox { Gear, Gearbox }
 import ./train { Train }
@@ -67,6 +67,11 @@ pub fn predict(box: Gearbox, fault: Fault, gear: Gear) -> Symptom {
       and (can_turn(sound_train, box.output) or not can_turn(faulty_train, faulty_train.output))
   }
 
+  // Nobody looks for a broken shaft in a box that binds, or for a snapped one in a car that drives.
+  // These don't rely on the broken piece being modeled rightly.
+  claim if fault.breaks_shaft() { result != :binds }
+  claim if fault is :snapped_input | :snapped_output { not drives(faulty_train) }
+
   // No fault gives a symptom that the driver would be told to report as working.
   claim not is_normal(result, judge(sound_train))
 
@@ -77,6 +82,11 @@ pub fn predict(box: Gearbox, fault: Fault, gear: Gear) -> Symptom {
   faulty = judge(fault.damage(train))
   proof if sound.ratio() is some(before) and faulty.ratio() is some(after) {
     keeps_ratio(fault, sound_train, faulty_train, before, after)
+  }
+
+  proof if fault.breaks_shaft() { holds_nothing(fault, sound_train, faulty_train) }
+  proof if fault is :snapped_input | :snapped_output {
+    passes_no_drive(fault, sound_train, faulty_train)
   }
 
   if faulty == sound { :works } else { symptom_of_change(sound, faulty) }

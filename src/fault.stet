@@ -6,7 +6,7 @@ import ./fraction { Fraction, equals_by_value }
 import ./gearbox { Gearbox, Planet }
 import ./linear { Vector, entry, max_vector_size }
 import ./train { GearKind, Link, Member, Mesh, Teeth, Tie, Train, allows, casing, obeys, rolls }
-import ./verdict { can_turn, has_ratio }
+import ./verdict { can_turn, drives, has_ratio, is_output_free }
 
 // The gear on `shaft` in every mesh that has this kind and this count of teeth.
 pub data Wheel { kind: GearKind, shaft: Member, teeth: Teeth }
@@ -205,5 +205,36 @@ pub proof fn keeps_ratio(
   if fault.breaks_shaft() { pieces_can_turn_together(fault, sound, faulty) }
   prove any speeds: Vector {
     is_common(speeds, sound, faulty) and entry(speeds, sound.output) != 0
+  }
+}
+
+// Whatever could turn before a shaft broke still can.
+pub proof fn holds_nothing(fault: Fault, sound: Train, faulty: Train) {
+  require sound.counts_every_member(), faulty == fault.damage(sound)
+  require faulty.member_count <= max_vector_size, fault.breaks_shaft()
+  claim if can_turn(sound, sound.input) { can_turn(faulty, faulty.input) }
+  claim if can_turn(sound, sound.output) { can_turn(faulty, faulty.output) }
+
+  pieces_can_turn_together(fault, sound, faulty)
+}
+
+pub proof fn passes_no_drive(fault: Fault, sound: Train, faulty: Train) {
+  require sound.counts_every_member(), faulty == fault.damage(sound)
+  require faulty.member_count <= max_vector_size, fault is :snapped_input | :snapped_output
+  claim not drives(faulty)
+
+  // The load can turn with the engine stopped, by itself or along with the box.
+  if fault is :snapped_output {
+    coasting = with_piece([], sound.member_count, Integer.from_int(1))
+    piece_is_free(sound, [], coasting)
+    prove allows(faulty, coasting) and entry(coasting, faulty.input) == 0
+  } else {
+    prove every speeds: Vector {
+      if allows(faulty, speeds) and entry(speeds, faulty.output) != 0 { is_output_free(faulty) }
+    } by {
+      coasting = with_piece(speeds, sound.member_count, Integer.from_int(0))
+      piece_is_free(sound, speeds, coasting)
+      prove allows(faulty, coasting) and entry(coasting, faulty.output) != 0
+    }
   }
 }

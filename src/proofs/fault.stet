@@ -44,6 +44,16 @@ proof fn feels_only_its_members(link: Link, count: Size, one: Vector, other: Vec
   }
 }
 
+proof fn piece_is_free(train: Train, speeds: Vector, other: Vector) {
+  require train.counts_every_member(), allows(train, speeds)
+  require every member in 0..train.member_count { entry(other, member) == entry(speeds, member) }
+  claim allows(train, other)
+
+  prove every link in train.links { obeys(link, other) } by {
+    feels_only_its_members(link, train.member_count, other, speeds)
+  }
+}
+
 proof fn pieces_can_turn_together(fault: Fault, sound: Train, faulty: Train) {
   require sound.counts_every_member(), faulty == fault.damage(sound)
   require faulty.member_count <= max_vector_size
@@ -65,13 +75,7 @@ proof fn pieces_can_turn_together(fault: Fault, sound: Train, faulty: Train) {
 
     prove sound.member_count < max_vector_size
     together = with_piece(speeds, sound.member_count, speed_of(speeds, shaft))
-    prove every link in sound.links { link.last_member() < sound.member_count }
-    prove every member in 0..sound.member_count { entry(speeds, member) == entry(together, member) }
-    prove every link in sound.links { obeys(link, together) } by {
-      feels_only_its_members(link, sound.member_count, speeds, together)
-    }
-
-    prove allows(sound, together)
+    piece_is_free(sound, speeds, together)
     prove allows_with(sound, fault, together) by { cases fault }
     prove allows(faulty, together)
     prove is_common(together, sound, faulty)
