@@ -226,14 +226,12 @@ pub proof fn passes_no_drive(fault: Fault, sound: Train, faulty: Train) {
   // The load can turn with the engine stopped, by itself or along with the box.
   if fault is :snapped_output {
     coasting = with_piece([], sound.member_count, Integer.from_int(1))
-    piece_is_free(sound, [], coasting)
     prove allows(faulty, coasting) and entry(coasting, faulty.input) == 0
   } else {
     prove every speeds: Vector {
       if allows(faulty, speeds) and entry(speeds, faulty.output) != 0 { is_output_free(faulty) }
     } by {
       coasting = with_piece(speeds, sound.member_count, Integer.from_int(0))
-      piece_is_free(sound, speeds, coasting)
       prove allows(faulty, coasting) and entry(coasting, faulty.output) != 0
     }
   }

@@ -59,7 +59,7 @@ pub fn Train.counts_every_member(self) -> Bool {
   max(@input, @output) < @member_count and @links.all(link => link.last_member() < @member_count)
 }
 
-pub fn Link.last_member(self) -> Member {
+fn Link.last_member(self) -> Member {
   match self {
     :mesh(mesh) => max(mesh.member, max(mesh.planet, mesh.carrier))
     :tie(tie) => max(tie.first, tie.second)

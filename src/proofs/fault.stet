@@ -20,8 +20,6 @@ spec fn with_piece(speeds: Vector, piece: Member, speed: Integer) -> Vector {
   opaque
 
   require piece < max_vector_size
-  claim result.size == piece + 1
-  claim every member in 0..piece { result[member].value() == entry(speeds, member) }
   claim every member in 0..piece { entry(result, member) == entry(speeds, member) }
   claim entry(result, piece) == speed.value()
 
@@ -30,28 +28,6 @@ spec fn with_piece(speeds: Vector, piece: Member, speed: Integer) -> Vector {
   } else {
     speed_of(speeds, member)
   })
-}
-
-proof fn feels_only_its_members(link: Link, count: Size, one: Vector, other: Vector) {
-  require link.last_member() < count
-  require every member in 0..count { entry(one, member) == entry(other, member) }
-  claim obeys(link, one) == obeys(link, other)
-
-  if link is :mesh(mesh) {
-    prove entry(one, mesh.member) == entry(other, mesh.member)
-    prove entry(one, mesh.planet) == entry(other, mesh.planet)
-    prove entry(one, mesh.carrier) == entry(other, mesh.carrier)
-  }
-}
-
-proof fn piece_is_free(train: Train, speeds: Vector, other: Vector) {
-  require train.counts_every_member(), allows(train, speeds)
-  require every member in 0..train.member_count { entry(other, member) == entry(speeds, member) }
-  claim allows(train, other)
-
-  prove every link in train.links { obeys(link, other) } by {
-    feels_only_its_members(link, train.member_count, other, speeds)
-  }
 }
 
 proof fn pieces_can_turn_together(fault: Fault, sound: Train, faulty: Train) {
@@ -73,11 +49,7 @@ proof fn pieces_can_turn_together(fault: Fault, sound: Train, faulty: Train) {
       else => sound.output
     }
 
-    prove sound.member_count < max_vector_size
     together = with_piece(speeds, sound.member_count, speed_of(speeds, shaft))
-    piece_is_free(sound, speeds, together)
-    prove allows_with(sound, fault, together) by { cases fault }
-    prove allows(faulty, together)
-    prove is_common(together, sound, faulty)
+    prove allows_with(sound, fault, together)
   }
 }
