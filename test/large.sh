@@ -36,6 +36,11 @@ grep -q "the load  *-$ratio " out
 "$PROGRAM" diagnose twenty.box --binds low --works top > out
 grep -q '^40 single faults' out
 
+# Low slips if it loses any of 20 bands, 40 meshes, 20 planets, 20 ring drums or the 2 end shafts.
+"$PROGRAM" diagnose twenty.box --slips low > out
+grep -q '^102 single faults' out
+test "$(grep -c ' r[0-9]* is sheared' out)" -eq 20
+
 # A box drives only if each gearset has just one of its band and its clutch on.
 write_box 6 > six.box
 "$PROGRAM" survey six.box > out
