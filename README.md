@@ -111,13 +111,14 @@ Proved, on top of those checks:
 - The load's torque always has a number, and the load takes just the power that the engine gives.
 - No single fault, of any kind above, turns one ratio into another. That leaves out a freewheel that takes hold.
 - A fault is listed exactly when it's one of the kinds above, and a box that had it would work, slip, bind or creep in each gear as was reported. A true report of one fault's symptoms is never refused as contradictory or normal. One that gives a gear two symptoms, or complains of what a sound box does, always is.
-- A gear is never said to work with a fault that makes it stall the engine, or let go of the input or the output where it should hold them.
+- A gear is never said to work with a fault that makes it stall the engine, or let go of the input or the output where it should hold them. Once a shaft has snapped, that's judged at the engine or the load.
+- No gear is said to bind because of a snapped shaft or a sheared drum, and no gear drives once the input or the output has snapped.
 - In a box that has been read, every shaft or planet that a part refers to exists, no mesh is there twice, and no two gears share a name. The planet that each mesh line ends with, and each band or clutch that a gear applies, is among the parts whose faults are tried.
 - The result and ratio cells of a chart spell out the right result and the exact ratio, with no number for neutral or lockup. So does the summary in a survey's line or a solution's heading, apart from which shaft is held. A speed's cell spells out the exact speed, or says `free`.
 
 Only tested:
 - That the box that's read is the one that the file describes, and reading the command line.
-- The rest of what's printed: the decimals, the other words of the headings, the tables of torques and of faults, and which name goes beside which cell or summary.
+- The rest of what's printed: the decimals, the other words of the headings, the tables of torques and of faults, the order of their rows, and which name goes beside which cell or summary.
 - Listing the combinations for a survey.
 
 To test those, made-up boxes of one or two gearsets are written out as files, and the lines that all four commands print are compared with a separate model's. For a diagnosis, each of the box's faults is planted in the model. Mistakes in a file or a command line, the padding of columns, and larger boxes are tried on fixed examples.
