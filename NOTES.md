@@ -27,3 +27,4 @@ None.
 - A diagnosis needs at least one symptom. It refuses two different symptoms for one gear, and a symptom that the gear has in a sound box, such as a neutral that slips. A gear that should hold only the output can be reported as binding, which means that it now holds the input.
 - A gear that isn't reported says nothing about a fault. If every reported gear works, the faults that could hide from those gears are listed.
 - A survey goes from the fewest bands and clutches applied to the most.
+- A gear name along with `--apply` is refused before the box is read, so that exits with 2 even if the file has a mistake.
