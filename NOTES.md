@@ -1,30 +1,31 @@
 # Notes
 
 ## Open questions about the spec
-None.
+- The ticket on freewheels refuses `--coasts` or `--brakes` without `--creeps` where a sound gear has no ratio, and also says that a true report is never refused. `--coasts neutral` alone can be true of a neutral that creeps. It's refused as incomplete, with a message that asks for `--creeps`, and rule 8 is read that way. Should it be accepted?
+- Where a band and a freewheel hold the same drum, as in the Simpson's `low`, that ticket gives the band the whole torque, though real parts might share it. Rule 6 is read as being about the parts that hold. Should the band's torque be `shared`?
 
 ## Rules that must always hold
-1. Every ratio is an exact fraction that satisfies all the meshes together.
-2. A selection that locks the box or leaves the output free is never given a ratio.
+1. Every ratio is an exact fraction that satisfies every mesh and freewheel together, and the engine can't turn with the output any slower.
+2. A selection that locks the box or leaves the output free is never given a ratio. The output is free only if it can both stand still and turn while the engine turns.
 3. A fault is suggested only if it agrees with every symptom that I reported.
 4. No single fault that explains all my symptoms is left off the list.
 5. The torques on every shaft balance, and the box neither makes nor loses power.
 6. A speed or a torque that the gears don't settle is never given a number.
-7. No single fault turns one ratio into another, so there's no symptom for a wrong ratio.
+7. No single fault makes a forward gear go backward, or a reverse gear forward. In a box without freewheels, none turns one ratio into another.
 8. A true report of what one fault does is never refused.
 
 ## Other rules
-- Lockup means that the input or the output can't turn. Direct drive is a drive with the ratio 1.
+- Lockup means that the input or the output can't turn. The engine never turns backward, so an input that could only do that is held. Direct drive is a drive with the ratio 1.
 - A gear that always stalls the engine can't bind, and works as long as it holds all that it should.
-- The single faults are a band or a clutch that never holds or never releases, a stripped mesh, a planet that's broken or seized on its pin, a stripped wheel, a snapped input or output, and a sheared drum.
-- For now a freewheel is entered as a band, with README.md's warning.
+- The single faults are a band, a clutch or a freewheel that never holds or never releases, a stripped mesh, a planet that's broken or seized on its pin, a stripped wheel, a snapped input or output, and a sheared drum.
+- To find which freewheels hold, each set of them is tried as freewheels, with the others taken out. It has to give the same ratio, but needn't coast or brake as the whole box does. So of two that face opposite ways, only the one that takes the load holds.
 - A selection that holds only the output, as a transmission brake does, is a lockup, and its speeds are still given. One that holds the input is a lockup even if the output is free.
 - Decimals have three places, and halves are rounded away from zero. The fraction beside each is exact.
 - A box's file is UTF-8. Any of Unicode's spaces separates words, and any of its line breaks ends a line and its comment.
 - Names are case-sensitive. They can't begin with a dash, or hold a comma or a control character. Shafts, planets, bands and clutches can't share a name, but a gear may share one with any of them.
 - A ring needs more teeth than its planet. Nothing else about the fit of the gears is checked, since real boxes often break the rule that a ring has the teeth of the sun and two planets.
-- A mesh can't be entered twice, a planet can't mesh with itself or its own carrier, and a clutch can't join a shaft to itself.
-- A diagnosis needs at least one symptom. It refuses two different symptoms for one gear, and a symptom that the gear has in a sound box, such as a neutral that slips. A gear that should hold only the output can be reported as binding, which means that it now holds the input.
-- A gear that isn't reported says nothing about a fault. If every reported gear works, the faults that could hide from those gears are listed.
+- A mesh can't be entered twice, a planet can't mesh with itself or its own carrier, and a clutch or a freewheel can't join a shaft to itself.
+- A diagnosis needs at least one symptom. Coasting and braking aside, it refuses two different symptoms for one gear, and a complaint of what the gear does in a sound box, such as a neutral that slips. A gear that should hold only the output can be reported as binding, which means that it now holds the input.
+- A gear that isn't reported says nothing about a fault. If a sound box fits the whole report, the faults that could hide from those gears are listed.
 - A survey goes from the fewest bands and clutches applied to the most.
 - A gear name along with `--apply` is refused before the box is read, so that exits with 2 even if the file has a mistake.

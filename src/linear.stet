@@ -1,6 +1,6 @@
 // Solves linear equations whose right side is 0. Any multiple of a solution is a solution too, so
 // whole numbers are enough, and nothing is ever rounded.
-part proofs/linear
+part cone, proofs/linear, proofs/cone
 
 import big { Integer, Nat }
 import ./fraction { Fraction, divide_exactly }
@@ -69,6 +69,8 @@ pub fn Solutions.where_zero(take self, sum: Sum) -> Solutions {
     result.has(vector) == (@has(vector) and total(sum, vector) == 0)
   }
 
+  claim adds_only(@basis, result.basis, sum)
+
   Solutions { unknown_count, basis: vectors } = take self
   var basis = vectors
   spec given = basis
@@ -94,6 +96,7 @@ pub fn Solutions.where_zero(take self, sum: Sum) -> Solutions {
     loses_no_solution(given, at, basis, sum, vector)
   }
 
+  proof elimination_adds_only(given, at, basis, sum)
   Solutions { unknown_count, basis }
 }
 
