@@ -117,6 +117,16 @@ pub proof fn equals_by_value(one: Fraction, other: Fraction) {
   }
 }
 
+// Only one fraction equals `top / bottom`.
+pub proof fn is_same_quotient(one: Fraction, other: Fraction, top: Int, bottom: Int) {
+  require bottom != 0
+  require top * one.denominator.value() == bottom * one.numerator.value()
+  require top * other.denominator.value() == bottom * other.numerator.value()
+  claim one == other
+
+  equals_by_value(one, other)
+}
+
 // A fraction is in lowest terms: no smaller denominator gives the same value.
 pub proof fn has_least_denominator(fraction: Fraction, top: Int, bottom: Int) {
   require bottom > 0, fraction.numerator.value() * bottom == top * fraction.denominator.value()

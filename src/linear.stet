@@ -3,7 +3,7 @@
 part cone, proofs/linear, proofs/cone
 
 import big { Integer, Nat }
-import ./fraction { Fraction, divide_exactly }
+import ./fraction { Fraction, divide_exactly, is_same_quotient }
 
 pub data Term { unknown: Size, coefficient: Integer }
 

@@ -37,3 +37,36 @@ test "every solution solves every equation, and each equation costs one at most"
     expect equations.all(equation => evaluate(sum_of(equation), vector).is_zero())
   }
 }
+
+fn cone_of(limits: [[Int; 3]]) -> Cone {
+  Cone { solutions: Solutions.all(3), limits: limits.map(limit => sum_of(limit)) }
+}
+
+// Returns the value of the second unknown that's nearest to 0, when the first is 1.
+fn nearest(limits: [[Int; 3]]) -> Text? {
+  best = try cone_of(limits).nearest_zero(only(1), only(0))
+  Fraction.of(best[1], best[0]).text()
+}
+
+test "the tightest limit decides how near a sum gets to 0" {
+  expect nearest([]) == "0"
+  expect nearest([[1, 2, 0], [1, -2, 0]]) == "0"
+  expect nearest([[-1, 2, 0], [-2, 3, 0], [-1, 4, 0]]) == "2/3"
+  expect nearest([[-1, -2, 0], [5, 1, 0]]) == "-1/2"
+}
+
+test "limits act together, and may leave no solution" {
+  expect nearest([[0, 1, -1], [-3, 0, 1]]) == "3"
+  expect nearest([[0, 1, -1], [-3, 0, 1], [2, -1, 0]]) is none
+  expect nearest([[-1, 0, 0]]) is none
+}
+
+test "a ring of limits settles a sum, though no two of them do" {
+  ring = [[0, 1, -1], [-3, 0, 1], [3, -1, 0]]
+  expect cone_of(ring).value_of(only(1), 0) == Fraction.whole(3)
+  expect cone_of(ring).is_always_zero(sum_of([0, 1, -1]))
+
+  pair = cone_of([ring[each(0..3)], ring[each(0..3)]])
+  expect pair.value_of(only(1), 0) is none
+  expect not pair.is_always_zero(sum_of([0, 1, -1]))
+}

@@ -216,20 +216,32 @@ proof fn loses_no_solution(before: [Vector], at: Int, after: [Vector], sum: Sum,
   require is_eliminated(before, at, after, sum)
   claim if spans(before, vector) and total(sum, vector) == 0 { spans(after, vector) }
 
-  // An equation that the new basis solves differs by a multiple of `sum` from one that the old did.
   prove every form: Form {
     if spans(before, vector) and total(sum, vector) == 0 and solves(after, form) {
       apply(form, vector) == 0
     }
   } by {
-    earlier = added(
-      scaled(total(sum, before[at]), form),
-      scaled(-apply(form, before[at]), form_of_sum(sum)),
-    )
-    prove every i in 0..after.size {
-      apply(form, after[i]) == 0 and apply(earlier, before.without(at)[i]) == 0
-    }
-
-    prove solves(before, earlier)
+    follows_pivot(before, at, after, sum, form, vector)
   }
+}
+
+// An equation that the new basis solves differs by a multiple of `sum` from one that the old did.
+proof fn follows_pivot(
+  before: [Vector],
+  at: Int,
+  after: [Vector],
+  sum: Sum,
+  form: Form,
+  vector: Vector,
+) {
+  require is_eliminated(before, at, after, sum), solves(after, form), spans(before, vector)
+  claim is_multiple(form, sum, vector, before[at])
+
+  earlier =
+    added(scaled(total(sum, before[at]), form), scaled(-apply(form, before[at]), form_of_sum(sum)))
+  prove every i in 0..after.size {
+    apply(form, after[i]) == 0 and apply(earlier, before.without(at)[i]) == 0
+  }
+
+  prove solves(before, earlier)
 }
