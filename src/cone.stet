@@ -159,7 +159,7 @@ pub fn Cone.value_of(self, sum: Sum, unit: Size) -> Fraction? {
   if is_settled { value } else { none }
 }
 
-pub fn is_negative(sum: Sum, vector: Vector) -> Bool {
+fn is_negative(sum: Sum, vector: Vector) -> Bool {
   claim result == (total(sum, vector) < 0)
 
   evaluate(sum, vector).sign() < 0

@@ -93,11 +93,11 @@ pub fn predict(box: Gearbox, fault: Fault, gear: Gear) -> Symptom {
 }
 
 table symptom_of_change(sound: Verdict, faulty: Verdict) -> Symptom {
-  _               | :neutral                            => :slips
-  :lockup(_)      | :lockup(:input) or :lockup(:output) => :slips
-  :lockup(:input) | :lockup(:both)                      => :works
-  _               | :lockup(_)                          => :binds
-  _               | :drive(_) or :reverse_drive(_)      => :creeps
+  _               | :neutral                             => :slips
+  :lockup(_)      | :lockup(:input) or :lockup(:output)  => :slips
+  :lockup(:input) | :lockup(:both)                       => :works
+  _               | :lockup(_)                           => :binds
+  _               | :drive(_, _) or :reverse_drive(_, _) => :creeps
 }
 
 spec fn has_one_gear_per_name(observations: [Observation]) -> Bool {
@@ -157,10 +157,10 @@ pub fn objection(box: Gearbox, observations: [Observation]) -> Text? {
 
 // A gear that should hold only the output can still bind, by stalling the engine too.
 table is_normal(symptom: Symptom, sound: Verdict) -> Bool {
-  :slips  | :neutral                          => true
-  :binds  | :lockup(:input) or :lockup(:both) => true
-  :creeps | :drive(_) or :reverse_drive(_)    => true
-  _       | _                                 => false
+  :slips  | :neutral                             => true
+  :binds  | :lockup(:input) or :lockup(:both)    => true
+  :creeps | :drive(_, _) or :reverse_drive(_, _) => true
+  _       | _                                    => false
 }
 
 pub fn suspects(box: Gearbox, observations: [Observation]) -> List<Fault> {

@@ -5,8 +5,10 @@ import big { Integer }
 import ./fraction { Fraction, equals_by_value }
 import ./gearbox { Gearbox, Planet }
 import ./linear { Vector, entry, max_vector_size }
-import ./train { GearKind, Link, Member, Mesh, Teeth, Tie, Train, allows, casing, obeys, rolls }
-import ./verdict { can_turn, drives, has_ratio, is_output_free }
+import ./train {
+  GearKind, Link, Member, Mesh, Teeth, Tie, Train, allows, casing, is_motion, obeys, rolls,
+}
+import ./verdict { can_idle, can_turn, drives, has_ratio }
 
 // The gear on `shaft` in every mesh that has this kind and this count of teeth.
 pub data Wheel { kind: GearKind, shaft: Member, teeth: Teeth }
@@ -223,16 +225,16 @@ pub proof fn passes_no_drive(fault: Fault, sound: Train, faulty: Train) {
   require faulty.member_count <= max_vector_size, fault is :snapped_input | :snapped_output
   claim not drives(faulty)
 
-  // The load can turn with the engine stopped, by itself or along with the box.
-  if fault is :snapped_output {
-    coasting = with_piece([], sound.member_count, Integer.from_int(1))
-    prove allows(faulty, coasting) and entry(coasting, faulty.input) == 0
+  // The engine can turn with the load stopped, by itself or along with the box.
+  if fault is :snapped_input {
+    idling = with_piece([], sound.member_count, Integer.from_int(1))
+    prove is_motion(faulty, idling) and entry(idling, faulty.output) == 0
   } else {
     prove every speeds: Vector {
-      if allows(faulty, speeds) and entry(speeds, faulty.output) != 0 { is_output_free(faulty) }
+      if is_motion(faulty, speeds) and entry(speeds, faulty.input) > 0 { can_idle(faulty) }
     } by {
-      coasting = with_piece(speeds, sound.member_count, Integer.from_int(0))
-      prove allows(faulty, coasting) and entry(coasting, faulty.output) != 0
+      idling = with_piece(speeds, sound.member_count, Integer.from_int(0))
+      prove is_motion(faulty, idling) and entry(idling, faulty.input) > 0
     }
   }
 }

@@ -7,7 +7,7 @@ import ./gearbox { Gear, Gearbox }
 import ./speed
 import ./torque { Torque }
 import ./train { Member, Tie, Train, casing }
-import ./verdict { Verdict, can_turn, drives, has_ratio, is_neutral, judge }
+import ./verdict { Verdict, can_run_away, can_turn, drives, has_ratio, is_neutral, judge }
 
 // A line for each gear, with its ratio if it has one.
 pub fn chart(box: Gearbox) -> Text {
@@ -19,13 +19,22 @@ pub fn chart(box: Gearbox) -> Text {
   unicode.format_table(rows, [:left, :left, :left, :right, :right])
 }
 
+spec fn words_for_drive(train: Train, ratio: Fraction) -> [u8] {
+  match (ratio.numerator.value() > 0, can_run_away(train)) {
+    (true, false) => "drive"
+    (true, true) => "drive (coasts)"
+    (false, false) => "reverse"
+    (false, true) => "reverse (coasts)"
+  }
+}
+
 fn result_cells(train: Train) -> List<Text> {
   // A train that drives shows its exact ratio, and any other shows no number at all.
   claim if drives(train) {
     result.size == 3 and any ratio: Fraction {
       has_ratio(train, ratio)
         and result[1] == ratio.spelling()
-        and result[0] == if ratio.numerator.value() > 0 { "drive" } else { "reverse" }
+        and result[0] == words_for_drive(train, ratio)
     }
   } else if is_neutral(train) {
     result == ["neutral"]
@@ -155,10 +164,9 @@ fn summarize(train: Train) -> Text {
   // As in a chart, only a train that drives shows a number, which is its exact ratio.
   claim if drives(train) {
     any ratio: Fraction {
-      direction = if ratio.numerator.value() > 0 { "drive" } else { "reverse" }
       has_ratio(train, ratio)
         and result.bytes.starts_with(
-          direction.bytes + ", ratio ".bytes + ratio.spelling() + " (".bytes
+          words_for_drive(train, ratio) + ", ratio ".bytes + ratio.spelling() + " (".bytes
         )
     }
   } else if is_neutral(train) {
@@ -173,12 +181,14 @@ fn summarize(train: Train) -> Text {
 }
 
 table describe(verdict: Verdict) -> Str {
-  :drive(_)         => "drive"
-  :reverse_drive(_) => "reverse"
-  :neutral          => "neutral"
-  :lockup(:input)   => "lockup (input held)"
-  :lockup(:output)  => "lockup (output held)"
-  :lockup(:both)    => "lockup"
+  :drive(_, :brakes)         => "drive"
+  :drive(_, :coasts)         => "drive (coasts)"
+  :reverse_drive(_, :brakes) => "reverse"
+  :reverse_drive(_, :coasts) => "reverse (coasts)"
+  :neutral                   => "neutral"
+  :lockup(:input)            => "lockup (input held)"
+  :lockup(:output)           => "lockup (output held)"
+  :lockup(:both)             => "lockup"
 }
 
 fn list_controls(controls: [Tie]) -> Text {

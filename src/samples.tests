@@ -9,7 +9,12 @@ pub const carrier: Member = 3
 pub const planet: Member = 4
 
 // One gearset, with a sun of 30 teeth, planets of 21 and a ring of 72.
-pub fn simple_train(input: Member, output: Member, ties: [(Member, Member)]) -> Train {
+pub fn simple_train(
+  input: Member,
+  output: Member,
+  ties: [(Member, Member)],
+  freewheels: [(Member, Member)] = [],
+) -> Train {
   inner = Mesh {
     gearset: "set",
     kind: :sun,
@@ -25,7 +30,15 @@ pub fn simple_train(input: Member, output: Member, ties: [(Member, Member)]) -> 
     :mesh(Mesh { ..inner, kind: :ring, member: ring, teeth: 72 }),
   ]
   for at, (first, second) in ties { links.push(:tie(Tie { name: "tie{at}", first, second })) }
-  Train { member_count: 5, input, output, links }
+  Train { member_count: 5, input, output, links, freewheels: name_freewheels(freewheels) }
+}
+
+fn name_freewheels(pairs: [(Member, Member)]) -> List<Tie> {
+  List.filled_by(pairs.size, at => Tie {
+    name: "freewheel{at}",
+    first: pairs[at].0,
+    second: pairs[at].1,
+  })
 }
 
 // Generated trains have few members and few tooth counts, so that links often repeat or conflict.
@@ -62,13 +75,27 @@ pub fn TrainSketch.train(self) -> Train {
   Train { member_count: 6, input: 1, output: 2, links }
 }
 
+pub data FreewheelSketch {
+  rest: TrainSketch,
+  pairs: [(FewMembers, FewMembers); 6],
+  count: Int where 1 <= it <= 6,
+}
+
+pub fn FreewheelSketch.train(self) -> Train {
+  pairs: List<(Member, Member)> = @pairs[..@count].map(((first, second)) => (first, second))
+  Train { ..@rest.train(), freewheels: name_freewheels(pairs) }
+}
+
 // Few generated trains have a ratio, so this tries each with every input and output.
-pub fn TrainSketch.trains_with_ratios(self) -> List<Train> {
-  train = @train()
+pub fn with_any_ends(train: Train) -> List<Train> {
   var trains = List<Train>()
   for input in 1..train.member_count {
     for output in 1..input { trains.push(Train { ..train, input, output }) }
   }
 
-  trains.filter(choice => judge(choice).ratio() is not none)
+  trains
+}
+
+pub fn TrainSketch.trains_with_ratios(self) -> List<Train> {
+  with_any_ends(@train()).filter(choice => judge(choice).ratio() is not none)
 }

@@ -1,32 +1,42 @@
 // The speed of each shaft and planet, as a multiple of the input's.
 import ./fraction { Fraction }
-import ./linear { Vector, entry }
-import ./train { Member, Train, allows }
-import ./verdict { can_turn, is_output_free, judge }
+import ./linear { Cone, Vector, entry, only }
+import ./train { Member, Train, is_motion }
+import ./verdict { can_turn, has_ratio, judge, lead, ratio_equation }
 
-// In every motion, the member turns at this multiple of the input's speed.
+// The load drags the output down to the ratio, if there's one.
+pub spec fn is_under_load(train: Train, speeds: Vector) -> Bool {
+  is_motion(train, speeds) and every ratio: Fraction {
+    if has_ratio(train, ratio) { lead(train, ratio, speeds) == 0 }
+  }
+}
+
+// In every motion under load, the member turns at this multiple of the input's speed.
 pub spec fn turns_at(train: Train, member: Member, speed: Fraction) -> Bool {
   every speeds: Vector {
-    if allows(train, speeds) {
+    if is_under_load(train, speeds) {
       entry(speeds, member) * speed.denominator.value()
         == entry(speeds, train.input) * speed.numerator.value()
     }
   }
 }
 
-// The input can turn, and the member can't turn without it.
 pub spec fn is_settled(train: Train, member: Member) -> Bool {
-  can_turn(train, train.input) and not is_output_free(Train { ..train, output: member })
+  can_turn(train, train.input) and any speed: Fraction { turns_at(train, member, speed) }
 }
 
 pub fn of(train: Train, member: Member) -> Fraction? {
   claim if result is some(speed) { turns_at(train, member, speed) }
   claim (result is not none) == is_settled(train, member)
 
-  // Judging the member as if it were the output gives a speed the same check as a ratio.
-  match judge(Train { ..train, output: member }) {
-    :drive(ratio) | :reverse_drive(ratio) => Fraction.of(ratio.denominator, ratio.numerator)
-    :lockup(:output) => Fraction.whole(0)
-    :neutral | :lockup(:input) | :lockup(:both) => none
-  }
+  motions_under_load(train).value_of(only(member), train.input)
+}
+
+fn motions_under_load(train: Train) -> Cone {
+  claim every speeds: Vector { result.has(speeds) == is_under_load(train, speeds) }
+  claim can_turn(train, train.input)
+    == any speeds: Vector { result.has(speeds) and entry(speeds, train.input) > 0 }
+
+  ratio = judge(train).ratio() else return train.motions()
+  train.motions().where_zero(ratio_equation(train, ratio))
 }

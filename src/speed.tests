@@ -21,3 +21,11 @@ test "a member has a speed just when the model settles it" (sketch: TrainSketch)
     }
   }
 }
+
+test "a freewheel settles a speed under load, and two that face opposite ways always do" {
+  expect of(simple_train(sun, carrier, [], [(ring, casing)]), ring) == Fraction.whole(0)
+  expect of(simple_train(sun, carrier, [], [(casing, ring)]), ring) is none
+
+  parked = simple_train(sun, carrier, [], [(carrier, casing), (casing, carrier)])
+  expect of(parked, ring)?.text() == "-5/12"
+}

@@ -2,7 +2,7 @@
 // now. The spec functions here say what the mechanism can do, and the solver is proved against
 // them.
 import big { Integer }
-import ./linear { Solutions, Sum, Term, Vector, entry, evaluate, only, total }
+import ./linear { Cone, Solutions, Sum, Term, Vector, entry, only, total }
 
 // A shaft or a planet, by number.
 pub type Member = Size
@@ -26,12 +26,19 @@ pub data Mesh {
   carrier: Member,
 }
 
-// Two members turn as one. A band is a tie to the casing.
+// Two members turn as one. A band is a tie to the casing. A freewheel is a tie that lets its first
+// member overrun its second.
 pub data Tie { name: Text, first: Member, second: Member }
 
 pub type Link = mesh(Mesh) | tie(Tie)
 
-pub data Train { member_count: Size, input: Member, output: Member, links: List<Link> }
+pub data Train {
+  member_count: Size,
+  input: Member,
+  output: Member,
+  links: List<Link>,
+  freewheels: List<Tie> = [],
+}
 
 // Seen from the carrier, both gears pass the same number of teeth. A ring turns the same way as its
 // planet, and any other gear turns the opposite way.
@@ -48,15 +55,28 @@ pub spec fn obeys(link: Link, speeds: [Integer]) -> Bool {
   }
 }
 
+pub spec fn permits(freewheel: Tie, speeds: [Integer]) -> Bool {
+  entry(speeds, freewheel.first) >= entry(speeds, freewheel.second)
+}
+
 // Whether the members can turn at these speeds. Whole numbers cover fractional speeds too, since
 // the unit of time is free.
 pub spec fn allows(train: Train, speeds: [Integer]) -> Bool {
-  entry(speeds, casing) == 0 and every link in train.links { obeys(link, speeds) }
+  entry(speeds, casing) == 0
+    and (every link in train.links { obeys(link, speeds) })
+    and every freewheel in train.freewheels { permits(freewheel, speeds) }
+}
+
+// A motion has one speed for each member.
+pub spec fn is_motion(train: Train, speeds: Vector) -> Bool {
+  speeds.size == train.member_count and allows(train, speeds)
 }
 
 // Whether no member has the number `member_count` or above, so that a new one can take it.
 pub fn Train.counts_every_member(self) -> Bool {
-  max(@input, @output) < @member_count and @links.all(link => link.last_member() < @member_count)
+  max(@input, @output) < @member_count
+    and @links.all(link => link.last_member() < @member_count)
+    and @freewheels.all(freewheel => max(freewheel.first, freewheel.second) < @member_count)
 }
 
 fn Link.last_member(self) -> Member {
@@ -89,26 +109,28 @@ pub fn Link.equation(self) -> Sum {
         Term { unknown: mesh.carrier, coefficient: teeth.add(planet_teeth).neg() },
       ]
     }
-    :tie(tie) => [
-      Term { unknown: tie.first, coefficient: Integer.from_int(1) },
-      Term { unknown: tie.second, coefficient: Integer.from_int(-1) },
-    ]
+    :tie(tie) => tie.slip()
   }
+}
+
+// Returns how much faster the first member turns than the second.
+fn Tie.slip(self) -> Sum {
+  claim every speeds: Vector {
+    total(result, speeds) == entry(speeds, @first) - entry(speeds, @second)
+  }
+
+  [
+    Term { unknown: @first, coefficient: Integer.from_int(1) },
+    Term { unknown: @second, coefficient: Integer.from_int(-1) },
+  ]
 }
 
 // Solves the speed equations. The unknowns are the members' speeds.
-pub fn Train.motions(self) -> Solutions {
-  claim every speeds: Vector {
-    result.has(speeds) == (speeds.size == @member_count and allows(self, speeds))
-  }
+pub fn Train.motions(self) -> Cone {
+  claim every speeds: Vector { result.has(speeds) == is_motion(self, speeds) }
+  claim result.limits.size == @freewheels.size
 
-  var motions = Solutions.all(@member_count).where_zero(only(casing))
-  for link in @links { motions = motions.where_zero(link.equation()) }
-  motions
-}
-
-pub fn Train.is_motion(self, speeds: Vector) -> Bool {
-  claim result == allows(self, speeds)
-
-  speeds[casing].is_zero() and @links.all(link => evaluate(link.equation(), speeds).is_zero())
+  var solutions = Solutions.all(@member_count).where_zero(only(casing))
+  for link in @links { solutions = solutions.where_zero(link.equation()) }
+  Cone { solutions, limits: @freewheels.map(freewheel => freewheel.slip()) }
 }

@@ -1,115 +1,136 @@
-// Decides whether a gear train drives, reverses, is in neutral or is locked up. The solver only
-// proposes. Each answer is checked on every call, by a motion that shows what can turn or by a
-// balance of torques that shows what can't.
-import ./balance
-import ./fraction { Fraction }
-import ./linear { Solutions, Term, Vector, entry, max_vector_size, only }
-import ./train { Member, Train, allows }
+// Decides whether a gear train drives, reverses, is in neutral or is locked up.
+import ./fraction { Fraction, equals_by_value }
+import ./linear { Sum, Term, Vector, entry, max_vector_size, only, total }
+import ./train { Member, Train, is_motion }
 
 // A ratio is the turns of the input for one turn of the output.
-pub type Verdict = drive(Fraction) | reverse_drive(Fraction) | neutral | lockup(Held)
+pub type Verdict =
+  | drive(Fraction, Overrun)
+  | reverse_drive(Fraction, Overrun)
+  | neutral
+  | lockup(Held)
+
+// Whether the car can run away from the engine, or is held back by it.
+pub type Overrun = coasts | brakes
 
 // The shafts that can't turn.
 pub type Held = input | output | both
 
 pub fn Verdict.ratio(self) -> Fraction? {
   match self {
-    :drive(ratio) | :reverse_drive(ratio) => ratio
+    :drive(ratio, _) | :reverse_drive(ratio, _) => ratio
     :neutral | :lockup(_) => none
   }
 }
 
+pub fn Verdict.overrun(self) -> Overrun? {
+  match self {
+    :drive(_, overrun) | :reverse_drive(_, overrun) => overrun
+    :neutral | :lockup(_) => none
+  }
+}
+
+// The engine never turns backward.
 pub spec fn can_turn(train: Train, member: Member) -> Bool {
-  any speeds: Vector { allows(train, speeds) and entry(speeds, member) != 0 }
+  any speeds: Vector {
+    is_motion(train, speeds) and entry(speeds, train.input) >= 0 and entry(speeds, member) != 0
+  }
 }
 
 pub spec fn is_locked(train: Train) -> Bool {
   not can_turn(train, train.input) or not can_turn(train, train.output)
 }
 
-// The output can turn while the input stands still.
-pub spec fn is_output_free(train: Train) -> Bool {
+// The engine can turn while the output stands still.
+pub spec fn can_idle(train: Train) -> Bool {
   any speeds: Vector {
-    allows(train, speeds) and entry(speeds, train.input) == 0 and entry(speeds, train.output) != 0
+    is_motion(train, speeds) and entry(speeds, train.input) > 0 and entry(speeds, train.output) == 0
   }
 }
 
-pub spec fn is_neutral(train: Train) -> Bool { not is_locked(train) and is_output_free(train) }
-pub spec fn drives(train: Train) -> Bool { not is_locked(train) and not is_output_free(train) }
+// The output can turn while the engine stands still. Any amount of that motion can be added to
+// another, so nothing limits the output's speed.
+pub spec fn can_run_away(train: Train) -> Bool {
+  any speeds: Vector {
+    is_motion(train, speeds)
+      and entry(speeds, train.input) == 0
+      and entry(speeds, train.output) != 0
+  }
+}
 
-// In every motion that suits all the links, the two shafts' speeds are in this ratio.
+pub spec fn is_neutral(train: Train) -> Bool { not is_locked(train) and can_idle(train) }
+pub spec fn drives(train: Train) -> Bool { not is_locked(train) and not can_idle(train) }
+
+// This is 0 if the shafts turn at the ratio, and positive if the output turns that way but faster.
+pub spec fn lead(train: Train, ratio: Fraction, speeds: Vector) -> Int {
+  entry(speeds, train.output) * ratio.numerator.value()
+    - entry(speeds, train.input) * ratio.denominator.value()
+}
+
+// The ratio suits all the links and freewheels together, and the output can't turn any slower.
 pub spec fn has_ratio(train: Train, ratio: Fraction) -> Bool {
-  every speeds: Vector {
-    if allows(train, speeds) {
-      entry(speeds, train.input) * ratio.denominator.value()
-        == entry(speeds, train.output) * ratio.numerator.value()
+  (any speeds: Vector {
+    is_motion(train, speeds) and entry(speeds, train.input) > 0 and lead(train, ratio, speeds) == 0
+  })
+    and every speeds: Vector {
+      if is_motion(train, speeds) { lead(train, ratio, speeds) >= 0 }
     }
+}
+
+// The shafts are at this ratio in every motion.
+pub spec fn is_fixed_at(train: Train, ratio: Fraction) -> Bool {
+  every speeds: Vector {
+    if is_motion(train, speeds) { lead(train, ratio, speeds) == 0 }
   }
 }
 
 pub fn judge(train: Train) -> Verdict {
   claim match result {
-    :drive(ratio) => has_ratio(train, ratio) and ratio.numerator.value() > 0
-    :reverse_drive(ratio) => has_ratio(train, ratio) and ratio.numerator.value() < 0
-    :neutral => not is_locked(train) and is_output_free(train)
+    :drive(ratio, _) => has_ratio(train, ratio) and ratio.numerator.value() > 0
+    :reverse_drive(ratio, _) => has_ratio(train, ratio) and ratio.numerator.value() < 0
+    :neutral => not is_locked(train) and can_idle(train)
     :lockup(:input) => not can_turn(train, train.input) and can_turn(train, train.output)
     :lockup(:output) => can_turn(train, train.input) and not can_turn(train, train.output)
     :lockup(:both) => not can_turn(train, train.input) and not can_turn(train, train.output)
   }
 
-  claim (result.ratio() is none) == (is_locked(train) or is_output_free(train))
+  claim (result.ratio() is none) == (is_locked(train) or can_idle(train))
+  claim if result.overrun() is some(overrun) { (overrun is :coasts) == can_run_away(train) }
+
+  // Only a freewheel lets the output run ahead of its ratio.
+  claim if train.freewheels.is_empty() and result.ratio() is some(ratio) {
+    is_fixed_at(train, ratio) and result.overrun() is some(:brakes)
+  }
 
   // A proof about a train that has been judged can give each of its members a speed.
   claim train.member_count <= max_vector_size
 
+  input = only(train.input)
+  output = only(train.output)
   motions = train.motions()
-  does_output_turn = find_turning(train, motions, train.output) is not none
-  sample = find_turning(train, motions, train.input)
-    else return :lockup(if does_output_turn { :input } else { :both })
+  is_output_held = motions.where_not_negative(input).is_always_zero(output)
+  slowest = motions.nearest_zero(output, input)
+    else return :lockup(if is_output_held { :both } else { :input })
 
-  if not does_output_turn { return :lockup(:output) }
-  if can_coast(train, motions) { return :neutral }
+  if is_output_held { return :lockup(:output) }
+  if slowest[train.output].is_zero() { return :neutral }
 
-  ratio = Fraction.of(sample[train.input], sample[train.output])
-  confirm_ratio(train, ratio)
-  if ratio.is_negative() { :reverse_drive(ratio) } else { :drive(ratio) }
-}
-
-// Returns a motion in which `member` turns.
-fn find_turning(train: Train, motions: Solutions, member: Member) -> Vector? {
-  claim (result is not none) == can_turn(train, member)
-  claim if result is some(speeds) { entry(speeds, member) != 0 }
-
-  speeds = motions.find_nonzero(member) else {
-    if not balance.is_kept_at_zero(train, only(member)) { panic("a held member can take torque") }
-    return none
+  ratio = Fraction.of(slowest[train.input], slowest[train.output])
+  overrun: Overrun = if motions.where_zero(input).is_always_zero(output) {
+    :brakes
+  } else {
+    :coasts
   }
 
-  if not train.is_motion(speeds) or speeds[member].is_zero() { panic("the solver finds motions") }
-  speeds
+  if ratio.is_negative() { :reverse_drive(ratio, overrun) } else { :drive(ratio, overrun) }
 }
 
-fn can_coast(train: Train, motions: Solutions) -> Bool {
-  claim if result { is_output_free(train) }
+// Returns a sum of speeds that's 0 when the train turns at this ratio.
+pub fn ratio_equation(train: Train, ratio: Fraction) -> Sum {
+  claim every speeds: Vector { total(result, speeds) == lead(train, ratio, speeds) }
 
-  speeds = motions.where_zero(only(train.input)).find_nonzero(train.output) else return false
-  is_coasting = speeds[train.input].is_zero() and not speeds[train.output].is_zero()
-  if not train.is_motion(speeds) or not is_coasting { panic("the solver finds motions") }
-  true
-}
-
-fn confirm_ratio(train: Train, ratio: Fraction) {
-  claim has_ratio(train, ratio)
-
-  if not balance.is_kept_at_zero(train, outside_torques(train, ratio)) {
-    panic("a train with a ratio can carry a load")
-  }
-}
-
-// The torques of the engine and the load, in the proportion that does no net work at this ratio.
-fn outside_torques(train: Train, ratio: Fraction) -> List<Term> {
   [
-    Term { unknown: train.input, coefficient: ratio.denominator },
-    Term { unknown: train.output, coefficient: ratio.numerator.neg() },
+    Term { unknown: train.output, coefficient: ratio.numerator },
+    Term { unknown: train.input, coefficient: ratio.denominator.neg() },
   ]
 }

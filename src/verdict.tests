@@ -1,5 +1,5 @@
 import ./model
-import ./samples { TrainSketch, carrier, ring, simple_train, sun }
+import ./samples { FreewheelSketch, TrainSketch, carrier, ring, simple_train, sun, with_any_ends }
 import ./train { Link, Mesh, casing }
 
 fn ratio_text(train: Train) -> Text? { judge(train).ratio()?.text() }
@@ -9,8 +9,8 @@ expect ratio_text(simple_train(sun, carrier, [(ring, casing)])) == "17/5"
 expect ratio_text(simple_train(ring, carrier, [(sun, casing)])) == "17/12"
 expect ratio_text(simple_train(carrier, ring, [(sun, casing)])) == "12/17"
 expect ratio_text(simple_train(sun, ring, [(carrier, casing)])) == "-12/5"
-expect judge(simple_train(sun, ring, [(carrier, casing)])) is :reverse_drive(_)
-expect judge(simple_train(sun, carrier, [(sun, ring)])) == :drive(Fraction.whole(1))
+expect judge(simple_train(sun, ring, [(carrier, casing)])) is :reverse_drive(_, :brakes)
+expect judge(simple_train(sun, carrier, [(sun, ring)])) == :drive(Fraction.whole(1), :brakes)
 
 expect judge(simple_train(sun, carrier, [])) == :neutral
 expect judge(simple_train(sun, carrier, [(sun, casing)])) == :lockup(:input)
@@ -53,5 +53,51 @@ test "every train gets the model's verdict" (sketch: TrainSketch) {
     ratio = verdict.ratio() else panic("expected a ratio")
     (top, bottom) = model.parts(ratio)
     expect model.implies(rows, [(train.input, bottom), (train.output, -top)])
+  }
+}
+
+fn with_freewheels(freewheels: [(Member, Member)]) -> Verdict {
+  judge(simple_train(sun, carrier, [], freewheels))
+}
+
+test "a freewheel drives only if it faces the load, and then the gear coasts" {
+  expect with_freewheels([(ring, casing)]) is :drive(ratio, :coasts) and ratio.text() == "17/5"
+  expect with_freewheels([(casing, ring)]) == :neutral
+  expect judge(simple_train(sun, ring, [], [(casing, carrier)])) is :reverse_drive(_, :coasts)
+}
+
+test "a gear brakes if a second freewheel limits how far the output runs ahead" {
+  verdict = with_freewheels([(ring, casing), (sun, carrier)])
+  expect verdict is :drive(ratio, :brakes) and ratio.text() == "17/5"
+}
+
+test "a shaft is held if it could only turn with the engine going backward" {
+  expect with_freewheels([(casing, sun)]) == :lockup(:input)
+  expect judge(simple_train(sun, carrier, [(sun, ring)], [(casing, ring)])) == :lockup(:both)
+}
+
+test "an output is free if it can turn one way, and held if it can turn neither" {
+  expect with_freewheels([(carrier, casing)]) == :neutral
+  expect with_freewheels([(carrier, casing), (casing, carrier)]) == :lockup(:output)
+}
+
+test "every train with freewheels gets the model's verdict" (sketch: FreewheelSketch) {
+  for train in with_any_ends(sketch.train()) {
+    rows = model.speed_rows(train)
+    limits = model.freewheel_rows(train)
+    verdict = judge(train)
+    speeds = model.span(rows, limits, train.output, train.input) else {
+      stalled = model.span(rows, limits, train.output, train.input, speed: 0)
+      expect verdict == :lockup(if stalled?.is_endless() == true { :input } else { :both })
+      continue
+    }
+
+    (top, bottom) = speeds.nearest_zero()
+    if top == 0 {
+      expect verdict == if speeds.only_value() is none { :neutral } else { :lockup(:output) }
+    } else {
+      expect verdict.ratio().map(ratio => model.parts(ratio)) == (bottom * top.sign(), top.abs())
+      expect (verdict.overrun() is some(:coasts)) == speeds.is_endless()
+    }
   }
 }
