@@ -6,6 +6,8 @@ import ./train { GearKind, Member, Mesh, Teeth, Tie, casing }
 // `line_number` is none if the mistake is something that the file lacks.
 pub data Mistake { line_number: Int?, message: Text }
 
+const max_freewheels = 6
+
 type BadLine { message: Text }
 
 table Keyword | form: Str {
@@ -18,10 +20,11 @@ table Keyword | form: Str {
   planet      | "planet PLANET TEETH meshes PLANET TEETH"
   band        | "band NAME holds SHAFT"
   clutch      | "clutch NAME joins SHAFT SHAFT"
+  freewheel   | "freewheel NAME lets SHAFT overrun OTHER"
   gear        | "gear NAME [applies BAND-OR-CLUTCH...]"
 }
 
-type Part = shaft(Member) | planet(Planet) | control(Tie)
+type Part = shaft(Member) | planet(Planet) | control(Tie) | freewheel
 
 // What the lines so far have said.
 type Draft {
@@ -32,6 +35,8 @@ type Draft {
   planets: List<Planet> = [],
   meshes: List<Mesh> = [],
   controls: List<Tie> = [],
+  freewheels: List<Tie> = [],
+  couplings: List<Tie> = [],
   gears: List<Gear> = [],
 }
   claim every _, part in @parts {
@@ -39,19 +44,27 @@ type Draft {
       :shaft(member) => member < @names.size
       :planet(planet) => @planets.has(planet)
       :control(control) => @controls.has(control)
+      :freewheel => true
     }
   }
   claim have_own_names(@controls) and every control in @controls { @parts.has(control.name) }
   claim are_meshes_valid(@meshes, @planets) and are_gears_valid(@gears, @controls)
   claim (@input else casing) < @names.size and (@output else casing) < @names.size
-  claim are_members_below(@names.size, @planets, @meshes, @controls)
+  claim are_members_below(@names.size, @planets, @meshes, @couplings)
+  claim lists_both(@couplings, @controls, @freewheels) and @freewheels.size <= max_freewheels
 
-spec fn are_members_below(count: Size, planets: [Planet], meshes: [Mesh], controls: [Tie]) -> Bool {
+spec fn lists_both(couplings: [Tie], controls: [Tie], freewheels: [Tie]) -> Bool {
+  every tie: Tie {
+    couplings.has(tie) == (controls.has(tie) or freewheels.has(tie))
+  }
+}
+
+spec fn are_members_below(count: Size, planets: [Planet], meshes: [Mesh], ties: [Tie]) -> Bool {
   (every planet in planets { planet.member < count and planet.carrier < count })
     and (every mesh in meshes {
       mesh.member < count and mesh.planet < count and mesh.carrier < count
     })
-    and every control in controls { control.first < count and control.second < count }
+    and every tie in ties { tie.first < count and tie.second < count }
 }
 
 // Each mesh is on one of the planets, and no two members mesh twice.
@@ -88,14 +101,18 @@ pub fn parse(text: Str) -> Gearbox {
   claim if succeeds {
     are_meshes_valid(result.meshes, result.planets)
       and are_gears_valid(result.gears, result.controls)
+      and lists_both(result.couplings, result.controls, result.freewheels)
   }
 
   // The solver would stop at a member that doesn't exist, and its claims would then say nothing.
   claim if succeeds {
     result.input < result.names.size
       and result.output < result.names.size
-      and are_members_below(result.names.size, result.planets, result.meshes, result.controls)
+      and are_members_below(result.names.size, result.planets, result.meshes, result.couplings)
   }
+
+  // Each freewheel may double the solver's work.
+  claim if succeeds { result.freewheels.size <= 6 }
 
   var draft = Draft {}
   for index, line in split_lines(text.trim_prefix("\u{feff}")) {
@@ -139,6 +156,8 @@ fn Draft.add_line(edit self, first_word: Str, words: [Str]) {
     (:planet, [_, _, "meshes", _, _]) => @add_mesh(:planet, words)
     (:band, [name, "holds", drum]) => @add_control(name, @shaft(drum), casing)
     (:clutch, [name, "joins", first, second]) => @add_control(name, @shaft(first), @shaft(second))
+    (:freewheel, [name, "lets", shaft, "overrun", other]) =>
+      @add_freewheel(name, @shaft(shaft), @shaft(other))
     (:gear, [name]) => @add_gear(name, [])
     (:gear, [name, "applies", _, ..]) => @add_gear(name, words[2..])
     else => fail BadLine { message: "expected '{keyword.form}'" }
@@ -218,14 +237,32 @@ fn Draft.objection_to(self, mesh: Mesh) -> Text? {
 fn Draft.add_control(edit self, name: Str, first: Member, second: Member) {
   proved require first < @names.size and second < @names.size
 
+  control = @new_tie(name, first, second)
+  @parts[name] = :control(control)
+  @controls.push(control)
+  @couplings.push(control)
+}
+
+fn Draft.add_freewheel(edit self, name: Str, shaft: Member, other: Member) {
+  proved require shaft < @names.size and other < @names.size
+
+  freewheel = @new_tie(name, shaft, other)
+  if @freewheels.size == max_freewheels {
+    fail BadLine { message: "a box can't have more than {max_freewheels} freewheels" }
+  }
+
+  @parts[name] = :freewheel
+  @freewheels.push(freewheel)
+  @couplings.push(freewheel)
+}
+
+fn Draft.new_tie(self, name: Str, first: Member, second: Member) -> Tie {
   if first == second {
     fail BadLine { message: "'{name}' would tie '{@names[first]}' to itself" }
   }
 
   @check_new_part(name)
-  control = Tie { name, first, second }
-  @parts[name] = :control(control)
-  @controls.push(control)
+  Tie { name, first, second }
 }
 
 fn Draft.add_gear(edit self, name: Str, control_names: [Str]) {
@@ -236,6 +273,10 @@ fn Draft.add_gear(edit self, name: Str, control_names: [Str]) {
 
   var applied = List<Tie>()
   for control_name in control_names {
+    if gearbox.objection_to_applying(control_name, @freewheels) is some(message) {
+      fail BadLine { message }
+    }
+
     control = @control(control_name)
     if applied.has(control) {
       fail BadLine { message: "'{control_name}' is applied twice" }
@@ -291,6 +332,8 @@ fn Draft.finish(take self) -> Gearbox {
     planets: @planets,
     meshes: @meshes,
     controls: @controls,
+    freewheels: @freewheels,
+    couplings: @couplings,
     gears,
   }
 }

@@ -71,6 +71,10 @@ test "each mistake is explained, with its line" {
     ("planet other 9 meshes long 17", "planets that mesh have to be named on one carrier line"),
     ("band brake holds long", "no shaft named 'long' comes before this line"),
     ("clutch top joins in in", "'top' would tie 'in' to itself"),
+    ("freewheel sprag lets in out", "expected 'freewheel NAME lets SHAFT overrun OTHER'"),
+    ("freewheel sprag lets case overrun case", "'sprag' would tie 'case' to itself"),
+    ("freewheel sprag lets in overrun long", "no shaft named 'long' comes before this line"),
+    ("freewheel stop lets out overrun in", "there's already a part named 'stop'"),
     ("gear park applies", "expected 'gear NAME [applies BAND-OR-CLUTCH...]'"),
     ("gear park applies out", "no band or clutch named 'out' comes before this line"),
     ("gear park applies stop stop", "'stop' is applied twice"),
@@ -82,6 +86,20 @@ expect complaint(start + "gear one\ngear one") == "8: there's already a gear nam
 expect complaint("Input in").starts_with("1: a line can't begin with 'Input', only with input, ")
 expect complaint("") == "0: the box has no input line"
 expect complaint("input in") == "0: the box has no output line"
+
+const sprag = "freewheel sprag lets case overrun out\n"
+
+expect gear_names(start + sprag) == "stop released"
+expect complaint(start + sprag + "shaft sprag") == "8: there's already a part named 'sprag'"
+
+expect complaint(start + sprag + "gear low applies stop sprag")
+  == "8: 'sprag' is a freewheel, which always acts and can't be applied"
+
+test "a seventh freewheel is a mistake" {
+  six = List.filled_by(6, at => "freewheel f{at} lets out overrun in\n").join("")
+  expect complaint(start + six) == "accepted"
+  expect complaint(start + six + sprag) == "13: a box can't have more than 6 freewheels"
+}
 
 test "a damaged file is refused or solved, and never crashes" (position: u16, new_byte: u8?) {
   var damaged = copy model_t.bytes

@@ -1,6 +1,6 @@
 // A gearbox as it's built: its parts, and the gears that a driver can select.
 import ./linear { Vector, entry }
-import ./train { Link, Member, Mesh, Tie, Train, allows, casing, rolls }
+import ./train { Link, Member, Mesh, Tie, Train, allows, casing, permits, rolls }
 
 // Planets that can mesh with each other belong to one gearset.
 pub data Planet { member: Member, carrier: Member, gearset: Text }
@@ -15,21 +15,37 @@ pub data Gearbox {
   planets: List<Planet>,
   meshes: List<Mesh>,
   controls: List<Tie>,  // the bands and clutches
+  freewheels: List<Tie>,
+  couplings: List<Tie>,  // the controls and the freewheels together, in the file's order
   gears: List<Gear>,
 }
 
 // Returns the train that the box becomes when these bands and clutches are applied.
 pub fn Gearbox.train(self, applied: [Tie]) -> Train {
   claim result.input == @input and result.output == @output
+  claim result.member_count == @names.size and result.freewheels == @freewheels
   claim every speeds: Vector {
     allows(result, speeds)
       == (entry(speeds, casing) == 0
         and every mesh in @meshes { rolls(mesh, speeds) }
+        and every freewheel in @freewheels { permits(freewheel, speeds) }
         and every tie in applied { entry(speeds, tie.first) == entry(speeds, tie.second) })
   }
 
   links = @meshes.map(mesh => Link.mesh(mesh)) + applied.map(tie => Link.tie(tie))
-  Train { member_count: @names.size, input: @input, output: @output, links }
+  Train {
+    member_count: @names.size,
+    input: @input,
+    output: @output,
+    links,
+    freewheels: @freewheels,
+  }
+}
+
+// Returns a message if the name that someone wants to apply is a freewheel's.
+pub fn objection_to_applying(name: Str, freewheels: [Tie]) -> Text? {
+  if not freewheels.any(freewheel => freewheel.name == name) { return none }
+  "'{name}' is a freewheel, which always acts and can't be applied"
 }
 
 // `kind` is what the name should have been the name of.

@@ -62,7 +62,14 @@ fn split_names(values: [Text]) -> List<Text> {
 fn choose_gears(box: Gearbox, gear_names: [Text], control_names: [Text]) -> List<Gear> {
   var gears = List<Gear>(), applied = List<Tie>()
   for name in split_names(gear_names) { gears.push(box.gear(name)) }
-  for name in split_names(control_names) { applied.push_unique(box.control(name)) }
+  for name in split_names(control_names) {
+    if gearbox.objection_to_applying(name, box.freewheels) is some(reason) {
+      fail Failure.bad_request(reason)
+    }
+
+    applied.push_unique(box.control(name))
+  }
+
   if not applied.is_empty() { gears.push(Gear { name: "selection", applied }) }
   if gears.is_empty() { box.gears } else { gears }
 }

@@ -26,6 +26,24 @@ const two_stage = """
   gear high applies near far
   """
 
+// Each gearset has a freewheel, so this drives with nothing applied.
+const overdrive = """
+  input engine
+  output tailshaft
+  shaft low-sun middle top-sun
+  carrier middle carries front
+  sun low-sun 30 meshes front 20
+  ring engine 70 meshes front 20
+  carrier middle carries rear
+  sun top-sun 20 meshes rear 20
+  ring tailshaft 60 meshes rear 20
+  clutch direct joins engine low-sun
+  band overdrive holds top-sun
+  band brake holds tailshaft
+  freewheel sprag lets low-sun overrun case
+  freewheel roller lets tailshaft overrun middle
+  """
+
 fn with_examples(scene: fn()) {
   scenarios.run(
     main,
@@ -36,6 +54,7 @@ fn with_examples(scene: fn()) {
       ("ravigneaux", ravigneaux),
       ("wilson", wilson),
       ("two-stage", two_stage),
+      ("overdrive", overdrive),
       ("simpson-lock", simpson + "gear lock applies direct-clutch kickdown-band rear-band"),
     ],
     scene,
@@ -204,6 +223,29 @@ test "a survey tries every combination" with scenarios {
       forward-clutch + direct-clutch + kickdown-band + rear-band: lockup
       """,
   )
+}
+
+test "freewheels act in every line of a survey, and are never among its choices" with scenarios {
+  expect_output(
+    "survey overdrive",
+    """
+      nothing: drive (coasts), ratio 10/7 (1.429)
+      direct: drive (coasts), ratio 1 (1.000)
+      overdrive: drive (coasts), ratio 15/14 (1.071)
+      brake: lockup
+      direct + overdrive: drive, ratio 3/4 (0.750)
+      direct + brake: lockup
+      overdrive + brake: lockup
+      direct + overdrive + brake: lockup
+      """,
+  )
+}
+
+test "a freewheel can't be applied" with scenarios {
+  with_examples(() => {
+    expect run_command("solve overdrive --apply direct,sprag")
+      == refusal(2, "'sprag' is a freewheel, which always acts and can't be applied")
+  })
 }
 
 test "a diagnosis shows how the other gears would tell its faults apart" with scenarios {
@@ -420,12 +462,12 @@ fn expect_lines(box: PlainBox, arguments: Str, expected: [Text]) {
 }
 
 test "a made-up box gets the model's chart" (seed: u64) with scenarios {
-  box = PlainBox.from_seed(seed)
+  box = each(PlainBox.from_seed(seed), PlainBox.with_freewheels(seed))
   expect_lines(box, "chart box", plain_report.chart(box))
 }
 
 test "a made-up box gets the model's survey" (seed: u64) with scenarios {
-  box = PlainBox.from_seed(seed)
+  box = each(PlainBox.from_seed(seed), PlainBox.with_freewheels(seed))
   expect_lines(box, "survey box", plain_report.survey(box))
 }
 

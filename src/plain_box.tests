@@ -3,7 +3,8 @@
 import random { Rng }
 
 // A mesh, a band or a clutch. It keeps a sum of speeds at 0, whose terms are (member, coefficient).
-pub data Joint { part: Text, terms: List<(Int, Int)> }
+// A freewheel only keeps its sum from being negative.
+pub data Joint { part: Text, terms: List<(Int, Int)>, is_freewheel: Bool = false }
 
 pub data PlainMesh { keyword: Text, gear: Int, teeth: Int, planet: Int, joint: Joint }
 pub data PlainPlanet { member: Int, carrier: Int, gearset: Text }
@@ -18,13 +19,14 @@ pub data PlainBox {
   planets: List<PlainPlanet> = [],
   meshes: List<PlainMesh> = [],
   controls: List<Joint> = [],
+  couplings: List<Joint> = [],  // the controls and the freewheels
   gears: List<PlainGear> = [],
 }
 
 // With so few teeth, meshes often agree and share a load, and the model's numbers fit in an Int.
 const most_teeth = 5
 
-pub fn PlainBox.from_seed(seed: u64) -> PlainBox {
+pub fn PlainBox.from_seed(seed: u64, freewheel_count: Size = 0) -> PlainBox {
   var rng = random.new(seed), box = PlainBox {}
   for keyword in rng.sample(["input", "output", "shaft"], 3) { box.add_shaft(keyword) }
   for _ in 0..rng.between(1, 2) {
@@ -32,7 +34,17 @@ pub fn PlainBox.from_seed(seed: u64) -> PlainBox {
     box.add_gearset(edit rng)
   }
 
-  for _ in 0..rng.between(1, 4) { box.add_control(edit rng) }
+  var freewheels_left = freewheel_count
+  for _ in 0..rng.between(1, 4) {
+    while freewheels_left > 0 and rng.chance(0.4) {
+      box.add_freewheel(edit rng)
+      freewheels_left -= 1
+    }
+
+    box.add_control(edit rng)
+  }
+
+  for _ in 0..freewheels_left { box.add_freewheel(edit rng) }
   for _ in 0..rng.between(0, 4) { box.add_gear(edit rng) }
   if box.gears.is_empty() {
     box.gears = box.controls.map(control => PlainGear { name: control.part, applied: [control] })
@@ -40,6 +52,10 @@ pub fn PlainBox.from_seed(seed: u64) -> PlainBox {
   }
 
   box
+}
+
+pub fn PlainBox.with_freewheels(seed: u64) -> PlainBox {
+  PlainBox.from_seed(seed, freewheel_count: [1, 1, 2, 2, 2, 3, 3, 4, 5, 6][Int(seed % 10)])
 }
 
 // By chance alone, few boxes would have a wheel with several meshes.
@@ -137,6 +153,15 @@ fn PlainBox.add_control(edit self, edit rng: Rng) {
     @text.add("clutch {name} joins {@names[first]} {@names[second]}\n")
     @controls.push(tie(name, first, second))
   }
+
+  @couplings.extend(@controls.last_items(1))
+}
+
+fn PlainBox.add_freewheel(edit self, edit rng: Rng) {
+  name = "freewheel{@couplings.size}"
+  [shaft, other] = rng.sample(@shafts + [0], 2) else panic("a box has at least two shafts")
+  @text.add("freewheel {name} lets {@names[shaft]} overrun {@names[other]}\n")
+  @couplings.push(Joint { ..tie(name, shaft, other), is_freewheel: true })
 }
 
 fn PlainBox.add_gear(edit self, edit rng: Rng) {

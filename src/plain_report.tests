@@ -1,33 +1,45 @@
 // The lines that each command should print for a made-up box, worked out by the model. Columns are
 // one space apart.
-import ./model { Row }
+import ./model { Row, Span }
 import ./plain_box { Joint, PlainBox, PlainGear, tie }
 
 type Ratio = (Int, Int)
-type Outcome = ratio(Ratio) | neutral | input_held | output_held | both_held
+type Outcome = ratio(Ratio, coasts: Bool) | neutral | input_held | output_held | both_held
 
 fn joints_with(box: PlainBox, applied: [Joint]) -> List<Joint> {
-  box.meshes.map(mesh => mesh.joint) + applied
+  box.meshes.map(mesh => mesh.joint) + applied + box.couplings.filter(joint => joint.is_freewheel)
 }
 
-fn speed_rows(box: PlainBox, joints: [Joint]) -> List<Row> {
-  joints.map(joint => model.row(box.names.size, joint.terms))
-    + [model.row(box.names.size, [(0, 1)])]
+// Returns the speeds that the member can have when the input has this one.
+fn speeds_of(box: PlainBox, joints: [Joint], member: Int, input_speed: Int = 1) -> Span? {
+  var rows: List<Row> = [model.row(box.names.size, [(0, 1)])], limits = List<Row>()
+  for joint in joints {
+    row = model.row(box.names.size, joint.terms)
+    if joint.is_freewheel { limits.push(row) } else { rows.push(row) }
+  }
+
+  model.span(rows, limits, member, box.input, input_speed)
 }
 
 fn outcome_of(box: PlainBox, joints: [Joint]) -> Outcome {
-  rows = speed_rows(box, joints)
-  match (model.implies(rows, [(box.input, 1)]), model.implies(rows, [(box.output, 1)])) {
-    (true, true) => :both_held
-    (true, false) => :input_held
-    (false, true) => :output_held
-    (false, false) => :ratio(model.value(rows, [(box.input, 1)], box.output) else return :neutral)
+  running = speeds_of(box, joints, box.output) else {
+    stalled = speeds_of(box, joints, box.output, input_speed: 0)
+    return if stalled?.only_value() == (0, 1) { :both_held } else { :input_held }
+  }
+
+  if running.only_value() == (0, 1) { return :output_held }
+  (top, bottom) = running.nearest_zero()
+  if top == 0 {
+    :neutral
+  } else {
+    :ratio((bottom * top.sign(), top.abs()), running.is_endless())
   }
 }
 
 fn describe(outcome: Outcome) -> Str {
   match outcome {
-    :ratio((top, _)) => if top > 0 { "drive" } else { "reverse" }
+    :ratio((top, _), false) => if top > 0 { "drive" } else { "reverse" }
+    :ratio((top, _), true) => if top > 0 { "drive (coasts)" } else { "reverse (coasts)" }
     :neutral => "neutral"
     :input_held => "lockup (input held)"
     :output_held => "lockup (output held)"
@@ -51,7 +63,7 @@ fn number_or(number: Ratio?, word: Str) -> Text {
 }
 
 fn summary(outcome: Outcome) -> Text {
-  :ratio(ratio) = outcome else return describe(outcome)
+  :ratio(ratio, _) = outcome else return describe(outcome)
   "{describe(outcome)}, ratio {exact(ratio)} ({rounded(ratio)})"
 }
 
@@ -63,7 +75,7 @@ pub fn chart(box: PlainBox) -> List<Text> {
   ["gear applies result ratio"] + box.gears.map(gear => {
     outcome = outcome_of(box, joints_with(box, gear.applied))
     line = "{gear.name} {names_of(gear.applied)} {describe(outcome)}"
-    if outcome is :ratio(ratio) { "{line} {exact(ratio)} {rounded(ratio)}" } else { line }
+    if outcome is :ratio(ratio, _) { "{line} {exact(ratio)} {rounded(ratio)}" } else { line }
   })
 }
 
@@ -85,15 +97,14 @@ pub fn solution(box: PlainBox, gear: PlainGear) -> List<Text> {
     ]
     :neutral | :output_held =>
       [heading] + speeds(box, joints) + ["No torque passes from the input to the output."]
-    :ratio(_) => [heading] + speeds(box, joints) + torques(box, joints)
+    :ratio(_, _) => [heading] + speeds(box, joints) + torques(box, joints)
   }
 }
 
 fn speeds(box: PlainBox, joints: [Joint]) -> List<Text> {
-  rows = speed_rows(box, joints)
   var lines: List<Text> = ["part speed"]
   for member in 1..box.names.size {
-    speed = model.value(rows, [(member, 1)], box.input)
+    speed = speeds_of(box, joints, member)?.only_value()
     lines.push("{box.names[member]} {number_or(speed, "free")}")
   }
 
@@ -221,8 +232,8 @@ fn symptom(sound: Outcome, faulty: Outcome) -> Text {
   if faulty == sound { return "works" }
   match (sound, faulty) {
     (_, :neutral) => "slips"
-    (:ratio(_), :ratio(_)) => panic("no single fault turns one ratio into another")
-    (_, :ratio(_)) => "creeps"
+    (:ratio(_, _), :ratio(_, _)) => panic("no single fault turns one ratio into another")
+    (_, :ratio(_, _)) => "creeps"
     (:both_held, _) => "slips"
     (:input_held, :both_held) => "works"
     else => "binds"
