@@ -1,5 +1,6 @@
 # A three-speed automatic with long and short planets on one carrier, as in a
 # Borg-Warner 35.
+# First drives through the sprag, and coasts. Low adds the rear band, and brakes.
 input turbine
 output tailshaft
 shaft forward-sun reverse-sun cage
@@ -14,8 +15,10 @@ clutch front-clutch joins turbine forward-sun
 clutch rear-clutch joins turbine reverse-sun
 band front-band holds reverse-sun
 band rear-band holds cage
+freewheel sprag lets cage overrun case
 
-gear first applies front-clutch rear-band
+gear low applies front-clutch rear-band
+gear first applies front-clutch
 gear second applies front-clutch front-band
 gear third applies front-clutch rear-clutch
 gear reverse applies rear-clutch rear-band

@@ -1,5 +1,5 @@
 # A three-speed automatic with two gearsets on one sun, as in a TorqueFlite.
-# The real box also has a freewheel that does the rear band's job in first.
+# First drives through the sprag, and coasts. Low adds the rear band, and brakes.
 input turbine
 output tailshaft
 shaft front-ring sun-shell rear-carrier
@@ -16,8 +16,10 @@ clutch forward-clutch joins turbine front-ring
 clutch direct-clutch joins turbine sun-shell
 band kickdown-band holds sun-shell
 band rear-band holds rear-carrier
+freewheel sprag lets rear-carrier overrun case
 
-gear first applies forward-clutch rear-band
+gear low applies forward-clutch rear-band
+gear first applies forward-clutch
 gear second applies forward-clutch kickdown-band
 gear third applies forward-clutch direct-clutch
 gear reverse applies direct-clutch rear-band

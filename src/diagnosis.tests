@@ -1,7 +1,7 @@
 import ./box_file
 import ./fault { Wheel }
 import ./gearbox { Planet }
-import ./samples { TrainSketch }
+import ./samples { TrainSketch, banded_ravigneaux, banded_simpson }
 import ./train { Tie }
 
 const model_t: Str = embed "../examples/model-t.box"
@@ -19,7 +19,7 @@ fn observe(box: Gearbox, reports: [(Str, Symptom)]) -> List<Observation> {
 }
 
 test "the gears that still work narrow the faults down" {
-  box = box_file.parse(simpson)
+  box = box_file.parse(banded_simpson)
   direct_clutch = Fault.slipping(box.control("direct-clutch"))
   rear_band = Fault.slipping(box.control("rear-band"))
   reverse_alone = suspects(box, observe(box, [("reverse", :slips)]))
@@ -32,7 +32,7 @@ test "the gears that still work narrow the faults down" {
 }
 
 test "a gear that slips and one that binds need two faults" {
-  box = box_file.parse(simpson)
+  box = box_file.parse(banded_simpson)
   expect suspects(box, observe(box, [("first", :slips), ("third", :binds)])).is_empty()
 }
 
@@ -43,7 +43,9 @@ test "a stuck band makes neutral creep, and makes a brake that held only the out
 }
 
 test "every fault is found again from its own symptoms" {
-  box = box_file.parse(each(model_t, simpson, ravigneaux, wilson))
+  box = box_file.parse(
+    each(model_t, simpson, ravigneaux, wilson, banded_simpson, banded_ravigneaux)
+  )
   for planted in fault.all(box) {
     seen = box.gears.map(gear => Observation { gear, symptom: predict(box, planted, gear) })
     expect suspects(box, seen).has(planted)
@@ -87,7 +89,7 @@ test "no single fault turns one ratio into another" (sketch: TrainSketch) {
 
 test "a gear can be reported as binding only if its input turns in a sound box" {
   box = box_file.parse(
-    simpson
+    banded_simpson
       + "gear stall applies direct-clutch kickdown-band\ngear park applies kickdown-band rear-band"
   )
   expect objection(box, observe(box, [("stall", :binds)])) is not none
@@ -96,7 +98,7 @@ test "a gear can be reported as binding only if its input turns in a sound box" 
 
 // A stuck rear band makes this gear hold the output too, but the driver is told to say it works.
 test "a gear that always stalls the engine doesn't hide the real fault" {
-  box = box_file.parse(simpson + "gear stall applies direct-clutch kickdown-band")
+  box = box_file.parse(banded_simpson + "gear stall applies direct-clutch kickdown-band")
   found = suspects(box, observe(box, [("second", :binds), ("stall", :works)]))
   expect found.has(:stuck(box.control("rear-band")))
   expect predict(box, :slipping(box.control("kickdown-band")), box.gear("stall")) == :slips
@@ -104,7 +106,7 @@ test "a gear that always stalls the engine doesn't hide the real fault" {
 
 // Without the clutch, this gear no longer stalls the engine. Without the band, the car rolls.
 test "a gear that should hold both shafts slips if it lets one go" {
-  box = box_file.parse(simpson + "gear lock applies direct-clutch kickdown-band rear-band")
+  box = box_file.parse(banded_simpson + "gear lock applies direct-clutch kickdown-band rear-band")
   real = Fault.slipping(box.control(each("direct-clutch", "rear-band")))
   expect not suspects(box, observe(box, [("lock", :works)])).has(real)
   expect suspects(box, observe(box, [("reverse", :slips), ("lock", :slips)])).has(real)
@@ -112,7 +114,7 @@ test "a gear that should hold both shafts slips if it lets one go" {
 
 test "a snapped shaft frees only the engine or only the load" {
   box = box_file.parse(
-    simpson
+    banded_simpson
       + "gear stall applies direct-clutch kickdown-band\n"
       + "gear park applies kickdown-band rear-band\n"
       + "gear lock applies direct-clutch kickdown-band rear-band"

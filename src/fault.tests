@@ -1,7 +1,6 @@
 import ./box_file
+import ./samples { banded_ravigneaux }
 import ./verdict { Verdict, judge }
-
-const ravigneaux: Str = embed "../examples/ravigneaux.box"
 
 // Returns the result in first, second, third, reverse and neutral.
 fn results(box: Gearbox, fault: Fault) -> Text {
@@ -13,7 +12,7 @@ fn brief(verdict: Verdict) -> Text {
 }
 
 test "each kind of fault spoils just the gears that it should" {
-  box = box_file.parse(ravigneaux)
+  box = box_file.parse(banded_ravigneaux)
   front_band = box.control("front-band")
   [short, long] = box.planets else panic("the box has two planets")
   reverse_sun_mesh = box.meshes[2]
@@ -29,7 +28,7 @@ test "each kind of fault spoils just the gears that it should" {
   expect results(box, :sheared(reverse_sun_mesh.member)) == "67/28 free free free free"
 }
 
-expect all(box_file.parse(ravigneaux)).size == 4 * 2 + 4 + 2 * 2 + 2 + 3
+expect all(box_file.parse(banded_ravigneaux)).size == 4 * 2 + 4 + 2 * 2 + 2 + 3
 
 test "sun or ring lines are one wheel only if the kind, the shaft and the teeth all agree" {
   box = box_file.parse("""

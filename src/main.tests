@@ -2,6 +2,7 @@
 import server/scenarios { CommandResult, run_command, start_command, write_file }
 import ./plain_box { PlainBox, PlainGear }
 import ./plain_report
+import ./samples { banded_ravigneaux, banded_simpson }
 
 const model_t: Str = embed "../examples/model-t.box"
 const simpson: Str = embed "../examples/simpson.box"
@@ -55,7 +56,9 @@ fn with_examples(scene: fn()) {
       ("wilson", wilson),
       ("two-stage", two_stage),
       ("overdrive", overdrive),
-      ("simpson-lock", simpson + "gear lock applies direct-clutch kickdown-band rear-band"),
+      ("banded-simpson", banded_simpson),
+      ("banded-ravigneaux", banded_ravigneaux),
+      ("simpson-lock", banded_simpson + "gear lock applies direct-clutch kickdown-band rear-band"),
     ],
     scene,
   )
@@ -88,7 +91,7 @@ test "the Model T's chart" with scenarios {
 // With a sun of S teeth and rings of R, the ratios are 2 + S/R, 1 + S/R, 1 and -R/S.
 test "a Simpson box's chart" with scenarios {
   expect_output(
-    "chart simpson",
+    "chart banded-simpson",
     """
       gear     applies                         result    ratio
       first    forward-clutch + rear-band      drive     76/31   2.452
@@ -103,13 +106,43 @@ test "a Simpson box's chart" with scenarios {
 // With suns of F and S teeth and a ring of R, they are R/F, R(F + S)/F(R + S), 1 and -R/S.
 test "a Ravigneaux box's chart" with scenarios {
   expect_output(
-    "chart ravigneaux",
+    "chart banded-ravigneaux",
     """
       gear     applies                     result     ratio
       first    front-clutch + rear-band    drive      67/28   2.393
       second   front-clutch + front-band   drive    335/231   1.450
       third    front-clutch + rear-clutch  drive          1   1.000
       reverse  rear-clutch + rear-band     reverse   -67/32  -2.094
+      neutral  nothing                     neutral
+      """,
+  )
+}
+
+test "a Simpson box's first coasts on its sprag" with scenarios {
+  expect_output(
+    "chart simpson",
+    """
+      gear     applies                         result           ratio
+      low      forward-clutch + rear-band      drive            76/31   2.452
+      first    forward-clutch                  drive (coasts)   76/31   2.452
+      second   forward-clutch + kickdown-band  drive            45/31   1.452
+      third    forward-clutch + direct-clutch  drive                1   1.000
+      reverse  direct-clutch + rear-band       reverse         -31/14  -2.214
+      neutral  nothing                         neutral
+      """,
+  )
+}
+
+test "a Ravigneaux box's first coasts on its sprag" with scenarios {
+  expect_output(
+    "chart ravigneaux",
+    """
+      gear     applies                     result            ratio
+      low      front-clutch + rear-band    drive             67/28   2.393
+      first    front-clutch                drive (coasts)    67/28   2.393
+      second   front-clutch + front-band   drive           335/231   1.450
+      third    front-clutch + rear-clutch  drive                 1   1.000
+      reverse  rear-clutch + rear-band     reverse          -67/32  -2.094
       neutral  nothing                     neutral
       """,
   )
@@ -203,7 +236,7 @@ test "a space for a comma in --apply is refused" with scenarios {
 
 test "a survey tries every combination" with scenarios {
   expect_output(
-    "survey simpson",
+    "survey banded-simpson",
     """
       nothing: neutral
       forward-clutch: neutral
@@ -250,7 +283,7 @@ test "a freewheel can't be applied" with scenarios {
 
 test "a diagnosis shows how the other gears would tell its faults apart" with scenarios {
   expect_output(
-    "diagnose simpson --slips reverse --works second",
+    "diagnose banded-simpson --slips reverse --works second",
     """
       6 single faults would explain all the symptoms:
 
@@ -281,7 +314,7 @@ test "a neutral that creeps at engine speed has two causes" with scenarios {
 test "a stripped common sun or a snapped shaft explains a Simpson box with no drive"
     with scenarios {
   expect_output(
-    "diagnose simpson --slips first,second,third,reverse",
+    "diagnose banded-simpson --slips first,second,third,reverse",
     """
       3 single faults would explain all the symptoms:
 
@@ -308,7 +341,7 @@ test "a transmission brake tells a snapped output from a snapped input" with sce
 
 test "a sheared sun shell leaves a Simpson box with only first" with scenarios {
   expect_output(
-    "diagnose simpson --works first --slips second,third,reverse",
+    "diagnose banded-simpson --works first --slips second,third,reverse",
     """
       1 single fault would explain all the symptoms:
 
@@ -371,7 +404,7 @@ test "a shaft with no gearing hides no sheared drum" with scenarios {
 
 test "symptoms that need two faults get no suggestion" with scenarios {
   expect_output(
-    "diagnose simpson --slips first --binds third",
+    "diagnose banded-simpson --slips first --binds third",
     "No single fault explains all the symptoms.",
   )
 }
@@ -390,7 +423,7 @@ test "gears that all work may still hide a fault" with scenarios {
 
 test "if every gear works, no fault is left" with scenarios {
   expect_output(
-    "diagnose simpson --works first,second,third,reverse,neutral",
+    "diagnose banded-simpson --works first,second,third,reverse,neutral",
     "Nothing is wrong in those gears, and no single fault could hide from them.",
   )
 }
