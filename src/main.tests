@@ -1,4 +1,5 @@
 // These tests run the real main on a simulated machine.
+import random
 import server/scenarios { CommandResult, run_command, start_command, write_file }
 import ./plain_box { PlainBox, PlainGear }
 import ./plain_report
@@ -215,6 +216,124 @@ test "neutral and lockup get no ratio, and a free part gets no speed" with scena
       selection: lockup, with low-band + high-clutch applied
 
         The input can't turn, so there are no speeds or torques.
+      """,
+  )
+}
+
+test "the sprag holds in first, but not where a band does its job" with scenarios {
+  expect_output(
+    "solve simpson first low reverse",
+    """
+      first: drive (coasts), ratio 76/31 (2.452), with forward-clutch applied and sprag holding
+
+        part              speed
+        turbine               1   1.000
+        tailshaft         31/76   0.408
+        front-ring            1   1.000
+        sun-shell     -961/1064  -0.903
+        rear-carrier          0   0.000
+        front         3317/1292   2.567
+        rear            961/646   1.488
+
+        on            from            torque
+        turbine       the engine           1   1.000
+        turbine       forward-clutch      -1  -1.000
+        tailshaft     front            45/31   1.452
+        tailshaft     rear                 1   1.000
+        tailshaft     the load        -76/31  -2.452
+        front-ring    front               -1  -1.000
+        front-ring    forward-clutch       1   1.000
+        sun-shell     front           -14/31  -0.452
+        sun-shell     rear             14/31   0.452
+        rear-carrier  rear            -45/31  -1.452
+        rear-carrier  sprag            45/31   1.452
+        case          sprag           -45/31  -1.452
+        case          the mountings    45/31   1.452
+
+      low: drive, ratio 76/31 (2.452), with forward-clutch + rear-band applied
+
+        part              speed
+        turbine               1   1.000
+        tailshaft         31/76   0.408
+        front-ring            1   1.000
+        sun-shell     -961/1064  -0.903
+        rear-carrier          0   0.000
+        front         3317/1292   2.567
+        rear            961/646   1.488
+
+        on            from            torque
+        turbine       the engine           1   1.000
+        turbine       forward-clutch      -1  -1.000
+        tailshaft     front            45/31   1.452
+        tailshaft     rear                 1   1.000
+        tailshaft     the load        -76/31  -2.452
+        front-ring    front               -1  -1.000
+        front-ring    forward-clutch       1   1.000
+        sun-shell     front           -14/31  -0.452
+        sun-shell     rear             14/31   0.452
+        rear-carrier  rear            -45/31  -1.452
+        rear-carrier  rear-band        45/31   1.452
+        case          rear-band       -45/31  -1.452
+        case          the mountings    45/31   1.452
+
+      reverse: reverse, ratio -31/14 (-2.214), with direct-clutch + rear-band applied
+
+        part              speed
+        turbine               1   1.000
+        tailshaft        -14/31  -0.452
+        front-ring    -1064/961  -1.107
+        sun-shell             1   1.000
+        rear-carrier          0   0.000
+        front         -1498/527  -2.843
+        rear             -28/17  -1.647
+
+        on            from           torque
+        turbine       the engine          1   1.000
+        turbine       direct-clutch      -1  -1.000
+        tailshaft     front               0   0.000
+        tailshaft     rear           -31/14  -2.214
+        tailshaft     the load        31/14   2.214
+        front-ring    front               0   0.000
+        sun-shell     front               0   0.000
+        sun-shell     rear               -1  -1.000
+        sun-shell     direct-clutch       1   1.000
+        rear-carrier  rear            45/14   3.214
+        rear-carrier  rear-band      -45/14  -3.214
+        case          rear-band       45/14   3.214
+        case          the mountings  -45/14  -3.214
+      """,
+  )
+}
+
+test "two freewheels hold together" with scenarios {
+  expect_output(
+    "solve overdrive released",
+    """
+      released: drive (coasts), ratio 10/7 (1.429), with nothing applied and sprag + roller holding
+
+        part       speed
+        engine         1  1.000
+        tailshaft   7/10  0.700
+        low-sun        0  0.000
+        middle      7/10  0.700
+        top-sun     7/10  0.700
+        front        7/4  1.750
+        rear        7/10  0.700
+
+        on         from           torque
+        engine     the engine          1   1.000
+        engine     front              -1  -1.000
+        tailshaft  rear                0   0.000
+        tailshaft  roller           10/7   1.429
+        tailshaft  the load        -10/7  -1.429
+        low-sun    front            -3/7  -0.429
+        low-sun    sprag             3/7   0.429
+        middle     front            10/7   1.429
+        middle     rear                0   0.000
+        middle     roller          -10/7  -1.429
+        top-sun    rear                0   0.000
+        case       sprag            -3/7  -0.429
+        case       the mountings     3/7   0.429
       """,
   )
 }
@@ -508,8 +627,17 @@ fn solutions(box: PlainBox) -> List<Text> {
   box.gears.flat_map(gear => plain_report.solution(box, gear))
 }
 
+// By chance alone, few boxes would have a gear that drives through a freewheel.
+fn with_freewheel_holding(seed: u64) -> PlainBox {
+  var rng = random.new(seed)
+  loop {
+    box = PlainBox.with_freewheels(u64(rng.below(Int.max_value())))
+    if solutions(box).any(line => line.ends_with(" holding")) { return box }
+  }
+}
+
 test "a made-up box gets the model's speeds and torques" (seed: u64) with scenarios {
-  box = PlainBox.from_seed(seed)
+  box = each(PlainBox.from_seed(seed), PlainBox.with_freewheels(seed), with_freewheel_holding(seed))
   expect_lines(box, "solve box", solutions(box))
 }
 
@@ -565,6 +693,18 @@ test "made-up boxes often give each kind of answer" {
     " shared", " and planet", "case planet",
   ]
   for kind in kinds { expect answers.count(answer => answer.contains(kind)) >= 10 }
+}
+
+test "made-up boxes with freewheels often coast, brake and hold" {
+  answers = List.filled_by(200, seed => {
+    solutions(with_freewheel_holding(u64(seed)))
+      .filter(line => line.ends_with(" holding"))
+      .join("\n")
+  })
+
+  for kind in [": drive (coasts)", ": reverse (coasts)", ": drive, ", " + freewheel"] {
+    expect answers.count(answer => answer.contains(kind)) >= 10
+  }
 }
 
 test "made-up boxes often give each symptom" {

@@ -159,7 +159,9 @@ fn PlainBox.add_control(edit self, edit rng: Rng) {
 
 fn PlainBox.add_freewheel(edit self, edit rng: Rng) {
   name = "freewheel{@couplings.size}"
-  [shaft, other] = rng.sample(@shafts + [0], 2) else panic("a box has at least two shafts")
+  var ends = rng.sample(@shafts, 2)
+  if rng.chance(0.6) { ends[rng.below(2)] = 0 }
+  [shaft, other] = ends else panic("a box has at least two shafts")
   @text.add("freewheel {name} lets {@names[shaft]} overrun {@names[other]}\n")
   @couplings.push(Joint { ..tie(name, shaft, other), is_freewheel: true })
 }

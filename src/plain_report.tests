@@ -79,9 +79,14 @@ pub fn chart(box: PlainBox) -> List<Text> {
   })
 }
 
+fn subsets_of(joints: [Joint]) -> List<List<Joint>> {
+  var sets: List<List<Joint>> = [[]]
+  for joint in joints { sets += sets.map(set => set + [joint]) }
+  sets
+}
+
 pub fn survey(box: PlainBox) -> List<Text> {
-  var choices: List<List<Joint>> = [[]]
-  for control in box.controls { choices += choices.map(choice => choice + [control]) }
+  var choices = subsets_of(box.controls)
   choices.sort_by(choice => (choice.size, names_of(choice)))
   choices.map(choice => "{names_of(choice)}: {summary(outcome_of(box, joints_with(box, choice)))}")
 }
@@ -97,8 +102,25 @@ pub fn solution(box: PlainBox, gear: PlainGear) -> List<Text> {
     ]
     :neutral | :output_held =>
       [heading] + speeds(box, joints) + ["No torque passes from the input to the output."]
-    :ratio(_, _) => [heading] + speeds(box, joints) + torques(box, joints)
+    :ratio(ratio, _) => {
+      fixed = joints.filter(joint => not joint.is_freewheel)
+      held = holding(box, fixed, ratio)
+      load = Joint { part: "the load", terms: [(box.input, ratio.1), (box.output, -ratio.0)] }
+      [if held.is_empty() { heading } else { "{heading} and {names_of(held)} holding" }]
+        + speeds(box, joints + [load])
+        + torques(box, fixed + held)
+    }
   }
+}
+
+fn holding(box: PlainBox, fixed: [Joint], ratio: Ratio) -> List<Joint> {
+  freewheels = box.couplings.filter(joint => joint.is_freewheel)
+  enough = subsets_of(freewheels).filter(set => {
+    outcome_of(box, fixed + set) is :ratio(given, _) and given == ratio
+  })
+
+  lean = enough.filter(set => not set.any(spare => enough.has(set.filter(other => other != spare))))
+  freewheels.filter(freewheel => lean.any(set => set.has(freewheel)))
 }
 
 fn speeds(box: PlainBox, joints: [Joint]) -> List<Text> {

@@ -4,6 +4,7 @@ import ./diagnosis { Observation, predict, suspects }
 import ./fault { Fault }
 import ./fraction { Fraction }
 import ./gearbox { Gear, Gearbox }
+import ./holding
 import ./speed
 import ./torque { Torque }
 import ./train { Member, Tie, Train, casing }
@@ -59,13 +60,15 @@ pub fn survey_line(box: Gearbox, applied: [Tie]) -> Text {
 pub fn solution(box: Gearbox, gear: Gear) -> Text {
   train = box.train(gear.applied)
   verdict = judge(train)
-  heading = "{gear.name}: {summarize(train)}, with {list_controls(gear.applied)} applied\n"
+  freewheels = holding.freewheels(train)
+  ending = if freewheels.is_empty() { "" } else { " and {list_controls(freewheels)} holding" }
+  heading = "{gear.name}: {summarize(train)}, with {list_controls(gear.applied)} applied{ending}\n"
   if verdict is :lockup(:input) | :lockup(:both) {
     return heading + indent("The input can't turn, so there are no speeds or torques.")
   }
 
   torques = if verdict.ratio() is not none {
-    torque_table(box, torque.all(train))
+    torque_table(box, torque.all(holding.as_clutches(train, freewheels)))
   } else {
     "No torque passes from the input to the output."
   }

@@ -6,7 +6,7 @@ import ./linear { Solutions, Sum, Term, Vector, entry, only, total }
 import ./train { Link, Member, Train, allows, casing, obeys }
 import ./verdict { drives }
 
-// A part is a gearset, a band or a clutch.
+// A part is a gearset, a band, a clutch or a freewheel that holds.
 pub type Source = engine | load | mountings | part(Text)
 
 // A positive amount pushes the way that the input turns. There's no amount where parts share a load
@@ -150,6 +150,9 @@ spec fn takes_all_power(train: Train, load: Fraction) -> Bool {
 pub fn all(train: Train) -> List<Torque> {
   // A train that has no ratio carries no load.
   proved require drives(train)
+
+  // Only links take torque here, so a freewheel that holds has to be made one.
+  proved require train.freewheels.is_empty()
 
   // Each number is right, and a torque lacks one only if the gears don't settle it.
   claim every torque in result { is_right(train, torque) }
