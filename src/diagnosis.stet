@@ -1,13 +1,20 @@
 // Finds the single faults that explain how the gears behave on the road.
-import ./fault { Fault, holds_nothing, keeps_ratio, passes_no_drive }
-import ./fraction { Fraction }
+import ./fault { Fault, holds_nothing, keeps_direction, passes_no_drive }
+import ./fraction { Fraction, is_larger }
 import ./gearbox { Gear, Gearbox }
 import ./train { Train }
 import ./verdict { Verdict, can_turn, drives, has_ratio, is_locked, is_neutral, judge }
 
 // How a gear behaves, compared with the same gear in a sound box. To creep is to drive where a
-// sound box doesn't.
-pub type Symptom = works | slips | binds | creeps
+// sound box doesn't. A gear that's too low has too large a ratio.
+pub table Symptom | word: Str {
+  works           | "works"
+  slips           | "slips"
+  binds           | "binds"
+  creeps          | "creeps"
+  too_low         | "too-low"
+  too_high        | "too-high"
+}
 
 pub data Observation { gear: Gear, symptom: Symptom }
 
@@ -29,6 +36,18 @@ pub spec fn has_same_ratio(sound: Train, faulty: Train) -> Bool {
   any ratio: Fraction { has_ratio(sound, ratio) and has_ratio(faulty, ratio) }
 }
 
+// Both drive the same way, and the first has the larger ratio.
+pub spec fn is_geared_lower(low: Train, high: Train) -> Bool {
+  any larger: Fraction {
+    any smaller: Fraction {
+      has_ratio(low, larger)
+        and has_ratio(high, smaller)
+        and is_larger(larger, smaller)
+        and (larger.numerator.value() > 0) == (smaller.numerator.value() > 0)
+    }
+  }
+}
+
 // What a driver who reports the symptom is saying about the mechanism.
 pub spec fn is_felt(symptom: Symptom, sound: Train, faulty: Train) -> Bool {
   match symptom {
@@ -39,6 +58,8 @@ pub spec fn is_felt(symptom: Symptom, sound: Train, faulty: Train) -> Bool {
       or (is_locked(faulty) and lets_go(sound, faulty))
     :binds => jams(sound, faulty) and not lets_go(sound, faulty)
     :creeps => drives(faulty) and not drives(sound)
+    :too_low => is_geared_lower(faulty, sound)
+    :too_high => is_geared_lower(sound, faulty)
   }
 }
 
@@ -58,6 +79,7 @@ pub fn predict(box: Gearbox, fault: Fault, gear: Gear) -> Symptom {
 
   claim (result is :works)
     == (judge(faulty_train) == judge(sound_train)
+      or (drives(sound_train) and judge(faulty_train).ratio() == judge(sound_train).ratio())
       or (judge(sound_train) is :lockup(:input) and judge(faulty_train) is :lockup(:both)))
 
   // A gear is never said to work if it lets go of a shaft that it should hold, or newly stalls the
@@ -72,6 +94,13 @@ pub fn predict(box: Gearbox, fault: Fault, gear: Gear) -> Symptom {
   claim if fault.breaks_shaft() { result != :binds }
   claim if fault is :snapped_input | :snapped_output { not drives(faulty_train) }
 
+  // A car never goes the wrong way, and only a freewheel can give it a wrong ratio.
+  claim if judge(sound_train).ratio() is some(before)
+      and judge(faulty_train).ratio() is some(after) {
+    (before.numerator.value() > 0) == (after.numerator.value() > 0)
+      and (before == after or not box.freewheels.is_empty())
+  }
+
   // No fault gives a symptom that the driver would be told to report as working.
   claim not is_normal(result, judge(sound_train))
 
@@ -81,12 +110,21 @@ pub fn predict(box: Gearbox, fault: Fault, gear: Gear) -> Symptom {
   sound = judge(train)
   faulty = judge(fault.damage(train))
   proof if sound.ratio() is some(before) and faulty.ratio() is some(after) {
-    keeps_ratio(fault, sound_train, faulty_train, before, after)
+    keeps_direction(fault, sound_train, faulty_train, before, after)
   }
 
   proof if fault.breaks_shaft() { holds_nothing(fault, sound_train, faulty_train) }
   proof if fault is :snapped_input | :snapped_output {
     passes_no_drive(fault, sound_train, faulty_train)
+  }
+
+  symptom_of(sound, faulty)
+}
+
+fn symptom_of(sound: Verdict, faulty: Verdict) -> Symptom {
+  if sound.ratio() is some(before) and faulty.ratio() is some(after) {
+    if after == before { return :works }
+    return if after.is_larger_than(before) { :too_low } else { :too_high }
   }
 
   if faulty == sound { :works } else { symptom_of_change(sound, faulty) }
@@ -106,13 +144,14 @@ spec fn has_one_gear_per_name(observations: [Observation]) -> Bool {
   }
 }
 
-// Whether the symptom complains of what the gear does in a sound box.
+// Whether the symptom complains of what the gear does in a sound box, or of a ratio that it lacks.
 spec fn is_false_alarm(symptom: Symptom, sound: Train) -> Bool {
   match symptom {
     :works => false
     :slips => is_neutral(sound)
     :binds => not can_turn(sound, sound.input)
     :creeps => drives(sound)
+    :too_low | :too_high => not drives(sound)
   }
 }
 
@@ -141,7 +180,12 @@ pub fn objection(box: Gearbox, observations: [Observation]) -> Text? {
       return "'{name}' is reported with two different symptoms"
     }
 
-    if is_normal(seen.symptom, judge(box.train(seen.gear.applied))) {
+    sound = judge(box.train(seen.gear.applied))
+    if seen.symptom is :too_low | :too_high and sound.ratio() is none {
+      return "'{name}' has no ratio in a sound box, so report it with --creeps if it drives"
+    }
+
+    if is_normal(seen.symptom, sound) {
       advice = if seen.symptom is :binds {
         "--works, or with --slips if a shaft that it should hold can turn"
       } else {

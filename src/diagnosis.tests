@@ -1,7 +1,7 @@
 import ./box_file
 import ./fault { Wheel }
 import ./gearbox { Planet }
-import ./samples { TrainSketch, banded_ravigneaux, banded_simpson }
+import ./samples { FreewheelSketch, TrainSketch, banded_ravigneaux, banded_simpson, with_any_ends }
 import ./train { Tie }
 
 const model_t: Str = embed "../examples/model-t.box"
@@ -59,6 +59,7 @@ fn faults_of(train: Train) -> List<Fault> {
     :tie(tie) => Fault.slipping(tie)
   })
 
+  faults += train.freewheels.map(freewheel => Fault.slipping(freewheel))
   faults += [:snapped_input, :snapped_output]
   for link in train.links {
     :mesh(mesh) = link else continue
@@ -77,8 +78,17 @@ fn faults_of(train: Train) -> List<Fault> {
   faults
 }
 
-// This is why there's no symptom for a wrong ratio.
-test "no single fault turns one ratio into another" (sketch: TrainSketch) {
+test "no single fault reverses a gear" (sketch: FreewheelSketch) {
+  for train in with_any_ends(sketch.train()) {
+    before = judge(train).ratio() else continue
+    for planted in faults_of(train) {
+      after = judge(planted.damage(train)).ratio() else continue
+      expect before.is_negative() == after.is_negative()
+    }
+  }
+}
+
+test "without freewheels, no single fault turns one ratio into another" (sketch: TrainSketch) {
   for train in sketch.trains_with_ratios() {
     before = judge(train).ratio()
     for planted in faults_of(train) {

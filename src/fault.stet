@@ -2,27 +2,27 @@
 part proofs/fault
 
 import big { Integer }
-import ./fraction { Fraction, equals_by_value }
+import ./fraction { Fraction, is_same_quotient }
 import ./gearbox { Gearbox, Planet }
 import ./linear { Vector, entry, max_vector_size }
 import ./train {
-  GearKind, Link, Member, Mesh, Teeth, Tie, Train, allows, casing, is_motion, obeys, rolls,
+  GearKind, Link, Member, Mesh, Teeth, Tie, Train, allows, casing, is_motion, obeys, permits, rolls,
 }
-import ./verdict { can_idle, can_turn, drives, has_ratio }
+import ./verdict { can_idle, can_turn, drives, has_ratio, is_fixed_at }
 
 // The gear on `shaft` in every mesh that has this kind and this count of teeth.
 pub data Wheel { kind: GearKind, shaft: Member, teeth: Teeth }
 
 pub type Fault =
-  | slipping(Tie)          // a band or a clutch never holds
-  | stuck(Tie)             // a band or a clutch never releases
+  | slipping(Tie)          // a band, a clutch or a freewheel never holds
+  | stuck(Tie)             // a band, a clutch or a freewheel never releases
   | stripped(Mesh)         // two gears no longer mesh
   | broken(Planet)         // a planet meshes with nothing
   | seized(Planet)         // a planet can't turn on its pin
   | stripped_wheel(Wheel)  // a sun or a ring loses several meshes at once
   | snapped_input          // the engine is parted from its shaft
   | snapped_output         // the load is parted from its shaft
-  | sheared(Member)        // a drum's bands and clutches are parted from its gearing
+  | sheared(Member)        // a drum's bands, clutches and freewheels are parted from its gearing
 
 pub spec fn Fault.breaks_shaft(self) -> Bool {
   self is :snapped_input | :snapped_output | :sheared(_)
@@ -34,7 +34,7 @@ spec fn is_on(mesh: Mesh, wheel: Wheel) -> Bool {
 
 pub spec fn can_have(box: Gearbox, fault: Fault) -> Bool {
   match fault {
-    :slipping(control) | :stuck(control) => box.controls.has(control)
+    :slipping(tie) | :stuck(tie) => box.couplings.has(tie)
     :stripped(mesh) => box.meshes.has(mesh)
     :broken(planet) | :seized(planet) => box.planets.has(planet)
     :stripped_wheel(wheel) =>
@@ -44,7 +44,7 @@ pub spec fn can_have(box: Gearbox, fault: Fault) -> Bool {
     :sheared(drum) => casing < drum < box.names.size
       and drum != box.input
       and drum != box.output
-      and (any control in box.controls { control.first == drum or control.second == drum })
+      and (any tie in box.couplings { tie.first == drum or tie.second == drum })
       and ((any mesh in box.meshes { mesh.member == drum })
         or any planet in box.planets { planet.carrier == drum })
   }
@@ -53,8 +53,8 @@ pub spec fn can_have(box: Gearbox, fault: Fault) -> Bool {
 pub fn all(box: Gearbox) -> List<Fault> {
   claim every fault: Fault { result.has(fault) == can_have(box, fault) }
 
-  box.controls.map(control => Fault.slipping(control))
-    + box.controls.map(control => Fault.stuck(control))
+  box.couplings.map(tie => Fault.slipping(tie))
+    + box.couplings.map(tie => Fault.stuck(tie))
     + box.meshes.map(mesh => Fault.stripped(mesh))
     + box.planets.map(planet => Fault.broken(planet))
     + box.planets.map(planet => Fault.seized(planet))
@@ -116,13 +116,29 @@ fn broken_shafts(box: Gearbox) -> List<Fault> {
 fn can_shear(box: Gearbox, member: Member) -> Bool {
   has_gearing = box.meshes.any(mesh => mesh.member == member)
     or box.planets.any(planet => planet.carrier == member)
-  has_control = box.controls.any(control => [control.first, control.second].has(member))
-  has_gearing and has_control and not [casing, box.input, box.output].has(member)
+  has_coupling = box.couplings.any(tie => [tie.first, tie.second].has(member))
+  has_gearing and has_coupling and not [casing, box.input, box.output].has(member)
+}
+
+// The speed at one end of a tie, once `drum` has sheared.
+spec fn end_speed(train: Train, drum: Member, end: Member, speeds: Vector) -> Int {
+  entry(speeds, if end == drum { train.member_count } else { end })
+}
+
+spec fn freewheels_permit(train: Train, fault: Fault, speeds: Vector) -> Bool {
+  every freewheel in train.freewheels {
+    match fault {
+      :slipping(tie) => freewheel == tie or permits(freewheel, speeds)
+      :sheared(drum) => end_speed(train, drum, freewheel.first, speeds)
+        >= end_speed(train, drum, freewheel.second, speeds)
+      else => permits(freewheel, speeds)
+    }
+  }
 }
 
 // Whether the members can turn at these speeds once the train has the fault.
 pub spec fn allows_with(train: Train, fault: Fault, speeds: Vector) -> Bool {
-  entry(speeds, casing) == 0 and match fault {
+  entry(speeds, casing) == 0 and freewheels_permit(train, fault, speeds) and match fault {
     :slipping(control) => every link in train.links { link == :tie(control) or obeys(link, speeds) }
     :stripped(mesh) => every link in train.links { link == :mesh(mesh) or obeys(link, speeds) }
     :broken(planet) => every link in train.links {
@@ -139,8 +155,8 @@ pub spec fn allows_with(train: Train, fault: Fault, speeds: Vector) -> Bool {
     :sheared(drum) => every link in train.links {
       match link {
         :mesh(mesh) => rolls(mesh, speeds)
-        :tie(tie) => entry(speeds, if tie.first == drum { train.member_count } else { tie.first })
-          == entry(speeds, if tie.second == drum { train.member_count } else { tie.second })
+        :tie(tie) =>
+          end_speed(train, drum, tie.first, speeds) == end_speed(train, drum, tie.second, speeds)
       }
     }
   }
@@ -152,10 +168,15 @@ pub fn Fault.damage(self, train: Train) -> Train {
   claim result.input == if self is :snapped_input { train.member_count } else { train.input }
   claim result.output == if self is :snapped_output { train.member_count } else { train.output }
   claim every speeds: Vector { allows(result, speeds) == allows_with(train, self, speeds) }
+  claim result.freewheels.size <= train.freewheels.size
 
   piece = train.member_count
   links = match self {
-    :slipping(control) => train.links.filter(link => link != :tie(control))
+    :slipping(tie) => return Train {
+      ..train,
+      links: train.links.filter(link => link != :tie(tie)),
+      freewheels: train.freewheels.filter(freewheel => freewheel != tie),
+    }
     :stripped(mesh) => train.links.filter(link => link != :mesh(mesh))
     :broken(planet) => train.links.filter(link => not is_mesh_of(link, planet))
     :stuck(control) => train.links + [Link.tie(control)]
@@ -167,9 +188,11 @@ pub fn Fault.damage(self, train: Train) -> Train {
       train.links.filter(link => not (link is :mesh(mesh) and wheel_of(mesh) == wheel))
     :snapped_input => return Train { ..train, member_count: piece + 1, input: piece }
     :snapped_output => return Train { ..train, member_count: piece + 1, output: piece }
-    :sheared(drum) => {
-      moved = train.links.map(link => move_tie(link, drum, piece))
-      return Train { ..train, member_count: piece + 1, links: moved }
+    :sheared(drum) => return Train {
+      ..train,
+      member_count: piece + 1,
+      links: train.links.map(link => move_tie(link, drum, piece)),
+      freewheels: train.freewheels.map(freewheel => move_ends(freewheel, drum, piece)),
     }
   }
 
@@ -182,15 +205,19 @@ fn is_mesh_of(link: Link, planet: Planet) -> Bool {
 
 fn move_tie(link: Link, from: Member, to: Member) -> Link {
   :tie(tie) = link else return link
-  first = if tie.first == from { to } else { tie.first }
-  second = if tie.second == from { to } else { tie.second }
-  :tie(Tie { ..tie, first, second })
+  :tie(move_ends(tie, from, to))
 }
 
-// No single fault turns one ratio into another, which is why there's no symptom for a wrong ratio.
-// A fault either adds links or takes some away, and the pieces of a broken shaft can still turn
-// together, so the two trains have a motion in common.
-pub proof fn keeps_ratio(
+fn move_ends(tie: Tie, from: Member, to: Member) -> Tie {
+  first = if tie.first == from { to } else { tie.first }
+  second = if tie.second == from { to } else { tie.second }
+  Tie { ..tie, first, second }
+}
+
+// No single fault makes a forward gear go backward, or a reverse gear forward. Nor does it turn one
+// fixed ratio into another. A fault either rules motions out or lets more in, so the two trains
+// have a motion in common.
+pub proof fn keeps_direction(
   fault: Fault,
   sound: Train,
   faulty: Train,
@@ -199,14 +226,15 @@ pub proof fn keeps_ratio(
 ) {
   require sound.counts_every_member(), faulty == fault.damage(sound)
   require faulty.member_count <= max_vector_size
-  require can_turn(sound, sound.output), has_ratio(sound, before)
-  require can_turn(faulty, faulty.output), has_ratio(faulty, after)
-  claim before == after
+  require has_ratio(sound, before), has_ratio(faulty, after)
+  claim (before.numerator.value() > 0) == (after.numerator.value() > 0)
+  claim if is_fixed_at(sound, before) and is_fixed_at(faulty, after) { before == after }
 
-  equals_by_value(before, after)
   if fault.breaks_shaft() { pieces_can_turn_together(fault, sound, faulty) }
-  prove any speeds: Vector {
-    is_common(speeds, sound, faulty) and entry(speeds, sound.output) != 0
+  if fault is :stuck(_) | :seized(_) {
+    ratios_agree(sound, faulty, before, after)
+  } else {
+    ratios_agree(faulty, sound, after, before)
   }
 }
 

@@ -73,3 +73,19 @@ test "a shaft can shear if it's from a shaft line, and has both gearing and a ba
     """)
   expect broken_shafts(box) == [:sheared(1), :snapped_output, :sheared(5), :snapped_input]
 }
+
+test "a freewheel is enough for a drum to shear, and goes with the loose piece" {
+  box = box_file.parse("""
+    input in
+    output out
+    shaft drum
+    carrier out carries pinion
+    sun in 30 meshes pinion 15
+    ring drum 60 meshes pinion 15
+    freewheel sprag lets drum overrun case
+    """)
+  expect broken_shafts(box) == [:snapped_input, :snapped_output, :sheared(3)]
+  expect results(box, :stuck(box.freewheels[0])) == "3"
+  expect results(box, :slipping(box.freewheels[0])) == "free"
+  expect results(box, :sheared(3)) == "free"
+}

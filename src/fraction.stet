@@ -66,6 +66,18 @@ pub fn Fraction.whole(number: Int) -> Fraction {
 
 pub fn Fraction.is_negative(self) -> Bool { @numerator.negative }
 
+// Compares sizes, ignoring signs.
+pub fn Fraction.is_larger_than(self, other: Fraction) -> Bool {
+  claim result == is_larger(self, other)
+
+  @numerator.abs().mul(other.denominator).compare(other.numerator.abs().mul(@denominator)) > 0
+}
+
+pub spec fn is_larger(one: Fraction, other: Fraction) -> Bool {
+  one.numerator.value().abs() * other.denominator.value()
+    > other.numerator.value().abs() * one.denominator.value()
+}
+
 pub spec fn Fraction.spelling(self) -> [u8] {
   top = signed_decimal(@numerator.value())
   if @denominator.value() == 1 { top } else { top + ['/'] + signed_decimal(@denominator.value()) }

@@ -23,10 +23,12 @@ data Solve {
 }
 
 data Symptoms {
-  works: List<Text>,   // gears that behave as they should
-  slips: List<Text>,   // gears that wrongly free the engine or the output
-  binds: List<Text>,   // gears in which the box locks up
-  creeps: List<Text>,  // gears that drive but shouldn't, such as neutral
+  works: List<Text>,     // gears that behave as they should
+  slips: List<Text>,     // gears that wrongly free the engine or the output
+  binds: List<Text>,     // gears in which the box locks up
+  creeps: List<Text>,    // gears that drive but shouldn't, such as neutral
+  too_low: List<Text>,   // gears that drive the right way, at too large a ratio
+  too_high: List<Text>,  // gears that drive the right way, at too small a ratio
 }
 
 Command is cli.Cli
@@ -36,7 +38,9 @@ Symptoms is cli.Cli {
   works as "--works GEAR,...",
   slips as "--slips GEAR,...",
   binds as "--binds GEAR,...",
-  creeps as "--creeps GEAR,..."
+  creeps as "--creeps GEAR,...",
+  too_low as "--too-low GEAR,...",
+  too_high as "--too-high GEAR,..."
 }
 
 // Each case holds the message for the user.
@@ -108,6 +112,8 @@ fn diagnose(box: Gearbox, symptoms: Symptoms) {
     + observe(box, symptoms.binds, :binds)
     + observe(box, symptoms.creeps, :creeps)
     + observe(box, symptoms.works, :works)
+    + observe(box, symptoms.too_low, :too_low)
+    + observe(box, symptoms.too_high, :too_high)
   if observations.is_empty() {
     fail Failure.bad_request("name at least one gear with --works, --slips, --binds or --creeps")
   }

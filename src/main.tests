@@ -547,12 +547,18 @@ test "if every gear works, no fault is left" with scenarios {
   )
 }
 
+const use_creeps = "has no ratio in a sound box, so report it with --creeps if it drives"
+
 test "symptoms that can't be meant are refused" with scenarios {
   (options, message) = each(
     ("", "name at least one gear with --works, --slips, --binds or --creeps"),
     ("--slips low --works high,low", "'low' is reported with two different symptoms"),
     ("--slips neutral", "'neutral' does that in a sound box too, so report it with --works"),
     ("--creeps low", "'low' does that in a sound box too, so report it with --works"),
+    ("--too-low low --too-high low", "'low' is reported with two different symptoms"),
+    ("--too-low low --works low", "'low' is reported with two different symptoms"),
+    ("--too-low neutral", "'neutral' {use_creeps}"),
+    ("--too-high brake", "'brake' {use_creeps}"),
     ("--binds top", "there's no gear named 'top' (the box has low, high, reverse, neutral, brake)"),
   )
   with_examples(() => {
@@ -672,7 +678,12 @@ test "--apply solves just the one selection that was named, or refuses" (seed: u
 
 test "a fault in a made-up box gets the model's diagnosis" (seed: u64, picks: [u8; 3])
     with scenarios {
-  box = each(PlainBox.from_seed(seed), PlainBox.with_shared_wheels(seed))
+  box = each(
+    PlainBox.from_seed(seed),
+    PlainBox.with_shared_wheels(seed),
+    PlainBox.with_freewheels(seed),
+    with_freewheel_holding(seed),
+  )
   tried = picks.map(pick => Int(pick) % box.gears.size)
 
   // Faults that feel the same in those gears would give the same command line.
@@ -712,7 +723,19 @@ test "made-up boxes often give each symptom" {
     plain_report.faults(PlainBox.from_seed(u64(seed))).flat_map(fault => fault.symptoms)
   })
 
-  for symptom in Symptom.all { expect symptoms.count(felt => felt.has(symptom.name)) >= 10 }
+  usual: List<Text> = ["works", "slips", "binds", "creeps"]
+  for symptom in usual { expect symptoms.count(felt => felt.has(symptom)) >= 10 }
+
+  // Only a freewheel can give a wrong ratio.
+  expect symptoms.all(felt => felt.all(symptom => usual.has(symptom)))
+}
+
+test "made-up boxes with freewheels often give each symptom" {
+  symptoms = List.filled_by(100, seed => {
+    plain_report.faults(with_freewheel_holding(u64(seed))).flat_map(fault => fault.symptoms)
+  })
+
+  for symptom in Symptom.all { expect symptoms.count(felt => felt.has(symptom.word)) >= 10 }
 }
 
 test "made-up boxes often have each of the faults that need a certain layout" {

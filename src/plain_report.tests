@@ -167,9 +167,11 @@ fn pushes(sources: [Joint], member: Int) -> List<(Int, Int)> {
 pub data PlainFault { name: Text, symptoms: List<Text> }
 
 pub fn faults(box: PlainBox) -> List<PlainFault> {
-  slipping = box.controls.map(control => fault(box, "{control.part} never holds", lost: [control]))
-  stuck =
-    box.controls.map(control => fault(box, "{control.part} never releases", gained: [control]))
+  slipping = box.couplings.map(control => fault(box, "{control.part} never holds", lost: [control]))
+  stuck = box.couplings.map(control => {
+    fault(box, "{control.part} never releases", gained: [Joint { ..control, is_freewheel: false }])
+  })
+
   stripped = box.meshes.map(mesh => {
     name = "teeth stripped between {box.names[mesh.gear]} and {box.names[mesh.planet]}"
     fault(box, name, lost: [mesh.joint])
@@ -203,7 +205,7 @@ fn stripped_wheels(box: PlainBox) -> List<PlainFault> {
 }
 
 fn broken_shafts(box: PlainBox) -> List<PlainFault> {
-  gearing = joints_with(box, [])
+  gearing = box.meshes.map(mesh => mesh.joint)
   everything = joints_with(box, box.controls)
   var found = List<PlainFault>()
   for shaft in box.shafts {
@@ -212,7 +214,7 @@ fn broken_shafts(box: PlainBox) -> List<PlainFault> {
       found.push(broken_shaft(box, "input shaft {name} is snapped", shaft, moving: everything))
     } else if shaft == box.output {
       found.push(broken_shaft(box, "output shaft {name} is snapped", shaft, moving: everything))
-    } else if acts_on(gearing, shaft) and acts_on(box.controls, shaft) {
+    } else if acts_on(gearing, shaft) and acts_on(box.couplings, shaft) {
       found.push(broken_shaft(box, "{name} is sheared from its gears", shaft, moving: gearing))
     }
   }
@@ -254,12 +256,18 @@ fn symptom(sound: Outcome, faulty: Outcome) -> Text {
   if faulty == sound { return "works" }
   match (sound, faulty) {
     (_, :neutral) => "slips"
-    (:ratio(_, _), :ratio(_, _)) => panic("no single fault turns one ratio into another")
+    (:ratio(before, _), :ratio(after, _)) => compare_ratios(before, after)
     (_, :ratio(_, _)) => "creeps"
     (:both_held, _) => "slips"
     (:input_held, :both_held) => "works"
     else => "binds"
   }
+}
+
+fn compare_ratios(before: Ratio, after: Ratio) -> Text {
+  if before.0.sign() != after.0.sign() { panic("no single fault reverses a gear") }
+  if after == before { return "works" }
+  if after.0.abs() * before.1 > before.0.abs() * after.1 { "too-low" } else { "too-high" }
 }
 
 // The answer to a driver whose box has the fault `real`, and who has tried the gears in `tried`.

@@ -140,7 +140,7 @@ pub fn diagnosis(box: Gearbox, observations: [Observation]) -> Text {
 
   var rows: List<List<Text>> = [["fault"] + box.gears.map(gear => gear.name)]
   for fault in faults {
-    symptoms = box.gears.map(gear => "{predict(box, fault, gear).name}")
+    symptoms = box.gears.map(gear => "{predict(box, fault, gear).word}")
     rows.push([describe_fault(box, fault)] + symptoms)
   }
 

@@ -95,6 +95,7 @@ pub fn judge(train: Train) -> Verdict {
   }
 
   claim (result.ratio() is none) == (is_locked(train) or can_idle(train))
+  claim every ratio: Fraction { has_ratio(train, ratio) == (result.ratio() == ratio) }
   claim if result.overrun() is some(overrun) { (overrun is :coasts) == can_run_away(train) }
 
   // Only a freewheel lets the output run ahead of its ratio.

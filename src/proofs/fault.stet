@@ -1,12 +1,43 @@
-// Why a broken shaft can still move as it did when it was whole.
+// Why a faulty train and a sound one have a motion in common, even if a shaft has broken.
 part of fault
 
-// Both trains can move like this, and neither the engine nor the load can tell them apart.
-spec fn is_common(speeds: Vector, sound: Train, faulty: Train) -> Bool {
-  allows(sound, speeds)
-    and allows(faulty, speeds)
-    and entry(speeds, faulty.input) == entry(speeds, sound.input)
-    and entry(speeds, faulty.output) == entry(speeds, sound.output)
+// Whatever the engine and the load can do in `tight`, they can do in `loose`.
+spec fn covers(loose: Train, tight: Train) -> Bool {
+  every speeds: Vector {
+    if is_motion(tight, speeds) {
+      any same: Vector {
+        is_motion(loose, same) and have_same_ends(loose, same, tight, speeds)
+      }
+    }
+  }
+}
+
+spec fn have_same_ends(one: Train, speeds: Vector, other: Train, other_speeds: Vector) -> Bool {
+  entry(speeds, one.input) == entry(other_speeds, other.input)
+    and entry(speeds, one.output) == entry(other_speeds, other.output)
+}
+
+proof fn ratios_agree(loose: Train, tight: Train, one: Fraction, other: Fraction) {
+  require covers(loose, tight), has_ratio(loose, one), has_ratio(tight, other)
+
+  spec agree = (one.numerator.value() > 0) == (other.numerator.value() > 0)
+    and (one == other or not is_fixed_at(loose, one) or not is_fixed_at(tight, other))
+  claim agree
+
+  prove every speeds: Vector {
+    every same: Vector {
+      if is_motion(tight, speeds)
+          and entry(speeds, tight.input) > 0
+          and is_motion(loose, same)
+          and have_same_ends(loose, same, tight, speeds) {
+        agree
+      }
+    }
+  } by {
+    if is_fixed_at(loose, one) and is_fixed_at(tight, other) {
+      is_same_quotient(one, other, entry(speeds, tight.input), entry(speeds, tight.output))
+    }
+  }
 }
 
 spec fn speed_of(speeds: Vector, member: Int) -> Integer {
@@ -21,7 +52,7 @@ spec fn with_piece(speeds: Vector, piece: Member, speed: Integer) -> Vector {
 
   require piece < max_vector_size
   claim every member in 0..piece { entry(result, member) == entry(speeds, member) }
-  claim entry(result, piece) == speed.value()
+  claim entry(result, piece) == speed.value() and result.size == piece + 1
 
   List.filled_by(piece + 1, member => if member == piece {
     speed
@@ -34,12 +65,12 @@ proof fn pieces_can_turn_together(fault: Fault, sound: Train, faulty: Train) {
   require sound.counts_every_member(), faulty == fault.damage(sound)
   require faulty.member_count <= max_vector_size
   require fault.breaks_shaft()
-  claim every speeds: Vector {
-    if allows(sound, speeds) {
-      any common: Vector {
-        is_common(common, sound, faulty)
-          and entry(common, sound.input) == entry(speeds, sound.input)
-          and entry(common, sound.output) == entry(speeds, sound.output)
+  claim covers(faulty, sound)
+
+  prove every speeds: Vector {
+    if is_motion(sound, speeds) {
+      any same: Vector {
+        is_motion(faulty, same) and have_same_ends(faulty, same, sound, speeds)
       }
     }
   } by {
@@ -51,5 +82,6 @@ proof fn pieces_can_turn_together(fault: Fault, sound: Train, faulty: Train) {
 
     together = with_piece(speeds, sound.member_count, speed_of(speeds, shaft))
     prove allows_with(sound, fault, together)
+    prove is_motion(faulty, together) and have_same_ends(faulty, together, sound, speeds)
   }
 }
