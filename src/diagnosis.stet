@@ -3,10 +3,13 @@ import ./fault { Fault, holds_nothing, keeps_direction, passes_no_drive }
 import ./fraction { Fraction, is_larger }
 import ./gearbox { Gear, Gearbox }
 import ./train { Train }
-import ./verdict { Verdict, can_turn, drives, has_ratio, is_locked, is_neutral, judge }
+import ./verdict {
+  Overrun, Verdict, can_run_away, can_turn, drives, has_ratio, is_locked, is_neutral, judge,
+}
 
 // How a gear behaves, compared with the same gear in a sound box. To creep is to drive where a
-// sound box doesn't. A gear that's too low has too large a ratio.
+// sound box doesn't. A gear that's too low has too large a ratio. Coasting and braking aren't
+// comparisons, so a gear that drives has one of those as well.
 pub table Symptom | word: Str {
   works           | "works"
   slips           | "slips"
@@ -14,6 +17,19 @@ pub table Symptom | word: Str {
   creeps          | "creeps"
   too_low         | "too-low"
   too_high        | "too-high"
+  coasts          | "coasts"
+  brakes          | "brakes"
+}
+
+// `symptom` is the comparison, and there's an overrun only if the gear drives.
+pub data Behavior { symptom: Symptom, overrun: Overrun?, sound_overrun: Overrun? }
+
+fn Behavior.shows(self, symptom: Symptom) -> Bool {
+  match symptom {
+    :coasts => @overrun is some(:coasts)
+    :brakes => @overrun is some(:brakes)
+    else => @symptom == symptom
+  }
 }
 
 pub data Observation { gear: Gear, symptom: Symptom }
@@ -60,6 +76,8 @@ pub spec fn is_felt(symptom: Symptom, sound: Train, faulty: Train) -> Bool {
     :creeps => drives(faulty) and not drives(sound)
     :too_low => is_geared_lower(faulty, sound)
     :too_high => is_geared_lower(sound, faulty)
+    :coasts => drives(faulty) and can_run_away(faulty)
+    :brakes => drives(faulty) and not can_run_away(faulty)
   }
 }
 
@@ -70,28 +88,30 @@ pub spec fn explains(box: Gearbox, fault: Fault, seen: Observation) -> Bool {
 }
 
 // Returns how the gear would behave if the box had this fault.
-pub fn predict(box: Gearbox, fault: Fault, gear: Gear) -> Symptom {
+pub fn predict(box: Gearbox, fault: Fault, gear: Gear) -> Behavior {
   spec sound_train = box.train(gear.applied)
   spec faulty_train = fault.damage(sound_train)
   claim every symptom: Symptom {
-    (result == symptom) == is_felt(symptom, sound_train, faulty_train)
+    result.shows(symptom) == is_felt(symptom, sound_train, faulty_train)
   }
 
-  claim (result is :works)
+  claim is_possible(result, sound_train)
+
+  claim (result.symptom is :works)
     == (judge(faulty_train) == judge(sound_train)
       or (drives(sound_train) and judge(faulty_train).ratio() == judge(sound_train).ratio())
       or (judge(sound_train) is :lockup(:input) and judge(faulty_train) is :lockup(:both)))
 
   // A gear is never said to work if it lets go of a shaft that it should hold, or newly stalls the
   // engine. This doesn't rely on `is_felt` being right.
-  claim if result is :works {
+  claim if result.symptom is :works {
     can_turn(faulty_train, faulty_train.input) == can_turn(sound_train, box.input)
       and (can_turn(sound_train, box.output) or not can_turn(faulty_train, faulty_train.output))
   }
 
   // Nobody looks for a broken shaft in a box that binds, or for a snapped one in a car that drives.
   // These don't rely on the broken piece being modeled rightly.
-  claim if fault.breaks_shaft() { result != :binds }
+  claim if fault.breaks_shaft() { result.symptom != :binds }
   claim if fault is :snapped_input | :snapped_output { not drives(faulty_train) }
 
   // A car never goes the wrong way, and only a freewheel can give it a wrong ratio.
@@ -102,7 +122,7 @@ pub fn predict(box: Gearbox, fault: Fault, gear: Gear) -> Symptom {
   }
 
   // No fault gives a symptom that the driver would be told to report as working.
-  claim not is_normal(result, judge(sound_train))
+  claim not is_normal(result.symptom, judge(sound_train))
 
   train = box.train(gear.applied)
   if not train.counts_every_member() { panic("a box refers only to members that it has") }
@@ -118,7 +138,11 @@ pub fn predict(box: Gearbox, fault: Fault, gear: Gear) -> Symptom {
     passes_no_drive(fault, sound_train, faulty_train)
   }
 
-  symptom_of(sound, faulty)
+  Behavior {
+    symptom: symptom_of(sound, faulty),
+    overrun: faulty.overrun(),
+    sound_overrun: sound.overrun(),
+  }
 }
 
 fn symptom_of(sound: Verdict, faulty: Verdict) -> Symptom {
@@ -147,7 +171,7 @@ spec fn has_one_gear_per_name(observations: [Observation]) -> Bool {
 // Whether the symptom complains of what the gear does in a sound box, or of a ratio that it lacks.
 spec fn is_false_alarm(symptom: Symptom, sound: Train) -> Bool {
   match symptom {
-    :works => false
+    :works | :coasts | :brakes => false
     :slips => is_neutral(sound)
     :binds => not can_turn(sound, sound.input)
     :creeps => drives(sound)
@@ -155,34 +179,75 @@ spec fn is_false_alarm(symptom: Symptom, sound: Train) -> Bool {
   }
 }
 
+// Coasting or braking can stand beside any other symptom of a gear that may drive.
+spec fn can_go_together(one: Symptom, other: Symptom) -> Bool {
+  one == other
+    or (one is :coasts | :brakes and other is :works | :too_low | :too_high | :creeps)
+    or (other is :coasts | :brakes and one is :works | :too_low | :too_high | :creeps)
+}
+
+// A gear that has no ratio in a sound box is said to coast or brake, but not to creep.
+spec fn omits_creeping(box: Gearbox, observations: [Observation], seen: Observation) -> Bool {
+  seen.symptom is :coasts | :brakes
+    and not drives(box.train(seen.gear.applied))
+    and every other in observations {
+      other.gear.name != seen.gear.name or other.symptom != :creeps
+    }
+}
+
+// Nothing that a driver could truly say of this behavior is a false alarm or a contradiction.
+spec fn is_possible(behavior: Behavior, sound: Train) -> Bool {
+  every one: Symptom {
+    if behavior.shows(one) {
+      not is_false_alarm(one, sound) and every other: Symptom {
+        if behavior.shows(other) { can_go_together(one, other) }
+      }
+    }
+  }
+}
+
 // Returns why a driver can't have meant these observations, if there's a reason. Otherwise such a
 // slip of the pen would be blamed on several faults at once.
 pub fn objection(box: Gearbox, observations: [Observation]) -> Text? {
-  // A true report of what one fault does is never refused.
+  // A true report of what one fault does is never refused, so long as it names any creeping
+  // gear that it says coasts or brakes.
   claim every real: Fault {
     if fault.can_have(box, real)
         and has_one_gear_per_name(observations)
-        and every seen in observations { predict(box, real, seen.gear) == seen.symptom } {
+        and every seen in observations {
+          predict(box, real, seen.gear).shows(seen.symptom)
+            and not omits_creeping(box, observations, seen)
+        } {
       result is none
     }
   }
 
-  // A report is accepted exactly when it gives each gear one symptom, and none is a false alarm.
+  // A report is accepted exactly when each gear's symptoms go together, none is a false alarm,
+  // and no creeping is left out.
   claim (result is none) == every seen in observations {
-    not is_false_alarm(seen.symptom, box.train(seen.gear.applied)) and every other in observations {
-      other.gear.name != seen.gear.name or other.symptom == seen.symptom
-    }
+    not is_false_alarm(seen.symptom, box.train(seen.gear.applied))
+      and not omits_creeping(box, observations, seen)
+      and every other in observations {
+        other.gear.name != seen.gear.name or can_go_together(seen.symptom, other.symptom)
+      }
   }
 
   for seen in observations {
     name = seen.gear.name
-    if observations.any(other => other.gear.name == name and other.symptom != seen.symptom) {
+    if observations.any(
+      other => other.gear.name == name and do_clash(seen.symptom, other.symptom)
+    ) {
       return "'{name}' is reported with two different symptoms"
     }
 
     sound = judge(box.train(seen.gear.applied))
     if seen.symptom is :too_low | :too_high and sound.ratio() is none {
       return "'{name}' has no ratio in a sound box, so report it with --creeps if it drives"
+    }
+
+    does_creep = observations.any(other => other.gear.name == name and other.symptom is :creeps)
+    if seen.symptom is :coasts | :brakes and sound.ratio() is none and not does_creep {
+      return "'{name}' has no ratio in a sound box, so it can coast or brake only with --creeps"
     }
 
     if is_normal(seen.symptom, sound) {
@@ -199,6 +264,14 @@ pub fn objection(box: Gearbox, observations: [Observation]) -> Text? {
   none
 }
 
+fn do_clash(one: Symptom, other: Symptom) -> Bool {
+  match (one, other) {
+    (:coasts | :brakes, :works | :creeps | :too_low | :too_high) => false
+    (:works | :creeps | :too_low | :too_high, :coasts | :brakes) => false
+    else => one != other
+  }
+}
+
 // A gear that should hold only the output can still bind, by stalling the engine too.
 table is_normal(symptom: Symptom, sound: Verdict) -> Bool {
   :slips  | :neutral                             => true
@@ -207,12 +280,27 @@ table is_normal(symptom: Symptom, sound: Verdict) -> Bool {
   _       | _                                    => false
 }
 
+pub fn fits_sound_box(box: Gearbox, observations: [Observation]) -> Bool {
+  claim result == every seen in observations {
+    is_felt(seen.symptom, box.train(seen.gear.applied), box.train(seen.gear.applied))
+  }
+
+  observations.all(seen => sound_behavior(box.train(seen.gear.applied)).shows(seen.symptom))
+}
+
+fn sound_behavior(train: Train) -> Behavior {
+  claim every symptom: Symptom { result.shows(symptom) == is_felt(symptom, train, train) }
+
+  overrun = judge(train).overrun()
+  Behavior { symptom: :works, overrun, sound_overrun: overrun }
+}
+
 pub fn suspects(box: Gearbox, observations: [Observation]) -> List<Fault> {
   // A fault is listed exactly when the box can have it and it predicts every symptom.
   claim every suspect: Fault {
     result.has(suspect)
       == (fault.can_have(box, suspect)
-        and every seen in observations { predict(box, suspect, seen.gear) == seen.symptom })
+        and every seen in observations { predict(box, suspect, seen.gear).shows(seen.symptom) })
   }
 
   // Nobody strips a box for a fault with which it couldn't have behaved as it did.
@@ -228,6 +316,6 @@ pub fn suspects(box: Gearbox, observations: [Observation]) -> List<Fault> {
   }
 
   fault.all(box).filter(suspect => {
-    observations.all(seen => predict(box, suspect, seen.gear) == seen.symptom)
+    observations.all(seen => predict(box, suspect, seen.gear).shows(seen.symptom))
   })
 }

@@ -47,7 +47,7 @@ test "every fault is found again from its own symptoms" {
     each(model_t, simpson, ravigneaux, wilson, banded_simpson, banded_ravigneaux)
   )
   for planted in fault.all(box) {
-    seen = box.gears.map(gear => Observation { gear, symptom: predict(box, planted, gear) })
+    seen = box.gears.map(gear => Observation { gear, symptom: predict(box, planted, gear).symptom })
     expect suspects(box, seen).has(planted)
   }
 }
@@ -111,7 +111,7 @@ test "a gear that always stalls the engine doesn't hide the real fault" {
   box = box_file.parse(banded_simpson + "gear stall applies direct-clutch kickdown-band")
   found = suspects(box, observe(box, [("second", :binds), ("stall", :works)]))
   expect found.has(:stuck(box.control("rear-band")))
-  expect predict(box, :slipping(box.control("kickdown-band")), box.gear("stall")) == :slips
+  expect predict(box, :slipping(box.control("kickdown-band")), box.gear("stall")).symptom == :slips
 }
 
 // Without the clutch, this gear no longer stalls the engine. Without the band, the car rolls.
@@ -130,6 +130,25 @@ test "a snapped shaft frees only the engine or only the load" {
       + "gear lock applies direct-clutch kickdown-band rear-band"
   )
   locked = box.gears.last_items(3)
-  expect locked.map(gear => predict(box, :snapped_input, gear)) == [:slips, :works, :slips]
-  expect locked.map(gear => predict(box, :snapped_output, gear)) == [:works, :slips, :slips]
+  expect locked.map(gear => predict(box, :snapped_input, gear).symptom) == [:slips, :works, :slips]
+  expect locked.map(gear => predict(box, :snapped_output, gear).symptom) == [:works, :slips, :slips]
+}
+
+// Returns what can be reported of the gear along with `symptom`.
+fn accepted_beside(symptom: Symptom, gear: Str) -> List<Symptom> {
+  box = box_file.parse(simpson)
+  var accepted = List<Symptom>()
+  for other in Symptom.all {
+    if objection(box, observe(box, [(gear, symptom), (gear, other)])) is none {
+      accepted.push(other)
+    }
+  }
+
+  accepted
+}
+
+test "coasting or braking goes only with a gear that's said to drive, or that should" {
+  overrun = each(Symptom.coasts, Symptom.brakes)
+  expect accepted_beside(overrun, each("first", "low")) == [:works, :too_low, :too_high, overrun]
+  expect accepted_beside(overrun, "neutral") == [:creeps]
 }

@@ -29,6 +29,8 @@ data Symptoms {
   creeps: List<Text>,    // gears that drive but shouldn't, such as neutral
   too_low: List<Text>,   // gears that drive the right way, at too large a ratio
   too_high: List<Text>,  // gears that drive the right way, at too small a ratio
+  coasts: List<Text>,    // gears that drive, with no engine braking
+  brakes: List<Text>,    // gears that drive, with engine braking
 }
 
 Command is cli.Cli
@@ -40,7 +42,9 @@ Symptoms is cli.Cli {
   binds as "--binds GEAR,...",
   creeps as "--creeps GEAR,...",
   too_low as "--too-low GEAR,...",
-  too_high as "--too-high GEAR,..."
+  too_high as "--too-high GEAR,...",
+  coasts as "--coasts GEAR,...",
+  brakes as "--brakes GEAR,..."
 }
 
 // Each case holds the message for the user.
@@ -114,8 +118,13 @@ fn diagnose(box: Gearbox, symptoms: Symptoms) {
     + observe(box, symptoms.works, :works)
     + observe(box, symptoms.too_low, :too_low)
     + observe(box, symptoms.too_high, :too_high)
+    + observe(box, symptoms.coasts, :coasts)
+    + observe(box, symptoms.brakes, :brakes)
   if observations.is_empty() {
-    fail Failure.bad_request("name at least one gear with --works, --slips, --binds or --creeps")
+    fail Failure.bad_request(
+      "name at least one gear with --works, --slips, --binds or --creeps, "
+        + "or with --too-low, --too-high, --coasts or --brakes"
+    )
   }
 
   if diagnosis.objection(box, observations) is some(reason) { fail Failure.bad_request(reason) }

@@ -2,7 +2,7 @@
 import random
 import server/scenarios { CommandResult, run_command, start_command, write_file }
 import ./plain_box { PlainBox, PlainGear }
-import ./plain_report
+import ./plain_report { Told }
 import ./samples { banded_ravigneaux, banded_simpson }
 
 const model_t: Str = embed "../examples/model-t.box"
@@ -521,6 +521,64 @@ test "a shaft with no gearing hides no sheared drum" with scenarios {
   )
 }
 
+test "a broken rear band loses reverse, but the sprag keeps first" with scenarios {
+  expect_output(
+    "diagnose simpson --works low,first,second,third --slips reverse",
+    """
+      1 single fault would explain all the symptoms:
+
+        fault                  low           first  second  third  reverse  neutral
+        rear-band never holds  works+coasts  works  works   works  slips    works
+      """,
+  )
+}
+
+test "a second that drops to the sprag is too low, and coasts" with scenarios {
+  expect_output(
+    "diagnose simpson --too-low second --coasts second",
+    """
+      2 single faults would explain all the symptoms:
+
+        fault                                low    first  second          third           reverse  neutral
+        kickdown-band never holds            works  works  too-low+coasts  works           works    works
+        sun-shell is sheared from its gears  works  works  too-low+coasts  too-low+coasts  slips    works
+      """,
+  )
+}
+
+test "a first that brakes is a symptom by itself" with scenarios {
+  expect_output(
+    "diagnose simpson --brakes first",
+    """
+      6 single faults would explain all the symptoms:
+
+        fault                              low    first            second  third  reverse  neutral
+        direct-clutch never releases       binds  too-high+brakes  binds   works  works    works
+        kickdown-band never releases       binds  too-high+brakes  works   binds  binds    works
+        rear-band never releases           works  works+brakes     binds   binds  works    works
+        sprag never releases               works  works+brakes     binds   binds  works    works
+        planet front is seized on its pin  binds  too-high+brakes  binds   works  binds    works
+        planet rear is seized on its pin   binds  too-high+brakes  binds   works  binds    works
+      """,
+  )
+}
+
+test "nothing is wrong with a first that coasts and a low that brakes" with scenarios {
+  expect_output(
+    "diagnose simpson --coasts first --brakes low,second,third",
+    """
+      Nothing is wrong in those gears, but 1 single fault could hide from them:
+
+        fault                          low    first  second  third  reverse  neutral
+        forward-clutch never releases  works  works  works   works  binds    creeps+coasts
+      """,
+  )
+}
+
+test "without a freewheel, no fault makes a gear coast" with scenarios {
+  expect_output("diagnose model-t --coasts low", "No single fault explains all the symptoms.")
+}
+
 test "symptoms that need two faults get no suggestion" with scenarios {
   expect_output(
     "diagnose banded-simpson --slips first --binds third",
@@ -548,10 +606,15 @@ test "if every gear works, no fault is left" with scenarios {
 }
 
 const use_creeps = "has no ratio in a sound box, so report it with --creeps if it drives"
+const add_creeps = "has no ratio in a sound box, so it can coast or brake only with --creeps"
 
 test "symptoms that can't be meant are refused" with scenarios {
   (options, message) = each(
-    ("", "name at least one gear with --works, --slips, --binds or --creeps"),
+    (
+      "",
+      "name at least one gear with --works, --slips, --binds or --creeps, "
+        + "or with --too-low, --too-high, --coasts or --brakes",
+    ),
     ("--slips low --works high,low", "'low' is reported with two different symptoms"),
     ("--slips neutral", "'neutral' does that in a sound box too, so report it with --works"),
     ("--creeps low", "'low' does that in a sound box too, so report it with --works"),
@@ -559,6 +622,11 @@ test "symptoms that can't be meant are refused" with scenarios {
     ("--too-low low --works low", "'low' is reported with two different symptoms"),
     ("--too-low neutral", "'neutral' {use_creeps}"),
     ("--too-high brake", "'brake' {use_creeps}"),
+    ("--coasts low --brakes low", "'low' is reported with two different symptoms"),
+    ("--coasts low --slips low", "'low' is reported with two different symptoms"),
+    ("--brakes low --binds low", "'low' is reported with two different symptoms"),
+    ("--coasts neutral", "'neutral' {add_creeps}"),
+    ("--brakes brake --creeps neutral", "'brake' {add_creeps}"),
     ("--binds top", "there's no gear named 'top' (the box has low, high, reverse, neutral, brake)"),
   )
   with_examples(() => {
@@ -684,16 +752,22 @@ test "a fault in a made-up box gets the model's diagnosis" (seed: u64, picks: [u
     PlainBox.with_freewheels(seed),
     with_freewheel_holding(seed),
   )
-  tried = picks.map(pick => Int(pick) % box.gears.size)
+  tried = picks.map(pick => (Int(pick) % box.gears.size, Told.all[Int(pick) / box.gears.size % 3]))
 
   // Faults that feel the same in those gears would give the same command line.
-  reports = plain_report.faults(box).group_by(real => {
-    tried.map(at => "--{real.symptoms[at]} {box.gears[at].name}").join(" ")
+  faults = plain_report.faults(box)
+  reports = faults.map(real => {
+    tried.flat_map(((at, told)) => real.gears[at].words(told).map(word => (at, "{word}")))
   })
 
-  for options, faults in reports {
-    expect_lines(box, "diagnose box {options}", plain_report.diagnosis(box, faults[0], tried))
+  for said in Set.of(reports) {
+    options = said.map(((at, word)) => "--{word} {box.gears[at].name}").join(" ")
+    expect_lines(box, "diagnose box {options}", plain_report.diagnosis(box, faults, said))
   }
+}
+
+fn cells(box: PlainBox) -> List<Text> {
+  plain_report.faults(box).flat_map(fault => fault.gears.map(gear => gear.cell()))
 }
 
 // Otherwise the tests above could pass without having tried much.
@@ -719,10 +793,7 @@ test "made-up boxes with freewheels often coast, brake and hold" {
 }
 
 test "made-up boxes often give each symptom" {
-  symptoms = List.filled_by(50, seed => {
-    plain_report.faults(PlainBox.from_seed(u64(seed))).flat_map(fault => fault.symptoms)
-  })
-
+  symptoms = List.filled_by(50, seed => cells(PlainBox.from_seed(u64(seed))))
   usual: List<Text> = ["works", "slips", "binds", "creeps"]
   for symptom in usual { expect symptoms.count(felt => felt.has(symptom)) >= 10 }
 
@@ -731,11 +802,9 @@ test "made-up boxes often give each symptom" {
 }
 
 test "made-up boxes with freewheels often give each symptom" {
-  symptoms = List.filled_by(100, seed => {
-    plain_report.faults(with_freewheel_holding(u64(seed))).flat_map(fault => fault.symptoms)
-  })
-
-  for symptom in Symptom.all { expect symptoms.count(felt => felt.has(symptom.word)) >= 10 }
+  symptoms = List.filled_by(200, seed => cells(with_freewheel_holding(u64(seed))).join(" "))
+  kinds = ["too-low", "too-high", "works+coasts", "works+brakes", "creeps+coasts", "slips", "binds"]
+  for kind in kinds { expect symptoms.count(felt => felt.contains(kind)) >= 10 }
 }
 
 test "made-up boxes often have each of the faults that need a certain layout" {

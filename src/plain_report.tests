@@ -164,7 +164,25 @@ fn pushes(sources: [Joint], member: Int) -> List<(Int, Int)> {
 }
 
 // A fault, and how each of the box's gears behaves with it.
-pub data PlainFault { name: Text, symptoms: List<Text> }
+pub data PlainFault { name: Text, gears: List<Felt> }
+
+// An overrun is "coasts" or "brakes", or is empty if the gear doesn't drive.
+pub data Felt { symptom: Text, overrun: Text, sound_overrun: Text }
+
+// What a driver says of a gear.
+pub type Told = symptom | overrun | both
+
+// Returns the options' names. An overrun can't be told if there's none, or alone if the gear
+// creeps.
+pub fn Felt.words(self, told: Told) -> List<Text> {
+  if told is :symptom or @overrun.is_empty() { return [@symptom] }
+  if told is :both or @symptom == "creeps" { [@symptom, @overrun] } else { [@overrun] }
+}
+
+pub fn Felt.cell(self) -> Text {
+  if @overrun == "coasts" and @sound_overrun != "coasts" { return "{@symptom}+coasts" }
+  if @overrun == "brakes" and @sound_overrun == "coasts" { "{@symptom}+brakes" } else { @symptom }
+}
 
 pub fn faults(box: PlainBox) -> List<PlainFault> {
   slipping = box.couplings.map(control => fault(box, "{control.part} never holds", lost: [control]))
@@ -228,13 +246,13 @@ fn acts_on(joints: [Joint], member: Int) -> Bool { not pushes(joints, member).is
 fn broken_shaft(box: PlainBox, name: Str, shaft: Int, moving: [Joint]) -> PlainFault {
   piece = box.names.size
   broken = PlainBox { ..box, names: box.names + ["piece"] }
-  symptoms = box.gears.map(gear => {
+  gears = box.gears.map(gear => {
     sound = joints_with(box, gear.applied)
     faulty = sound.map(joint => if moving.has(joint) { moved(joint, shaft, piece) } else { joint })
-    symptom(outcome_of(box, sound), outcome_of(broken, faulty))
+    felt(outcome_of(box, sound), outcome_of(broken, faulty))
   })
 
-  PlainFault { name, symptoms }
+  PlainFault { name, gears }
 }
 
 fn moved(joint: Joint, from: Int, to: Int) -> Joint {
@@ -243,13 +261,22 @@ fn moved(joint: Joint, from: Int, to: Int) -> Joint {
 }
 
 fn fault(box: PlainBox, name: Str, lost: [Joint] = [], gained: [Joint] = []) -> PlainFault {
-  symptoms = box.gears.map(gear => {
+  gears = box.gears.map(gear => {
     sound = joints_with(box, gear.applied)
     faulty = sound.filter(joint => not lost.has(joint)) + gained
-    symptom(outcome_of(box, sound), outcome_of(box, faulty))
+    felt(outcome_of(box, sound), outcome_of(box, faulty))
   })
 
-  PlainFault { name, symptoms }
+  PlainFault { name, gears }
+}
+
+fn felt(sound: Outcome, faulty: Outcome) -> Felt {
+  Felt { symptom: symptom(sound, faulty), overrun: overrun(faulty), sound_overrun: overrun(sound) }
+}
+
+fn overrun(outcome: Outcome) -> Text {
+  :ratio(_, coasts) = outcome else return ""
+  if coasts { "coasts" } else { "brakes" }
 }
 
 fn symptom(sound: Outcome, faulty: Outcome) -> Text {
@@ -270,16 +297,18 @@ fn compare_ratios(before: Ratio, after: Ratio) -> Text {
   if after.0.abs() * before.1 > before.0.abs() * after.1 { "too-low" } else { "too-high" }
 }
 
-// The answer to a driver whose box has the fault `real`, and who has tried the gears in `tried`.
-pub fn diagnosis(box: PlainBox, real: PlainFault, tried: [Int]) -> List<Text> {
-  suspects = faults(box).filter(other => tried.all(at => other.symptoms[at] == real.symptoms[at]))
+// The answer to a driver who says each word of the gear with that number. Some fault has to fit.
+pub fn diagnosis(box: PlainBox, possible: [PlainFault], report: [(Int, Text)]) -> List<Text> {
+  suspects =
+    possible.filter(other => report.all(((at, word)) => other.gears[at].words(:both).has(word)))
   count = if suspects.size == 1 { "1 single fault" } else { "{suspects.size} single faults" }
-  heading = if tried.all(at => real.symptoms[at] == "works") {
+  sound = fault(box, "no fault")
+  heading = if report.all(((at, word)) => sound.gears[at].words(:both).has(word)) {
     "Nothing is wrong in those gears, but {count} could hide from them:"
   } else {
     "{count} would explain all the symptoms:"
   }
 
   [heading, "fault {box.gears.map(gear => gear.name).join(" ")}"]
-    + suspects.map(suspect => "{suspect.name} {suspect.symptoms.join(" ")}")
+    + suspects.map(suspect => "{suspect.name} {suspect.gears.map(gear => gear.cell()).join(" ")}")
 }

@@ -1,6 +1,6 @@
 // Words the answers for a person to read.
 import unicode
-import ./diagnosis { Observation, predict, suspects }
+import ./diagnosis { Behavior, Observation, fits_sound_box, predict, suspects }
 import ./fault { Fault }
 import ./fraction { Fraction }
 import ./gearbox { Gear, Gearbox }
@@ -122,7 +122,7 @@ fn indent(paragraph: Str) -> Text { "\n" + paragraph.lines().map(line => "  {lin
 // gear to try next.
 pub fn diagnosis(box: Gearbox, observations: [Observation]) -> Text {
   faults = suspects(box, observations)
-  has_trouble = observations.any(seen => seen.symptom != :works)
+  has_trouble = not fits_sound_box(box, observations)
   if faults.is_empty() {
     return if has_trouble {
       "No single fault explains all the symptoms.\n"
@@ -140,11 +140,21 @@ pub fn diagnosis(box: Gearbox, observations: [Observation]) -> Text {
 
   var rows: List<List<Text>> = [["fault"] + box.gears.map(gear => gear.name)]
   for fault in faults {
-    symptoms = box.gears.map(gear => "{predict(box, fault, gear).word}")
+    symptoms = box.gears.map(gear => describe_behavior(predict(box, fault, gear)))
     rows.push([describe_fault(box, fault)] + symptoms)
   }
 
   heading + indent(unicode.format_table(rows, []))
+}
+
+fn describe_behavior(behavior: Behavior) -> Text {
+  change = match (behavior.sound_overrun, behavior.overrun) {
+    (none | some(:brakes), some(:coasts)) => "+coasts"
+    (some(:coasts), some(:brakes)) => "+brakes"
+    else => ""
+  }
+
+  "{behavior.symptom.word}{change}"
 }
 
 fn describe_fault(box: Gearbox, fault: Fault) -> Text {
