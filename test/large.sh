@@ -46,3 +46,24 @@ write_box 6 > six.box
 "$PROGRAM" survey six.box > out
 test "$(wc -l < out)" -eq 4096
 test "$(grep -c ratio out)" -eq 64
+
+# Adds the most freewheels that a box can have, which do the jobs of the first six bands.
+add_freewheels() {
+  for i in $(seq 6); do echo "freewheel f$i lets r$i overrun case"; done
+}
+
+add_freewheels >> twenty.box
+echo "gear first applies $(seq -s ' ' -f 'b%g' 7 20)" >> twenty.box
+"$PROGRAM" solve twenty.box first > out
+grep -q "drive (coasts), ratio $ratio .* and f1 + f2 + f3 + f4 + f5 + f6 holding" out
+grep -q "the load  *-$ratio " out
+
+# A stuck clutch or a seized planet overruns any of the six freewheels, and the others still coast.
+"$PROGRAM" diagnose twenty.box --too-high first --coasts first > out
+grep -q '^12 single faults' out
+
+# Now a gearset drives with neither on as well, and the box coasts if any gearset does that.
+add_freewheels >> six.box
+"$PROGRAM" survey six.box > out
+test "$(grep -c ratio out)" -eq 729
+test "$(grep -c coasts out)" -eq 665
