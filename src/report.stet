@@ -78,23 +78,26 @@ pub fn solution(box: Gearbox, gear: Gear) -> Text {
 
 fn speed_table(box: Gearbox, train: Train) -> Text {
   var rows: List<List<Text>> = [["part", "speed"]]
-  for member, name in box.names {
-    if member != casing { rows.push([name] + speed_cells(train, member)) }
+  for member, cells in speed_cells(train) {
+    if member != casing { rows.push([box.names[member]] + cells) }
   }
 
   unicode.format_table(rows, [:left, :right, :right])
 }
 
-fn speed_cells(train: Train, member: Member) -> List<Text> {
-  claim if speed.is_settled(train, member) {
-    result.size == 2 and any exact: Fraction {
-      speed.turns_at(train, member, exact) and result[0] == exact.spelling()
+fn speed_cells(train: Train) -> List<List<Text>> {
+  claim result.size == train.member_count
+  claim every member, cells in result {
+    if speed.is_settled(train, member) {
+      cells.size == 2 and any exact: Fraction {
+        speed.turns_at(train, member, exact) and cells[0] == exact.spelling()
+      }
+    } else {
+      cells == ["free"]
     }
-  } else {
-    result == ["free"]
   }
 
-  cells_or(speed.of(train, member), "free")
+  speed.all(train).map(found => cells_or(found, "free"))
 }
 
 // Planets are left out, since their teeth alone turn them and those torques cancel.

@@ -25,11 +25,17 @@ pub spec fn is_settled(train: Train, member: Member) -> Bool {
   can_turn(train, train.input) and any speed: Fraction { turns_at(train, member, speed) }
 }
 
-pub fn of(train: Train, member: Member) -> Fraction? {
-  claim if result is some(speed) { turns_at(train, member, speed) }
-  claim (result is not none) == is_settled(train, member)
+// Returns each member's speed, by number.
+pub fn all(train: Train) -> List<Fraction?> {
+  claim result.size == train.member_count
+  claim every member, found in result {
+    if found is some(speed) { turns_at(train, member, speed) }
+  }
 
-  motions_under_load(train).value_of(only(member), train.input)
+  claim every member, found in result { (found is not none) == is_settled(train, member) }
+
+  motions = motions_under_load(train)
+  List.filled_by(train.member_count, member => motions.value_of(only(member), train.input))
 }
 
 fn motions_under_load(train: Train) -> Cone {

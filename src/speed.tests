@@ -2,6 +2,8 @@ import ./model
 import ./samples { TrainSketch, carrier, planet, ring, simple_train, sun }
 import ./train { casing }
 
+fn of(train: Train, member: Member) -> Fraction? { all(train)[member] }
+
 expect of(simple_train(sun, carrier, [(ring, casing)]), planet)?.text() == "-5/7"
 expect of(simple_train(sun, carrier, [(ring, casing)]), ring) == Fraction.whole(0)
 expect of(simple_train(sun, carrier, []), sun) == Fraction.whole(1)
