@@ -1,6 +1,6 @@
 // Finds the single faults that explain how the gears behave on the road.
 import ./fault { Fault, holds_nothing, keeps_direction, passes_no_drive }
-import ./fraction { Fraction, is_larger }
+import ./fraction { Fraction, equals_by_value, is_larger }
 import ./gearbox { Gear, Gearbox }
 import ./train { Train }
 import ./verdict {
@@ -22,7 +22,13 @@ pub table Symptom | word: Str {
 }
 
 // `symptom` is the comparison, and there's an overrun only if the gear drives.
-pub data Behavior { symptom: Symptom, overrun: Overrun?, sound_overrun: Overrun? }
+pub type Behavior {
+  pub readonly symptom: Symptom,
+  pub readonly overrun: Overrun?,
+  pub readonly sound_overrun: Overrun?,
+}
+  claim @symptom != :coasts and @symptom != :brakes
+  claim if @symptom is :slips | :binds { @overrun is none }
 
 fn Behavior.shows(self, symptom: Symptom) -> Bool {
   match symptom {
@@ -95,8 +101,7 @@ pub fn predict(box: Gearbox, fault: Fault, gear: Gear) -> Behavior {
     result.shows(symptom) == is_felt(symptom, sound_train, faulty_train)
   }
 
-  claim is_possible(result, sound_train)
-
+  claim result.sound_overrun == judge(sound_train).overrun()
   claim (result.symptom is :works)
     == (judge(faulty_train) == judge(sound_train)
       or (drives(sound_train) and judge(faulty_train).ratio() == judge(sound_train).ratio())
@@ -124,6 +129,11 @@ pub fn predict(box: Gearbox, fault: Fault, gear: Gear) -> Behavior {
   // No fault gives a symptom that the driver would be told to report as working.
   claim not is_normal(result.symptom, judge(sound_train))
 
+  // Nothing that a driver could truly say is a false alarm.
+  claim every one: Symptom {
+    not result.shows(one) or not is_false_alarm(one, sound_train)
+  }
+
   train = box.train(gear.applied)
   if not train.counts_every_member() { panic("a box refers only to members that it has") }
 
@@ -131,6 +141,7 @@ pub fn predict(box: Gearbox, fault: Fault, gear: Gear) -> Behavior {
   faulty = judge(fault.damage(train))
   proof if sound.ratio() is some(before) and faulty.ratio() is some(after) {
     keeps_direction(fault, sound_train, faulty_train, before, after)
+    equals_by_value(before, after)
   }
 
   proof if fault.breaks_shaft() { holds_nothing(fault, sound_train, faulty_train) }
@@ -138,11 +149,23 @@ pub fn predict(box: Gearbox, fault: Fault, gear: Gear) -> Behavior {
     passes_no_drive(fault, sound_train, faulty_train)
   }
 
+  proof ratios_compare(sound_train, faulty_train, sound.ratio(), faulty.ratio())
+  proof ratios_compare(faulty_train, sound_train, faulty.ratio(), sound.ratio())
   Behavior {
     symptom: symptom_of(sound, faulty),
     overrun: faulty.overrun(),
     sound_overrun: sound.overrun(),
   }
+}
+
+proof fn ratios_compare(one: Train, other: Train, first: Fraction?, second: Fraction?) {
+  require every ratio: Fraction { has_ratio(one, ratio) == (first == ratio) }
+  require every ratio: Fraction { has_ratio(other, ratio) == (second == ratio) }
+  claim is_geared_lower(one, other)
+    == (first is some(larger)
+      and second is some(smaller)
+      and is_larger(larger, smaller)
+      and (larger.numerator.value() > 0) == (smaller.numerator.value() > 0))
 }
 
 fn symptom_of(sound: Verdict, faulty: Verdict) -> Symptom {
@@ -195,17 +218,6 @@ spec fn omits_creeping(box: Gearbox, observations: [Observation], seen: Observat
     }
 }
 
-// Nothing that a driver could truly say of this behavior is a false alarm or a contradiction.
-spec fn is_possible(behavior: Behavior, sound: Train) -> Bool {
-  every one: Symptom {
-    if behavior.shows(one) {
-      not is_false_alarm(one, sound) and every other: Symptom {
-        if behavior.shows(other) { can_go_together(one, other) }
-      }
-    }
-  }
-}
-
 // Returns why a driver can't have meant these observations, if there's a reason. Otherwise such a
 // slip of the pen would be blamed on several faults at once.
 pub fn objection(box: Gearbox, observations: [Observation]) -> Text? {
@@ -214,10 +226,10 @@ pub fn objection(box: Gearbox, observations: [Observation]) -> Text? {
   claim every real: Fault {
     if fault.can_have(box, real)
         and has_one_gear_per_name(observations)
-        and every seen in observations {
-          predict(box, real, seen.gear).shows(seen.symptom)
-            and not omits_creeping(box, observations, seen)
-        } {
+        and (every seen in observations {
+          predict(box, real, seen.gear) returns behavior and behavior.shows(seen.symptom)
+        })
+        and every seen in observations { not omits_creeping(box, observations, seen) } {
       result is none
     }
   }

@@ -1,6 +1,8 @@
 // Decides whether a gear train drives, reverses, is in neutral or is locked up.
-import ./fraction { Fraction, equals_by_value }
-import ./linear { Sum, Term, Vector, entry, max_vector_size, only, total }
+part proofs/verdict
+
+import ./fraction { Fraction, is_same_quotient }
+import ./linear { Cone, Sum, Term, Vector, entry, max_vector_size, only, total }
 import ./train { Member, Train, is_motion }
 
 // A ratio is the turns of the input for one turn of the output.
@@ -106,24 +108,44 @@ pub fn judge(train: Train) -> Verdict {
   // A proof about a train that has been judged can give each of its members a speed.
   claim train.member_count <= max_vector_size
 
-  input = only(train.input)
-  output = only(train.output)
   motions = train.motions()
-  is_output_held = motions.where_not_negative(input).is_always_zero(output)
-  slowest = motions.nearest_zero(output, input)
-    else return :lockup(if is_output_held { :both } else { :input })
+  is_output_held = not does_output_turn(train, motions)
+  slowest =
+    find_slowest(train, motions) else return :lockup(if is_output_held { :both } else { :input })
 
   if is_output_held { return :lockup(:output) }
   if slowest[train.output].is_zero() { return :neutral }
 
   ratio = Fraction.of(slowest[train.input], slowest[train.output])
-  overrun: Overrun = if motions.where_zero(input).is_always_zero(output) {
-    :brakes
-  } else {
-    :coasts
-  }
-
+  proof slowest_gives_ratio(train, slowest, ratio)
+  proof ratio_is_unique(train, ratio)
+  overrun = overrun_of(train, motions)
   if ratio.is_negative() { :reverse_drive(ratio, overrun) } else { :drive(ratio, overrun) }
+}
+
+fn does_output_turn(train: Train, motions: Cone) -> Bool {
+  proved require every speeds: Vector { motions.has(speeds) == is_motion(train, speeds) }
+  claim result == can_turn(train, train.output)
+
+  not motions.where_not_negative(only(train.input)).is_always_zero(only(train.output))
+}
+
+// Returns a motion in which the engine turns, and the output is as slow as it can then be.
+fn find_slowest(train: Train, motions: Cone) -> Vector? {
+  proved require every speeds: Vector { motions.has(speeds) == is_motion(train, speeds) }
+  proved require motions.limits.size == train.freewheels.size
+  claim (result is not none) == can_turn(train, train.input)
+  claim if result is some(slowest) { is_slowest(train, slowest) }
+
+  motions.nearest_zero(only(train.output), only(train.input))
+}
+
+fn overrun_of(train: Train, motions: Cone) -> Overrun {
+  proved require every speeds: Vector { motions.has(speeds) == is_motion(train, speeds) }
+  claim (result is :coasts) == can_run_away(train)
+
+  stalled = motions.where_zero(only(train.input))
+  if stalled.is_always_zero(only(train.output)) { :brakes } else { :coasts }
 }
 
 // Returns a sum of speeds that's 0 when the train turns at this ratio.
