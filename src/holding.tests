@@ -1,4 +1,6 @@
-import ./samples { carrier, ring, simple_train, sun }
+import ./samples { FreewheelSketch, carrier, ring, simple_train, sun, with_any_ends }
+import ./speed
+import ./torque
 import ./train { Member, casing }
 
 fn names(ties: [(Member, Member)], fitted: [(Member, Member)]) -> Text {
@@ -17,4 +19,20 @@ test "two freewheels both hold if either would do" {
 test "one that's overrun doesn't hold, and nor does one that faces away from the load" {
   expect names([], [(ring, casing), (ring, sun)]) == "freewheel1"
   expect names([], [(casing, ring), (ring, casing)]) == "freewheel1"
+}
+
+test "a freewheel that holds never slips, or drags its shaft back" (sketch: FreewheelSketch) {
+  for train in with_any_ends(sketch.train()) {
+    holding = freewheels(train)
+    speeds = speed.all(train)
+    for freewheel in holding {
+      expect speeds[freewheel.first] == speeds[freewheel.second]
+
+      push = torque.all(as_clutches(train, holding)).first_where(found => {
+        found.member == freewheel.first and found.source == :part(freewheel.name)
+      }) else panic("expected a torque")
+
+      if push.amount is some(amount) { expect amount.numerator.sign() == 1 }
+    }
+  }
 }
