@@ -80,12 +80,10 @@ fn Solutions.nearest_within(self, limits: [Sum], sum: Sum, unit: Sum) -> Vector?
     edge = (copy self).where_zero(limits[0])
     best = edge.nearest_within(limits[1..], sum, unit)
     proof bound_holds(@basis, limits[1..], bound_of(sum, unit, loose))
-    proof if best is some(inside) { is_no_further(sum, unit, outside, inside) }
     proof bound_spreads(@basis, edge.basis, limits, bound_of(sum, unit, best), outside)
     return best
   }
 
-  proof bound_stays(@basis, limits, bound_of(sum, unit, loose))
   loose
 }
 

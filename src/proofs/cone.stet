@@ -59,7 +59,6 @@ proof fn bound_holds(basis: [Vector], limits: [Sum], form: Form) {
       if is_reason(basis, limits, form, reason) { apply(form, vector) >= 0 }
     } by {
       prove solves(basis, gap(form, reason))
-      prove apply(gap(form, reason), vector) == 0
     }
   }
 }
@@ -69,15 +68,6 @@ proof fn equation_is_bound(basis: [Vector], limits: [Sum], form: Form) {
   claim is_bound(basis, limits, form)
 
   prove is_reason(basis, limits, form, Reason { scale: 1, slack: Form { terms: [] } })
-}
-
-proof fn bound_stays(basis: [Vector], limits: [Sum], form: Form) {
-  require limits.size > 0, is_bound(basis, limits[1..], form)
-  claim is_bound(basis, limits, form)
-
-  prove every reason: Reason {
-    if is_reason(basis, limits[1..], form, reason) { is_reason(basis, limits, form, reason) }
-  }
 }
 
 // A bound on the edge of the first limit holds inside it too, if it's 0 or less somewhere outside.
@@ -100,18 +90,11 @@ proof fn bound_spreads(
     weight = -apply(gap(form, reason), outside)
     slack = added(scaled(depth, reason.slack), scaled(weight, form_of_sum(limits[0])))
     prove solves(edge, gap(form, reason))
-    prove weight >= 0
     prove every vector in basis {
       depth * reason.scale * apply(form, vector) == apply(slack, vector)
     } by {
       prove spans(basis, vector)
       prove is_multiple(gap(form, reason), limits[0], vector, outside)
-    }
-
-    prove every vector: Vector {
-      if is_within(limits, vector) { apply(slack, vector) >= 0 }
-    } by {
-      prove is_within(limits[1..], vector) and total(limits[0], vector) >= 0
     }
 
     prove is_reason(basis, limits, form, Reason { scale: depth * reason.scale, slack })
@@ -153,19 +136,7 @@ proof fn elimination_adds_only(before: [Vector], at: Int, after: [Vector], sum: 
   } by {
     follows_pivot(before, at, after, sum, form, one)
     follows_pivot(before, at, after, sum, form, other)
-    multiples_agree(form, sum, one, other, before[at])
   }
-}
-
-proof fn multiples_agree(form: Form, sum: Sum, one: Vector, other: Vector, pivot: Vector) {
-  require total(sum, pivot) != 0
-  require is_multiple(form, sum, one, pivot), is_multiple(form, sum, other, pivot)
-  claim is_multiple(form, sum, one, other)
-}
-
-proof fn is_no_further(sum: Sum, unit: Sum, near: Vector, far: Vector) {
-  require total(unit, near) > 0, total(unit, far) > 0, excess(sum, unit, near, far) >= 0
-  claim excess(sum, unit, far, near) <= 0
 }
 
 proof fn opposite_is_spanned(basis: [Vector], vector: Vector, opposite: Vector, sum: Sum) {
@@ -173,9 +144,5 @@ proof fn opposite_is_spanned(basis: [Vector], vector: Vector, opposite: Vector, 
   require every i in 0..vector.size { opposite[i].value() == -vector[i].value() }
   claim spans(basis, opposite) and total(sum, opposite) == -total(sum, vector)
 
-  prove every form: Form { apply(form, opposite) == -apply(form, vector) } by {
-    is_linear(form, opposite, 1, vector, 0, vector, 1)
-  }
-
-  prove apply(form_of_sum(sum), opposite) == -apply(form_of_sum(sum), vector)
+  prove every form: Form { apply(form, opposite) == -apply(form, vector) }
 }

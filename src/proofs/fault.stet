@@ -82,6 +82,5 @@ proof fn pieces_can_turn_together(fault: Fault, sound: Train, faulty: Train) {
 
     together = with_piece(speeds, sound.member_count, speed_of(speeds, shaft))
     prove allows_with(sound, fault, together)
-    prove is_motion(faulty, together) and have_same_ends(faulty, together, sound, speeds)
   }
 }

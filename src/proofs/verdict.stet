@@ -28,7 +28,6 @@ proof fn slowest_gives_ratio(train: Train, slowest: Vector, ratio: Fraction) {
       and (lead(train, ratio, speeds) == 0) == (gain(train, slowest, speeds) == 0)
   } by {
     output = entry(slowest, train.output)
-    prove output * output > 0
     prove gain(train, slowest, speeds) * ratio.denominator.value()
       == output * output * lead(train, ratio, speeds)
   }
@@ -51,7 +50,6 @@ proof fn ratio_is_unique(train: Train, ratio: Fraction) {
         }
       }
     } by {
-      prove lead(train, other, first) >= 0 and lead(train, ratio, second) >= 0
       each_bounds_the_other(train, ratio, other, first, second)
       is_same_quotient(other, ratio, entry(first, train.input), entry(first, train.output))
     }
@@ -73,13 +71,13 @@ proof fn each_bounds_the_other(
     lead(train, one, second) >= 0
   claim lead(train, other, first) == 0
 
-  a = entry(first, train.output) * other.numerator.value()
-  b = entry(second, train.output) * one.numerator.value()
-  c = entry(first, train.input) * other.denominator.value()
-  d = entry(second, train.input) * one.denominator.value()
-  prove a >= c > 0 and b >= d > 0
-  prove a * b == c * d
-  factors_match(a, b, c, d)
+  // Multiplying the two bounds together gives an equality, so neither has any slack.
+  factors_match(
+    entry(first, train.output) * other.numerator.value(),
+    entry(second, train.output) * one.numerator.value(),
+    entry(first, train.input) * other.denominator.value(),
+    entry(second, train.input) * one.denominator.value(),
+  )
 }
 
 proof fn factors_match(a: Int, b: Int, c: Int, d: Int) {
