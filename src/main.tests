@@ -395,7 +395,7 @@ test "freewheels act in every line of a survey, and are never among its choices"
 
 test "a freewheel can't be applied" with scenarios {
   with_examples(() => {
-    expect run_command("solve overdrive --apply direct,sprag")
+    expect run_command("solve simpson --apply forward-clutch,sprag")
       == refusal(2, "'sprag' is a freewheel, which always acts and can't be applied")
   })
 }
