@@ -10,7 +10,7 @@ Build it with `stet build`, and copy `tmp/main` to your PATH as `epicyclic`.
 | `epicyclic solve BOX [GEAR...]` | Every speed and torque, in those gears or in all |
 | `epicyclic solve BOX --apply NAME,...` | The same, with any bands and clutches applied together. Put commas between them or repeat `--apply`, and name no gear |
 | `epicyclic survey BOX` | The result of every combination of bands and clutches |
-| `epicyclic diagnose BOX` | The single faults that explain the gears that you list after `--works`, `--slips`, `--binds` and `--creeps`, with commas between them |
+| `epicyclic diagnose BOX` | The single faults that explain the gears that you list after `--works`, `--slips`, `--binds`, `--creeps`, `--too-low`, `--too-high`, `--coasts` and `--brakes`, with commas between them |
 
 It exits with 0 for any answer, 1 for a mistake in the box's file, 2 for a wrong command line or a file that can't be read, and 3 if its answer couldn't be written. A pipe that closes early, as with `| head`, ends it quietly with 141.
 
@@ -28,9 +28,10 @@ examples/ has a Ford Model T and boxes in the Simpson, Ravigneaux and Wilson lay
 | `planet PLANET TEETH meshes PLANET TEETH` | Two planets mesh |
 | `band NAME holds SHAFT` | When it's applied, the shaft stands still |
 | `clutch NAME joins SHAFT SHAFT` | When it's applied, the shafts turn together |
+| `freewheel NAME lets SHAFT overrun OTHER` | SHAFT's speed is never less than OTHER's, counting the engine's direction as positive. Either may be `case`. A box can have up to six |
 | `gear NAME applies NAME...` | A gear that the driver can select. `gear NAME` alone applies nothing. With no gear lines, each band or clutch is a gear, and so is `released` |
 
-Enter a freewheel as a band, and apply it in the gears where it holds. That's right for a sound box, but a diagnosis doesn't know that a freewheel can take hold by itself. So a gear that it says slips may really drop to a lower ratio. Report such a gear with `--slips`.
+Freewheels always act. They're never default gears or a survey's choices, and applying one is refused, in a gear line or with `--apply`.
 
 ## Solving it
 
@@ -65,7 +66,20 @@ low: drive, ratio 11/4 (2.750), with low-band applied
   case          the mountings     7/4   1.750
 ```
 
-A ratio is the input's turns for one turn of the output. Speeds and torques are multiples of the engine's, at a steady speed with no friction, and are positive in the engine's direction. A planet's speed is as seen from the case. A speed is `free` if the part can turn while the input stands still. A torque is `shared` if it depends on how parts divide a load, as with two bands on one drum.
+A ratio is the input's turns for one turn of the output. Speeds and torques are multiples of the engine's, at a steady speed with no friction, and are positive in the engine's direction. A planet's speed is as seen from the case. A speed is `free` unless it's the same in every allowed motion with the input at 1, and at the ratio if there's one. A torque is `shared` if it depends on how parts divide a load, as with two bands on one drum.
+
+The result comes from all the speeds that the parts allow the output, with the input at 1:
+
+| The output's speeds | Result |
+|-|-|
+| None | `lockup (input held)` if the output can turn with the input still, and otherwise `lockup` |
+| Only 0 | `lockup (output held)` |
+| 0 and others | `neutral`. Only this leaves the output free |
+| Any others | `drive` or `reverse`. The load drags the output to the speed nearest 0, which gives the ratio |
+
+If the output could run faster without limit, the gear *coasts*, and reads `drive (coasts)` or `reverse (coasts)`. Any other gear with a ratio *brakes*.
+
+A freewheel *holds* if it's in some set of freewheels that gives the ratio without the others, and has none to spare. So none holds where bands and clutches suffice. A solution's heading names those that do, as in `with forward-clutch applied and sprag holding`. The torques are as if they were clutches applied last, and other freewheels get no rows.
 
 ## Diagnosing it
 
@@ -73,23 +87,29 @@ A ratio is the input's turns for one turn of the output. Speeds and torques are 
 $ epicyclic diagnose examples/simpson.box --slips reverse --works second
 6 single faults would explain all the symptoms:
 
-  fault                                      first  second  third  reverse  neutral
-  direct-clutch never holds                  works  works   slips  slips    works
-  rear-band never holds                      slips  works   works  slips    works
-  teeth stripped between sun-shell and rear  slips  works   works  slips    works
-  teeth stripped between tailshaft and rear  slips  works   works  slips    works
-  planet rear is broken                      slips  works   works  slips    works
-  rear-carrier is sheared from its gears     slips  works   works  slips    works
+  fault                                      low           first  second  third           reverse  neutral
+  direct-clutch never holds                  works         works  works   too-low+coasts  slips    works
+  rear-band never holds                      works+coasts  works  works   works           slips    works
+  teeth stripped between sun-shell and rear  slips         slips  works   works           slips    works
+  teeth stripped between tailshaft and rear  slips         slips  works   works           slips    works
+  planet rear is broken                      slips         slips  works   works           slips    works
+  rear-carrier is sheared from its gears     slips         slips  works   works           slips    works
 ```
 
-The table shows how every gear would behave with each fault, so here you'd try first or third next. A gear *works* if it does just what it does in a sound box. Otherwise it *creeps* if it drives where it shouldn't, *slips* if it wrongly frees the engine or the output, and *binds* if it holds one of them that should turn. A gear that stalls the engine even in a sound box never counts as binding, so it works as long as it holds all that it should.
+The table shows how every gear would behave with each fault, so here you'd try first or third next. A gear *works* if it does what it does in a sound box, coasting and braking aside. Otherwise it's *too low* or *too high* if it drives the right way at a larger or a smaller ratio, ignoring sign. It *creeps* if it drives where it shouldn't, *slips* if it wrongly frees the engine or the output, and *binds* if it holds one of them that should turn. A gear that stalls the engine even in a sound box never counts as binding, so it works as long as it holds all that it should.
 
-The faults that are tried are a band or a clutch that never holds or never releases, a stripped mesh, and a planet that's broken or seized on its pin. A stripped mesh or a broken planet stands for all the identical planets. To suspect a bush between two shafts as well, enter it as a clutch that no gear line applies, and read its "never releases" as seized. Its "never holds" is no fault.
+`--coasts` and `--brakes` say that a gear drives, at any ratio, and coasts or brakes, rightly or wrongly. Either may stand alone, or beside that gear's `--works`, `--too-low`, `--too-high` or `--creeps`. A cell gains `+coasts` where the gear coasts and a sound one doesn't, and `+brakes` where it brakes and a sound one coasts. You're told that nothing is wrong exactly when a sound box fits your whole report.
+
+**To try engine braking,** find a clear, level road, get up to a moderate speed in the gear, and lift off the throttle, ready to use the foot brake. If the engine drops to idle while the car rolls on, the gear coasts. If the road keeps the engine's speed up and the car slows, it brakes. An automatic may change up as you lift off, so leave both options out unless you're sure that it stayed in the gear.
+
+A report is refused, with exit 2 and the gear's name, if it says that a gear both coasts and brakes, or does either while it slips or binds. A gear with no ratio in a sound box can't be too low or too high, and can coast or brake only along with `--creeps`.
+
+The faults that are tried are a band, a clutch or a freewheel that never holds or never releases, a stripped mesh, and a planet that's broken or seized on its pin. A freewheel that never releases locks both ways. A stripped mesh or a broken planet stands for all the identical planets. To suspect a bush between two shafts as well, enter it as a clutch that no gear line applies, and read its "never releases" as seized. Its "never holds" is no fault.
 
 These are tried too, and listed after those:
 - **A stripped wheel,** which loses all its meshes at once. Two or more `sun` lines with the same shaft and the same count of teeth on that shaft are one wheel. So are two or more such `ring` lines, and the shaft may be `case`. Each mesh keeps its own row, and a wheel with only one mesh gets no other.
-- **A snapped input or output,** which parts the engine or the load from its shaft. Everything else on that shaft stays together, bands and clutches too. The symptoms are what the engine and the load then feel, so a transmission brake slips once the output has snapped.
-- **A sheared drum,** for each shaft of a `shaft` line that has gearing (a sun, a ring, or planets that it carries) and also a band or a clutch. It breaks into two pieces, with all its gearing on one, and all its bands and clutches on the other. So a clutch and a band that are both applied to the loose piece still stall the engine.
+- **A snapped input or output,** which parts the engine or the load from its shaft. Everything else on that shaft stays together, bands, clutches and freewheels too. The symptoms are what the engine and the load then feel, so a transmission brake slips once the output has snapped.
+- **A sheared drum,** for each shaft of a `shaft` line that has gearing (a sun, a ring, or planets that it carries) and also a band or a clutch. It breaks into two pieces, with all its gearing on one, and all its bands and clutches on the other. So a clutch and a band that are both applied to the loose piece still stall the engine. A freewheel counts as a clutch here.
 
 Wheels are in the order of their first mesh lines, and then shafts of both kinds in the order in which the file introduces them. A file doesn't say where things sit along a shaft, so no other break is tried.
 
@@ -98,27 +118,31 @@ Wheels are in the order of their first mesh lines, and then shafts of both kinds
 The proofs are about the answers that the program gives. That it always gives one, and never stops at one of its own checks, is only tested.
 
 Checked on every call, by a check that's proved right. If one of these were ever wrong, the program would stop with an error:
-- A ratio holds in every motion that satisfies all the meshes and the applied bands and clutches. So does each speed, and a part that's free gets none.
-- A selection gets no ratio exactly when the input or the output can't turn, or the output is free. Drive, reverse, neutral and lockup are told apart rightly.
-- A selection whose torques are given can carry a load.
+- A selection whose torques are given can carry a load, and keeps its ratio when the freewheels that hold are made clutches and the others are taken out.
 - Dividing by a common factor leaves no remainder.
 
 Proved, on top of those checks:
 - The solver finds all the solutions of its equations, and no others.
+- A ratio satisfies all the meshes, the freewheels and the applied bands and clutches together, and the engine can't turn with the output any slower. Without freewheels, it holds in every motion.
+- A selection gets no ratio exactly when the input or the output can't turn, or the output is free. Drive, reverse, neutral and lockup are told apart rightly.
+- A gear with a ratio coasts exactly when its output can turn with the engine still, which never happens without a freewheel.
+- A part's speed holds in every motion, at the ratio if there's one. Where the input can turn, a part is `free` only if no one speed does.
 - Fractions are in lowest terms, and two are equal exactly when their values are.
 - A torque that has a number is that multiple of the engine's, however the parts divide the load. A torque is `shared` only if it really can differ, and the solver leaves none out.
 - The torques on every shaft and planet add up to 0. Where some are `shared`, there are values for them that make all the sums 0 at once.
 - The load's torque always has a number, and the load takes just the power that the engine gives.
-- No single fault, of any kind above, turns one ratio into another. That leaves out a freewheel that takes hold.
-- A fault is listed exactly when it's one of the kinds above, and a box that had it would work, slip, bind or creep in each gear as was reported. A true report of one fault's symptoms is never refused as contradictory or normal. One that gives a gear two symptoms, or complains of what a sound box does, always is.
+- No single fault, of any kind above, makes a forward gear go backward, or a reverse gear forward. In a box without freewheels, none turns one ratio into another.
+- A fault is listed exactly when it's one of the kinds above, and a box that had it would do all that was reported in each gear. Whether a sound box would is decided rightly too.
+- A true report of one fault's symptoms is never refused, unless it says that a creeping gear coasts or brakes and leaves out `--creeps`. A report is always refused if it gives a gear symptoms that can't go together, complains of what a sound box does, or is one of the others that are refused above.
 - A gear is never said to work with a fault that makes it stall the engine, or let go of the input or the output where it should hold them. Once a shaft has snapped, that's judged at the engine or the load.
 - No gear is said to bind because of a snapped shaft or a sheared drum, and no gear drives once the input or the output has snapped.
-- In a box that has been read, every shaft or planet that a part refers to exists, no mesh is there twice, and no two gears share a name. The planet that each mesh line ends with, and each band or clutch that a gear applies, is among the parts whose faults are tried.
+- In a box that has been read, every shaft or planet that a part refers to exists, no mesh is there twice, and no two gears share a name. The planet that each mesh line ends with, each freewheel, and each band or clutch that a gear applies, is among the parts whose faults are tried.
 - The result and ratio cells of a chart spell out the right result and the exact ratio, with no number for neutral or lockup. So does the summary in a survey's line or a solution's heading, apart from which shaft is held. A speed's cell spells out the exact speed, or says `free`.
 
 Only tested:
 - That the box that's read is the one that the file describes, and reading the command line.
 - The rest of what's printed: the decimals, the other words of the headings, the tables of torques and of faults, the order of their rows, and which name goes beside which cell or summary.
 - Listing the combinations for a survey.
+- Which freewheels hold, and that they never slip or push the wrong way. What's proved of torques takes those as clutches.
 
-To test those, made-up boxes of one or two gearsets are written out as files, and the lines that all four commands print are compared with a separate model's. For a diagnosis, each of the box's faults is planted in the model. Mistakes in a file or a command line, the padding of columns, and larger boxes are tried on fixed examples.
+To test those, made-up boxes of one or two gearsets and up to six freewheels are written out as files, and the lines that all four commands print are compared with a separate model's. For a diagnosis, each of the box's faults is planted in the model. Mistakes in a file or a command line, the padding of columns, and larger boxes are tried on fixed examples.
