@@ -1,8 +1,7 @@
 # Notes
 
 ## Open questions about the spec
-- The ticket on freewheels refuses `--coasts` or `--brakes` without `--creeps` where a sound gear has no ratio, and also says that a true report is never refused. `--coasts neutral` alone can be true of a neutral that creeps. It's refused as incomplete, with a message that asks for `--creeps`, and rule 8 is read that way. Should it be accepted?
-- Where a band and a freewheel hold the same drum, as in the Simpson's `low`, that ticket gives the band the whole torque, though real parts might share it. Rule 6 is read as being about the parts that hold. Should the band's torque be `shared`?
+- The ticket on loads doesn't say how a `shared` torque ranks. It has no number, and may be more than the part carries in any other gear, so a number from another gear could lead to too weak a lining. The row therefore gives the first gear in which the part's torque is `shared`, and reads `shared`. Should it also give the largest torque that has a number?
 
 ## Rules that must always hold
 1. Every ratio is an exact fraction that satisfies every mesh and freewheel together, and the engine can't turn with the output any slower.
@@ -10,9 +9,10 @@
 3. A fault is suggested only if it agrees with every symptom that I reported.
 4. No single fault that explains all my symptoms is left off the list.
 5. The torques on every shaft balance, and the box neither makes nor loses power.
-6. A speed or a torque that the gears don't settle is never given a number.
+6. A speed or a torque that the gears don't settle is never given a number. A freewheel that doesn't hold takes no share, so a band beside it has the whole torque.
 7. No single fault makes a forward gear go backward, or a reverse gear forward. In a box without freewheels, none turns one ratio into another.
 8. A true report of what one fault does is never refused.
+9. Each figure in the table of loads agrees with the solution of the gear beside it.
 
 ## Other rules
 - Lockup means that the input or the output can't turn. The engine never turns backward, so an input that could only do that is held. Direct drive is a drive with the ratio 1.
