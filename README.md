@@ -102,7 +102,7 @@ The table shows how every gear would behave with each fault, so here you'd try f
 
 **To try engine braking,** find a clear, level road, get up to a moderate speed in the gear, and lift off the throttle, ready to use the foot brake. If the engine drops to idle while the car rolls on, the gear coasts. If the road keeps the engine's speed up and the car slows, it brakes. An automatic may change up as you lift off, so leave both options out unless you're sure that it stayed in the gear.
 
-A report is refused, with exit 2 and the gear's name, if it says that a gear both coasts and brakes, or does either while it slips or binds. A gear with no ratio in a sound box can't be too low or too high, and can coast or brake only along with `--creeps`.
+A report is refused, with exit 2 and the gear's name, if it says that a gear both coasts and brakes, or does either while it slips or binds. A gear with no ratio in a sound box can't be too low or too high. If it coasts or brakes then it creeps, so the answer is the same with or without its `--creeps`, and its `--works` is refused.
 
 The faults that are tried are a band, a clutch or a freewheel that never holds or never releases, a stripped mesh, and a planet that's broken or seized on its pin. A freewheel that never releases locks both ways. A stripped mesh or a broken planet stands for all the identical planets. To suspect a bush between two shafts as well, enter it as a clutch that no gear line applies, and read its "never releases" as seized. Its "never holds" is no fault.
 
@@ -133,7 +133,7 @@ Proved, on top of those checks:
 - The load's torque always has a number, and the load takes just the power that the engine gives.
 - No single fault, of any kind above, makes a forward gear go backward, or a reverse gear forward. In a box without freewheels, none turns one ratio into another.
 - A fault is listed exactly when it's one of the kinds above, and a box that had it would do all that was reported in each gear. Whether a sound box would is decided rightly too.
-- A true report of one fault's symptoms is never refused, unless it says that a creeping gear coasts or brakes and leaves out `--creeps`. A report is always refused if it gives a gear symptoms that can't go together, complains of what a sound box does, or is one of the others that are refused above.
+- A true report of one fault's symptoms is never refused. A report is always refused if it gives a gear symptoms that can't go together, complains of what a sound box does, or is one of the others that are refused above.
 - A gear is never said to work with a fault that makes it stall the engine, or let go of the input or the output where it should hold them. Once a shaft has snapped, that's judged at the engine or the load.
 - No gear is said to bind because of a snapped shaft or a sheared drum, and no gear drives once the input or the output has snapped.
 - In a box that has been read, every shaft or planet that a part refers to exists, no mesh is there twice, and no two gears share a name. The planet that each mesh line ends with, each freewheel, and each band or clutch that a gear applies, is among the parts whose faults are tried.

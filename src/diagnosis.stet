@@ -209,36 +209,35 @@ spec fn can_go_together(one: Symptom, other: Symptom) -> Bool {
     or (other is :coasts | :brakes and one is :works | :too_low | :too_high | :creeps)
 }
 
-// A gear that has no ratio in a sound box is said to coast or brake, but not to creep.
-spec fn omits_creeping(box: Gearbox, observations: [Observation], seen: Observation) -> Bool {
+// A gear that has no ratio in a sound box is said to coast or brake, and so to creep, but also to
+// work.
+spec fn denies_creeping(box: Gearbox, observations: [Observation], seen: Observation) -> Bool {
   seen.symptom is :coasts | :brakes
     and not drives(box.train(seen.gear.applied))
-    and every other in observations {
-      other.gear.name != seen.gear.name or other.symptom != :creeps
+    and any other in observations {
+      other.gear.name == seen.gear.name and other.symptom is :works
     }
 }
 
 // Returns why a driver can't have meant these observations, if there's a reason. Otherwise such a
 // slip of the pen would be blamed on several faults at once.
 pub fn objection(box: Gearbox, observations: [Observation]) -> Text? {
-  // A true report of what one fault does is never refused, so long as it names any creeping
-  // gear that it says coasts or brakes.
+  // A true report of what one fault does is never refused.
   claim every real: Fault {
     if fault.can_have(box, real)
         and has_one_gear_per_name(observations)
         and (every seen in observations {
           predict(box, real, seen.gear) returns behavior and behavior.shows(seen.symptom)
-        })
-        and every seen in observations { not omits_creeping(box, observations, seen) } {
+        }) {
       result is none
     }
   }
 
   // A report is accepted exactly when each gear's symptoms go together, none is a false alarm,
-  // and no creeping is left out.
+  // and no creeping is denied.
   claim (result is none) == every seen in observations {
     not is_false_alarm(seen.symptom, box.train(seen.gear.applied))
-      and not omits_creeping(box, observations, seen)
+      and not denies_creeping(box, observations, seen)
       and every other in observations {
         other.gear.name != seen.gear.name or can_go_together(seen.symptom, other.symptom)
       }
@@ -257,9 +256,9 @@ pub fn objection(box: Gearbox, observations: [Observation]) -> Text? {
       return "'{name}' has no ratio in a sound box, so report it with --creeps if it drives"
     }
 
-    does_creep = observations.any(other => other.gear.name == name and other.symptom is :creeps)
-    if seen.symptom is :coasts | :brakes and sound.ratio() is none and not does_creep {
-      return "'{name}' has no ratio in a sound box, so it can coast or brake only with --creeps"
+    does_work = observations.any(other => other.gear.name == name and other.symptom is :works)
+    if seen.symptom is :coasts | :brakes and sound.ratio() is none and does_work {
+      return "'{name}' has no ratio in a sound box, so it doesn't work if it coasts or brakes"
     }
 
     if is_normal(seen.symptom, sound) {

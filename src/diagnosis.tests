@@ -147,8 +147,8 @@ fn accepted_beside(symptom: Symptom, gear: Str) -> List<Symptom> {
   accepted
 }
 
-test "coasting or braking goes only with a gear that's said to drive, or that should" {
+test "coasting or braking stands alone, or beside a symptom that lets the gear drive" {
   overrun = each(Symptom.coasts, Symptom.brakes)
   expect accepted_beside(overrun, each("first", "low")) == [:works, :too_low, :too_high, overrun]
-  expect accepted_beside(overrun, "neutral") == [:creeps]
+  expect accepted_beside(overrun, "neutral") == [:creeps, overrun]
 }

@@ -575,6 +575,33 @@ test "nothing is wrong with a first that coasts and a low that brakes" with scen
   )
 }
 
+test "a neutral that coasts is a symptom by itself" with scenarios {
+  expect_output(
+    "diagnose simpson --coasts neutral",
+    """
+      1 single fault would explain all the symptoms:
+
+        fault                          low    first  second  third  reverse  neutral
+        forward-clutch never releases  works  works  works   works  binds    creeps+coasts
+      """,
+  )
+}
+
+test "to say that a gear with no ratio coasts or brakes is to say that it creeps" with scenarios {
+  (start, gear) = each(
+    ("simpson", "neutral"),
+    ("simpson --works low", "neutral"),
+    ("model-t", "neutral"),
+    ("model-t", "brake"),
+    ("simpson-lock", "lock"),
+  )
+  alone = "diagnose {start} {each("--coasts", "--brakes")} {gear}"
+  with_examples(() => {
+    answer = run_command(alone)
+    expect answer.exit_code == 0 and answer == run_command("{alone} --creeps {gear}")
+  })
+}
+
 test "without a freewheel, no fault makes a gear coast" with scenarios {
   expect_output("diagnose model-t --coasts low", "No single fault explains all the symptoms.")
 }
@@ -606,7 +633,7 @@ test "if every gear works, no fault is left" with scenarios {
 }
 
 const use_creeps = "has no ratio in a sound box, so report it with --creeps if it drives"
-const add_creeps = "has no ratio in a sound box, so it can coast or brake only with --creeps"
+const drop_works = "has no ratio in a sound box, so it doesn't work if it coasts or brakes"
 
 test "symptoms that can't be meant are refused" with scenarios {
   (options, message) = each(
@@ -625,12 +652,19 @@ test "symptoms that can't be meant are refused" with scenarios {
     ("--coasts low --brakes low", "'low' is reported with two different symptoms"),
     ("--coasts low --slips low", "'low' is reported with two different symptoms"),
     ("--brakes low --binds low", "'low' is reported with two different symptoms"),
-    ("--coasts neutral", "'neutral' {add_creeps}"),
-    ("--brakes brake --creeps neutral", "'brake' {add_creeps}"),
+    ("--coasts neutral --works neutral", "'neutral' {drop_works}"),
+    ("--brakes brake --works brake --creeps neutral", "'brake' {drop_works}"),
     ("--binds top", "there's no gear named 'top' (the box has low, high, reverse, neutral, brake)"),
   )
   with_examples(() => {
     expect run_command("diagnose model-t {options}") == refusal(2, message)
+  })
+}
+
+test "a neutral can't both work and brake" with scenarios {
+  with_examples(() => {
+    expect run_command("diagnose simpson --works neutral --brakes neutral")
+      == refusal(2, "'neutral' {drop_works}")
   })
 }
 

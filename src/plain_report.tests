@@ -172,11 +172,10 @@ pub data Felt { symptom: Text, overrun: Text, sound_overrun: Text }
 // What a driver says of a gear.
 pub type Told = symptom | overrun | both
 
-// Returns the options' names. An overrun can't be told if there's none, or alone if the gear
-// creeps.
+// Returns the options' names. An overrun can't be told if there's none.
 pub fn Felt.words(self, told: Told) -> List<Text> {
   if told is :symptom or @overrun.is_empty() { return [@symptom] }
-  if told is :both or @symptom == "creeps" { [@symptom, @overrun] } else { [@overrun] }
+  if told is :both { [@symptom, @overrun] } else { [@overrun] }
 }
 
 pub fn Felt.cell(self) -> Text {
