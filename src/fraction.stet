@@ -66,6 +66,8 @@ pub fn Fraction.whole(number: Int) -> Fraction {
 
 pub fn Fraction.is_negative(self) -> Bool { @numerator.negative }
 
+pub fn Fraction.abs(self) -> Fraction { Fraction.of(@numerator.abs(), @denominator) }
+
 // Compares sizes, ignoring signs.
 pub fn Fraction.is_larger_than(self, other: Fraction) -> Bool {
   claim result == is_larger(self, other)

@@ -7,6 +7,9 @@ expect "{over(8, -2)}" == "-4"
 expect "{over(-3, -9)}" == "1/3"
 expect over(0, -7) == Fraction.whole(0)
 
+expect over(each(7, -7), 4).abs() == over(7, 4)
+expect over(0, -4).abs() == Fraction.whole(0)
+
 expect over(11, 4).decimal() == "2.750"
 expect over(-2, 3).decimal() == "-0.667"
 expect over(1, 2000).decimal() == "0.001"
