@@ -9,6 +9,7 @@ Build it with `stet build`, and copy `tmp/main` to your PATH as `epicyclic`.
 | `epicyclic chart BOX` | Each gear as drive, reverse, neutral or lockup, with its ratio |
 | `epicyclic solve BOX [GEAR...]` | Every speed and torque, in those gears or in all |
 | `epicyclic solve BOX --apply NAME,...` | The same, with any bands and clutches applied together. Put commas between them or repeat `--apply`, and name no gear |
+| `epicyclic loads BOX` | The most torque that each band, clutch and freewheel carries, and in which gear |
 | `epicyclic survey BOX` | The result of every combination of bands and clutches |
 | `epicyclic diagnose BOX` | The single faults that explain the gears that you list after `--works`, `--slips`, `--binds`, `--creeps`, `--too-low`, `--too-high`, `--coasts` and `--brakes`, with commas between them |
 
@@ -80,6 +81,24 @@ The result comes from all the speeds that the parts allow the output, with the i
 If the output could run faster without limit, the gear *coasts*, and reads `drive (coasts)` or `reverse (coasts)`. Any other gear with a ratio *brakes*.
 
 A freewheel *holds* if it's in some set of freewheels that gives the ratio without the others, and has none to spare. So none holds where bands and clutches suffice. A solution's heading names those that do, as in `with forward-clutch applied and sprag holding`. The torques are as if they were clutches applied last, and other freewheels get no rows.
+
+So in the Simpson's `low`, the rear band keeps the whole torque and shares none with the sprag, since it has to bear that if the sprag fails.
+
+## Finding the heaviest loads
+
+```console
+$ epicyclic loads examples/simpson.box
+part            gear     torque
+forward-clutch  low           1  1.000
+direct-clutch   reverse       1  1.000
+kickdown-band   second    14/31  0.452
+rear-band       reverse   45/14  3.214
+sprag           first     45/31  1.452
+```
+
+Each band, clutch and freewheel has a row, in the file's order. It gives the gear in which that part carries the most torque, ignoring sign, and that torque as in the gear's solution, without the sign. Of gears that tie, it's the first in the chart.
+
+Only gears that have a ratio count, and for each part, only those that apply it or in which it holds. A part with no such gear, such as a transmission brake, reads `none`. If a part's torque is `shared` in any of them, its heaviest load isn't settled, so its row gives the first such gear and reads `shared`.
 
 ## Diagnosing it
 

@@ -15,6 +15,7 @@ type Command =
   | chart(box: cli.File)  // list each gear as drive, reverse, neutral or lockup
   // give the speeds and torques in these gears, or all
   | solve(box: cli.File, gears: List<Text>, Solve)
+  | loads(box: cli.File)               // give the most torque on each band, clutch and freewheel
   | survey(box: cli.File)              // try every combination of bands and clutches
   | diagnose(box: cli.File, Symptoms)  // list the single faults that explain how the gears behave
 
@@ -135,6 +136,7 @@ fn run(command: Command) {
   match command {
     :chart(file) => print(report.chart(read_box(file)))
     :solve(file, gear_names, options) => solve(file, gear_names, options)
+    :loads(file) => print(report.loads(read_box(file)))
     :survey(file) => survey(read_box(file))
     :diagnose(file, symptoms) => diagnose(read_box(file), symptoms)
   }

@@ -46,6 +46,59 @@ const overdrive = """
   freewheel roller lets tailshaft overrun middle
   """
 
+// The sprag holds the sun only while a band holds its race.
+const two_freewheels = """
+  input turbine
+  output tail
+  shaft rear-ring sun race reaction
+  carrier tail carries rp
+  sun sun 37 meshes rp 20
+  ring rear-ring 77 meshes rp 20
+  carrier reaction carries fp
+  sun sun 37 meshes fp 20
+  ring tail 77 meshes fp 20
+  clutch forward joins turbine rear-ring
+  clutch direct joins turbine sun
+  band intermediate holds race
+  freewheel sprag lets sun overrun race
+  freewheel roller lets reaction overrun case
+  band front-band holds sun
+  band rear-band holds reaction
+  gear D1 applies forward
+  gear D2 applies forward intermediate
+  gear D3 applies forward intermediate direct
+  gear L2 applies forward intermediate front-band
+  gear L1 applies forward rear-band
+  gear R applies direct rear-band
+  gear N
+  """
+
+// The pump carries no load, and the band does the sprag's work.
+const pump = """
+  input engine
+  output tailshaft
+  shaft drum pump
+  carrier tailshaft carries p
+  sun engine 32 meshes p 17
+  ring drum 66 meshes p 17
+  freewheel sprag lets drum overrun case
+  clutch pump-clutch joins engine pump
+  band low-band holds drum
+  clutch top-clutch joins drum engine
+  gear both applies low-band top-clutch pump-clutch
+  gear low applies low-band
+  gear top applies top-clutch pump-clutch
+  """
+
+// This has no bands, clutches or freewheels.
+const hub = """
+  input axle
+  output wheel
+  carrier wheel carries p
+  sun axle 20 meshes p 20
+  ring case 60 meshes p 20
+  """
+
 fn with_examples(scene: fn()) {
   scenarios.run(
     main,
@@ -57,6 +110,10 @@ fn with_examples(scene: fn()) {
       ("wilson", wilson),
       ("two-stage", two_stage),
       ("overdrive", overdrive),
+      ("two-freewheels", two_freewheels),
+      ("pump", pump),
+      ("hub", hub),
+      ("twin-bands", model_t + "band twin holds low-drum\ngear hill applies low-band twin"),
       ("banded-simpson", banded_simpson),
       ("banded-ravigneaux", banded_ravigneaux),
       ("simpson-lock", banded_simpson + "gear lock applies direct-clutch kickdown-band rear-band"),
@@ -351,6 +408,95 @@ test "a space for a comma in --apply is refused" with scenarios {
   with_examples(() => {
     expect run_command("solve wilson --apply first second") == refusal(2, use_commas)
   })
+}
+
+test "a Simpson box's loads" with scenarios {
+  expect_output(
+    "loads simpson",
+    """
+      part            gear     torque
+      forward-clutch  low           1  1.000
+      direct-clutch   reverse       1  1.000
+      kickdown-band   second    14/31  0.452
+      rear-band       reverse   45/14  3.214
+      sprag           first     45/31  1.452
+      """,
+  )
+}
+
+test "a transmission brake has no load, since its gear has no ratio" with scenarios {
+  expect_output(
+    "loads model-t",
+    """
+      part          gear     torque
+      low-band      low         7/4  1.750
+      reverse-band  reverse       5  5.000
+      brake-band    none
+      high-clutch   high          1  1.000
+      """,
+  )
+}
+
+test "a Wilson box's loads are in its default gears" with scenarios {
+  expect_output(
+    "loads wilson",
+    """
+      part     gear     torque
+      first    first         3  3.000
+      second   second      9/7  1.286
+      third    third     15/31  0.484
+      top      top       15/46  0.326
+      reverse  reverse  207/29  7.138
+      """,
+  )
+}
+
+test "loads are in the file's order, with freewheels among the bands" with scenarios {
+  expect_output(
+    "loads two-freewheels",
+    """
+      part          gear  torque
+      forward       D1         1  1.000
+      direct        R          1  1.000
+      intermediate  D2     37/77  0.481
+      sprag         D2     37/77  0.481
+      roller        D1    114/77  1.481
+      front-band    L2     37/77  0.481
+      rear-band     R     114/37  3.081
+      """,
+  )
+}
+
+test "a part that's applied may carry 0, but a freewheel that never holds has no load"
+    with scenarios {
+  expect_output(
+    "loads pump",
+    """
+      part         gear  torque
+      sprag        none
+      pump-clutch  top        0  0.000
+      low-band     low    33/16  2.063
+      top-clutch   top    33/49  0.673
+      """,
+  )
+}
+
+test "a box with nothing to load gets the headings alone" with scenarios {
+  expect_output("loads hub", "part  gear  torque")
+}
+
+test "a band that shares a load gets no number, even from another gear" with scenarios {
+  expect_output(
+    "loads twin-bands",
+    """
+      part          gear     torque
+      low-band      hill     shared
+      reverse-band  reverse       5  5.000
+      brake-band    none
+      high-clutch   high          1  1.000
+      twin          hill     shared
+      """,
+  )
 }
 
 test "a survey tries every combination" with scenarios {
@@ -703,9 +849,20 @@ test "a file that's wrong or missing is refused" with scenarios {
   })
 }
 
+test "loads fails as a chart does" with scenarios {
+  file = each("typo", "empty", "missing")
+  with_examples(() => {
+    write_file("typo", "input a\nband b holds c\n")
+    write_file("empty", "")
+    expect run_command("loads {file}") == run_command("chart {file}")
+    expect run_command("loads").exit_code == 2
+    expect run_command("loads simpson low").exit_code == 2
+  })
+}
+
 test "a reader that goes away ends the tool with 141" with scenarios {
   with_examples(() => {
-    process = start_command("chart model-t")
+    process = start_command(each("chart model-t", "loads model-t"))
     process.close_output()
     expect process.wait_for_exit(1m) == 141
   })

@@ -5,6 +5,7 @@ import ./fault { Fault }
 import ./fraction { Fraction }
 import ./gearbox { Gear, Gearbox }
 import ./holding
+import ./peak { Peak }
 import ./speed
 import ./torque { Torque }
 import ./train { Member, Tie, Train, casing }
@@ -116,6 +117,19 @@ fn torque_table(box: Gearbox, torques: [Torque]) -> Text {
   }
 
   unicode.format_table(rows, [:left, :left, :right, :right])
+}
+
+// A line for each band, clutch and freewheel, with the gear that works it hardest.
+pub fn loads(box: Gearbox) -> Text {
+  var rows: List<List<Text>> = [["part", "gear", "torque"]]
+  for at, found in peak.all(box) { rows.push([box.couplings[at].name] + peak_cells(box, found)) }
+
+  unicode.format_table(rows, [:left, :left, :right, :right])
+}
+
+fn peak_cells(box: Gearbox, found: Peak?) -> List<Text> {
+  heaviest = found else return ["none"]
+  [box.gears[heaviest.gear_index].name] + cells_or(heaviest.amount, "shared")
 }
 
 // Sets a paragraph under its heading.

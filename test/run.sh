@@ -33,10 +33,12 @@ expect_exit 0 chart overdrive.box
 expect_line out '^overdrive +overdrive +drive +25/32 +0\.781$'
 
 if [ -w /dev/full ]; then
-  code=0
-  "$PROGRAM" chart overdrive.box > /dev/full 2> err || code=$?
-  test "$code" -eq 3
-  expect_line err 'output was lost'
+  for command in chart loads; do
+    code=0
+    "$PROGRAM" "$command" overdrive.box > /dev/full 2> err || code=$?
+    test "$code" -eq 3
+    expect_line err 'output was lost'
+  done
 fi
 
 expect_exit 2 chart missing
@@ -44,3 +46,4 @@ expect_line err 'no such file or folder'
 
 expect_exit 0 --help
 expect_line out usage
+expect_line out '^  loads BOX '
