@@ -906,6 +906,30 @@ test "a made-up box gets the model's speeds and torques" (seed: u64) with scenar
   expect_lines(box, "solve box", solutions(box))
 }
 
+test "a made-up box gets the model's loads" (seed: u64) with scenarios {
+  box = each(PlainBox.from_seed(seed), PlainBox.with_freewheels(seed), with_freewheel_holding(seed))
+  expect_lines(box, "loads box", plain_report.loads(box))
+}
+
+// Returns the words of each line that the command prints, without their signs.
+fn unsigned_rows(arguments: Str) -> List<List<Text>> {
+  ran = run_command(arguments)
+  expect ran.exit_code == 0
+  ran.stdout.lines().map(line => line.words().map(word => "{word.trim_prefix("-")}"))
+}
+
+test "each load is in its gear's solution, on both of the part's shafts" (seed: u64)
+    with scenarios {
+  box = each(PlainBox.from_seed(seed), with_freewheel_holding(seed))
+  scenarios.run(main, autostart: false, files: [("box", box.text)], () => {
+    for load in unsigned_rows("loads box")[1..] {
+      if load[1] == "none" { continue }
+      rows = unsigned_rows("solve box {load[1]}").filter(row => row.get(1) == load[0])
+      expect rows.size == 2 and rows.all(row => row[2..] == load[2..])
+    }
+  })
+}
+
 test "a made-up box is solved with any bands and clutches, even if one is named twice" (
   seed: u64,
   picks: [u8; 3],
@@ -980,6 +1004,14 @@ test "made-up boxes with freewheels often coast, brake and hold" {
 
   for kind in [": drive (coasts)", ": reverse (coasts)", ": drive, ", " + freewheel"] {
     expect answers.count(answer => answer.contains(kind)) >= 10
+  }
+}
+
+test "made-up boxes often give each kind of load" {
+  rows = List.filled_by(200, seed => plain_report.loads(with_freewheel_holding(u64(seed)))).join([])
+  part = each("control", "freewheel")
+  for kind in [" none", " shared", "/"] {
+    expect rows.count(row => row.starts_with(part) and row.contains(kind)) >= 10
   }
 }
 

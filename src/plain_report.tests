@@ -163,6 +163,40 @@ fn pushes(sources: [Joint], member: Int) -> List<(Int, Int)> {
   terms
 }
 
+// Searches the solutions, as a member would by hand.
+pub fn loads(box: PlainBox) -> List<Text> {
+  solved = box.gears.map(gear => solution(box, gear))
+  ["part gear torque"] + box.couplings.map(joint => {
+    var loads = List<Load>()
+    for at, lines in solved {
+      loads += lines.filter_map(line => read_load(line, joint.part, box.gears[at].name))
+    }
+
+    "{joint.part} {heaviest(loads)}"
+  })
+}
+
+// There's no size if the torque is shared.
+type Load { gear: Text, size: Ratio? }
+
+fn read_load(line: Str, part: Str, gear: Str) -> Load? {
+  [_, source, amount, ..] = line.words().list() else return none
+  if source != part { return none }
+  if amount == "shared" { return Load { gear, size: none } }
+
+  numbers = amount.split('/').map(digits => digits.to_int() else panic("expected a fraction"))
+  Load { gear, size: (numbers[0].abs(), numbers.get(1) else 1) }
+}
+
+fn heaviest(loads: [Load]) -> Text {
+  if loads.first_where(load => load.size is none) is some(load) { return "{load.gear} shared" }
+
+  sizes = loads.filter_map(load => load.size)
+  at = sizes.find_where(size => not sizes.any(other => model.is_below(size, other)))
+    else return "none"
+  "{loads[at].gear} {exact(sizes[at])} {rounded(sizes[at])}"
+}
+
 // A fault, and how each of the box's gears behaves with it.
 pub data PlainFault { name: Text, gears: List<Felt> }
 

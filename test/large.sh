@@ -32,6 +32,11 @@ grep -q "drive  *$ratio " out
 "$PROGRAM" solve twenty.box low > out
 grep -q "the load  *-$ratio " out
 
+# The last band holds 71/30 of the 101^19 / 30^19 that reaches its sun.
+"$PROGRAM" loads twenty.box > out
+test "$(wc -l < out)" -eq 41
+grep -q "^b20  *low  *8577573548149073716660909455468520544971/${ratio#*/} " out
+
 # Any of the 20 clutches may be stuck, or any of the 20 planets seized.
 "$PROGRAM" diagnose twenty.box --binds low --works top > out
 grep -q '^40 single faults' out
@@ -57,6 +62,10 @@ echo "gear first applies $(seq -s ' ' -f 'b%g' 7 20)" >> twenty.box
 "$PROGRAM" solve twenty.box first > out
 grep -q "drive (coasts), ratio $ratio .* and f1 + f2 + f3 + f4 + f5 + f6 holding" out
 grep -q "the load  *-$ratio " out
+
+"$PROGRAM" loads twenty.box > out
+test "$(grep -c '^f[1-6]  *first ' out)" -eq 6
+grep -q '^f2  *first  *7171/900 ' out
 
 # A stuck clutch or a seized planet overruns any of the six freewheels, and the others still coast.
 "$PROGRAM" diagnose twenty.box --too-high first --coasts first > out
