@@ -66,7 +66,13 @@ pub fn Fraction.whole(number: Int) -> Fraction {
 
 pub fn Fraction.is_negative(self) -> Bool { @numerator.negative }
 
-pub fn Fraction.abs(self) -> Fraction { Fraction.of(@numerator.abs(), @denominator) }
+pub fn Fraction.abs(self) -> Fraction {
+  claim result.numerator.value() == @numerator.value().abs()
+  claim result.denominator.value() == @denominator.value()
+
+  proof negation_combines(1, @numerator.value(), @denominator.value())
+  Fraction { numerator: @numerator.abs(), denominator: @denominator }
+}
 
 // Compares sizes, ignoring signs.
 pub fn Fraction.is_larger_than(self, other: Fraction) -> Bool {
@@ -129,6 +135,11 @@ pub proof fn equals_by_value(one: Fraction, other: Fraction) {
     has_least_denominator(one, other.numerator.value(), other.denominator.value())
     has_least_denominator(other, one.numerator.value(), one.denominator.value())
   }
+}
+
+pub proof fn sizes_are_ordered(top: Fraction, middle: Fraction, bottom: Fraction) {
+  require is_larger(top, middle), not is_larger(bottom, middle)
+  claim is_larger(top, bottom)
 }
 
 // Only one fraction equals `top / bottom`.

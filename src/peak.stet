@@ -1,47 +1,122 @@
 // Finds the gear in which each band, clutch and freewheel carries the most torque.
-import ./fraction { Fraction }
+import ./fraction { Fraction, is_larger, sizes_are_ordered }
 import ./gearbox { Gearbox }
 import ./holding
 import ./torque { Torque }
 import ./train { Tie, Train }
 import ./verdict { judge }
 
-// The amount has no sign. As in a solution, there's none if the torque is shared.
+// As in a solution, there's no amount if the torque is shared.
 pub data Peak { gear_index: Size, amount: Fraction? }
+
+spec fn is_heavier(one: Fraction?, other: Fraction?) -> Bool {
+  other is some(second) and if one is some(first) { is_larger(first, second) }
+}
+
+spec fn is_in(peak: Peak, part: Tie, torques: [Torque]) -> Bool {
+  any torque in torques { is_from(torque, part) and torque.amount == peak.amount }
+}
+
+// Whether these torques, of the gear with this index, leave the part's peak as it is.
+spec fn withstands(found: Peak?, part: Tie, gear_index: Int, torques: [Torque]) -> Bool {
+  every torque in torques {
+    if is_from(torque, part) {
+      found is some(peak)
+        and not is_heavier(torque.amount, peak.amount)
+        and (peak.gear_index <= gear_index or is_heavier(peak.amount, torque.amount))
+    }
+  }
+}
+
+// The peak is one of its gear's torques. No other outweighs it, and no earlier gear ties with it.
+spec fn is_peak(found: Peak?, part: Tie, by_gear: [List<Torque>]) -> Bool {
+  (every at, torques in by_gear { withstands(found, part, at, torques) })
+    and if found is some(peak) {
+      peak.gear_index < by_gear.size and is_in(peak, part, by_gear[peak.gear_index])
+    }
+}
 
 // Returns a peak for each of the box's couplings, or none if no gear uses it to drive.
 pub fn all(box: Gearbox) -> List<Peak?> {
-  by_gear = box.gears.map(gear => torques_in(box.train(gear.applied)))
+  claim result.size == box.couplings.size
+  claim every at, part in box.couplings { is_peak(result[at], part, torques_by_gear(box)) }
+
+  // A lining that's chosen for a number never has to bear more, or an unknown share, in any gear.
+  // This doesn't rely on `is_heavier` being right.
+  claim every at, part in box.couplings {
+    if result[at]?.amount is some(most) {
+      every torques in torques_by_gear(box) {
+        every torque in torques {
+          if torque.source == :part(part.name) {
+            torque.amount is some(amount) and not is_larger(amount, most)
+          }
+        }
+      }
+    }
+  }
+
+  by_gear = torques_by_gear(box)
   box.couplings.map(part => find(part, by_gear))
 }
 
-// These are a solution's torques, so a part is among them only if it's applied or holds.
+// These are the solutions' torques, so a part is among a gear's only if it's applied or holds.
+fn torques_by_gear(box: Gearbox) -> List<List<Torque>> {
+  box.gears.map(gear => torques_in(box.train(gear.applied)))
+}
+
 fn torques_in(train: Train) -> List<Torque> {
   if judge(train).ratio() is none { return [] }
   torque.all(holding.as_clutches(train, holding.freewheels(train)))
 }
 
 fn find(part: Tie, by_gear: [List<Torque>]) -> Peak? {
-  var peak: Peak? = none
+  claim is_peak(result, part, by_gear)
+
+  var found: Peak? = none
   for gear_index, torques in by_gear {
-    found = torques.first_where(torque => is_carried_by(torque, part)) else continue
-    if peak is some(earlier) and not outweighs(found.amount, earlier.amount) { continue }
-    peak = Peak { gear_index, amount: found.amount?.abs() }
+    invariant is_peak(found, part, by_gear[..gear_index])
+
+    for at, torque in torques {
+      invariant every done in 0..gear_index { withstands(found, part, done, by_gear[done]) }
+      invariant withstands(found, part, gear_index, torques[..at])
+      invariant if found is some(peak) {
+        peak.gear_index <= gear_index and is_in(peak, part, by_gear[peak.gear_index])
+      }
+
+      if not is_from(torque, part) { continue }
+      if found is some(peak) and not outweighs(torque.amount, peak.amount) { continue }
+      proof if found is some(peak) { outweighs_all_below(torque.amount, peak.amount) }
+      found = Peak { gear_index, amount: torque.amount }
+    }
   }
 
-  peak
+  found
 }
 
-// The torque on a part's second shaft is equal and opposite.
-fn is_carried_by(torque: Torque, part: Tie) -> Bool {
-  torque.member == part.first and torque.source is :part(name) and name == part.name
+fn is_from(torque: Torque, part: Tie) -> Bool {
+  claim result == (torque.source == :part(part.name))
+
+  torque.source is :part(name) and name == part.name
 }
 
 // A shared torque may be more than any that has a number, so no number can be called the peak.
 fn outweighs(one: Fraction?, other: Fraction?) -> Bool {
+  claim result == is_heavier(one, other)
+
   match (one, other) {
     (_, none) => false
     (none, some(_)) => true
     (some(first), some(second)) => first.is_larger_than(second)
+  }
+}
+
+proof fn outweighs_all_below(top: Fraction?, middle: Fraction?) {
+  require is_heavier(top, middle)
+  claim every bottom: Fraction? {
+    if not is_heavier(bottom, middle) { is_heavier(top, bottom) and not is_heavier(bottom, top) }
+  } by {
+    if top is some(first) and middle is some(second) and bottom is some(third) {
+      sizes_are_ordered(first, second, third)
+    }
   }
 }

@@ -128,8 +128,20 @@ pub fn loads(box: Gearbox) -> Text {
 }
 
 fn peak_cells(box: Gearbox, found: Peak?) -> List<Text> {
+  claim if found is some(heaviest) {
+    result.size >= 2
+      and result[0] == box.gears[heaviest.gear_index].name
+      and if heaviest.amount is some(exact) {
+        result[1] == exact.abs().spelling()
+      } else {
+        result[1..] == ["shared"]
+      }
+  } else {
+    result == ["none"]
+  }
+
   heaviest = found else return ["none"]
-  [box.gears[heaviest.gear_index].name] + cells_or(heaviest.amount, "shared")
+  [box.gears[heaviest.gear_index].name] + cells_or(heaviest.amount?.abs(), "shared")
 }
 
 // Sets a paragraph under its heading.

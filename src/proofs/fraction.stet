@@ -1,8 +1,21 @@
-// Lemmas for Euclid's algorithm.
+// Lemmas that keep a fraction in lowest terms.
 part of fraction
 
 proof fn combine(times: Multiples, first: Int, second: Int) {
   claim is_combination(times.first * first + times.second * second, first, second)
+}
+
+proof fn negation_combines(number: Int, first: Int, second: Int) {
+  require is_combination(number, first, second)
+  claim is_combination(number, -first, second)
+
+  prove every times: Multiples {
+    if number == times.first * first + times.second * second {
+      is_combination(number, -first, second)
+    }
+  } by {
+    combine(Multiples { first: -times.first, second: times.second }, -first, second)
+  }
 }
 
 proof fn remainder_combines(dividend: Int, divisor: Int, quotient: Int, first: Int, second: Int) {
