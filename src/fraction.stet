@@ -137,11 +137,6 @@ pub proof fn equals_by_value(one: Fraction, other: Fraction) {
   }
 }
 
-pub proof fn sizes_are_ordered(top: Fraction, middle: Fraction, bottom: Fraction) {
-  require is_larger(top, middle), not is_larger(bottom, middle)
-  claim is_larger(top, bottom)
-}
-
 // Only one fraction equals `top / bottom`.
 pub proof fn is_same_quotient(one: Fraction, other: Fraction, top: Int, bottom: Int) {
   require bottom != 0

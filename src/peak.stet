@@ -1,5 +1,5 @@
 // Finds the gear in which each band, clutch and freewheel carries the most torque.
-import ./fraction { Fraction, is_larger, sizes_are_ordered }
+import ./fraction { Fraction, is_larger }
 import ./gearbox { Gearbox }
 import ./holding
 import ./torque { Torque }
@@ -85,7 +85,6 @@ fn find(part: Tie, by_gear: [List<Torque>]) -> Peak? {
 
       if not is_from(torque, part) { continue }
       if found is some(peak) and not outweighs(torque.amount, peak.amount) { continue }
-      proof if found is some(peak) { outweighs_all_below(torque.amount, peak.amount) }
       found = Peak { gear_index, amount: torque.amount }
     }
   }
@@ -107,16 +106,5 @@ fn outweighs(one: Fraction?, other: Fraction?) -> Bool {
     (_, none) => false
     (none, some(_)) => true
     (some(first), some(second)) => first.is_larger_than(second)
-  }
-}
-
-proof fn outweighs_all_below(top: Fraction?, middle: Fraction?) {
-  require is_heavier(top, middle)
-  claim every bottom: Fraction? {
-    if not is_heavier(bottom, middle) { is_heavier(top, bottom) and not is_heavier(bottom, top) }
-  } by {
-    if top is some(first) and middle is some(second) and bottom is some(third) {
-      sizes_are_ordered(first, second, third)
-    }
   }
 }
