@@ -82,7 +82,7 @@ If the output could run faster without limit, the gear *coasts*, and reads `driv
 
 A freewheel *holds* if it's in some set of freewheels that gives the ratio without the others, and has none to spare. So none holds where bands and clutches suffice. A solution's heading names those that do, as in `with forward-clutch applied and sprag holding`. The torques are as if they were clutches applied last, and other freewheels get no rows.
 
-So in the Simpson's `low`, the rear band keeps the whole torque and shares none with the sprag, since it has to bear that if the sprag fails.
+In the Simpson's `low`, the rear band keeps the whole torque and shares none with the sprag, since it has to bear that if the sprag fails.
 
 ## Finding the heaviest loads
 
@@ -150,7 +150,7 @@ Proved, on top of those checks:
 - A torque that has a number is that multiple of the engine's, however the parts divide the load. A torque is `shared` only if it really can differ, and the solver leaves none out.
 - The torques on every shaft and planet add up to 0. Where some are `shared`, there are values for them that make all the sums 0 at once.
 - The load's torque always has a number, and the load takes just the power that the engine gives.
-- Of the torques that were gathered from each gear, a part's heaviest load is one of its own in the gear that's named. If it has a number, none of that part's is larger or `shared`. No earlier gear ties with it, and it's `none` exactly when the part has no torques. Its cells spell out that gear, and the exact torque without its sign. Gathering them is only tested.
+- Of the torques that were gathered from each gear, a part's heaviest load is one of its own in the gear that's named. If it has a number, none of that part's is larger or `shared`. No earlier gear ties with it, and it's `none` exactly when the part has no torques. Its cells spell out that gear, and the exact torque without its sign. Gathering the torques is only tested.
 - No single fault, of any kind above, makes a forward gear go backward, or a reverse gear forward. In a box without freewheels, none turns one ratio into another.
 - A fault is listed exactly when it's one of the kinds above, and a box that had it would do all that was reported in each gear. Whether a sound box would is decided rightly too.
 - A true report of one fault's symptoms is never refused. A report is always refused if it gives a gear symptoms that can't go together, complains of what a sound box does, or is one of the others that are refused above.
@@ -161,7 +161,7 @@ Proved, on top of those checks:
 
 Only tested:
 - That the box that's read is the one that the file describes, and reading the command line.
-- The rest of what's printed: the decimals, the other words of the headings, the tables of torques and of faults, the order of their rows, and which name goes beside which cell or summary.
+- The rest of what's printed: the decimals, the other words of the headings, a solution's table of torques, the table of faults, the order of rows, and which name goes beside which cell or summary.
 - That `loads` gathers just the torques that `solve` prints, so that each figure agrees with its gear's solution, and only the right gears count for each part.
 - Listing the combinations for a survey.
 - Which freewheels hold, and that they never slip or push the wrong way. What's proved of torques takes those as clutches.
