@@ -136,34 +136,41 @@ Wheels are in the order of their first mesh lines, and then shafts of both kinds
 
 The proofs are about the answers that the program gives. That it always gives one, and never stops at one of its own checks, is only tested.
 
-Checked on every call, by a check that's proved right. If one of these were ever wrong, the program would stop with an error:
-- A selection whose torques are given can carry a load, and keeps its ratio when the freewheels that hold are made clutches and the others are taken out.
+Checked on every call, by a check that's proved right. If one of these were ever wrong, the program would stop with an error. The proofs below rest on them:
+- A selection whose torques are given can carry a load, and those torques are worked out at the selection's own ratio.
 - Dividing by a common factor leaves no remainder.
 
-Proved, on top of those checks:
+Proved of ratios and speeds:
 - The solver finds all the solutions of its equations, and no others.
-- A ratio satisfies all the meshes, the freewheels and the applied bands and clutches together, and the engine can't turn with the output any slower. Without freewheels, it holds in every motion.
+- A ratio satisfies all the meshes, the freewheels and the applied bands and clutches together, and the engine can't turn with the output any slower. Without freewheels, the box can't turn at any other ratio.
 - A selection gets no ratio exactly when the input or the output can't turn, or the output is free. Drive, reverse, neutral and lockup are told apart rightly.
 - A gear with a ratio coasts exactly when its output can turn with the engine still, which never happens without a freewheel.
-- A part's speed holds in every motion, at the ratio if there's one. Where the input can turn, a part is `free` only if no one speed does.
+- A part's speed is the only one that it can have, at the gear's ratio if there's one. Where the input can turn, a part is `free` only if it can have several.
 - Fractions are in lowest terms, and two are equal exactly when their values are.
+- A chart spells out the right result and the exact ratio, with no number for neutral or lockup. So do a survey's line and a solution's heading, though there, naming the shaft that's held is only tested. A speed is spelled out exactly, or as `free`.
+
+Proved of torques. They're worked out on a copy of the selection, in which the freewheels that hold are clutches and the others are taken out. Choosing those freewheels and making that copy are only tested:
 - A torque that has a number is that multiple of the engine's, however the parts divide the load. A torque is `shared` only if it really can differ, and the solver leaves none out.
 - The torques on every shaft and planet add up to 0. Where some are `shared`, there are values for them that make all the sums 0 at once.
 - The load's torque always has a number, and the load takes just the power that the engine gives.
-- Of the torques that were gathered from each gear, a part's heaviest load is one of its own in the gear that's named. If it has a number, none of that part's is larger or `shared`. No earlier gear ties with it, and it's `none` exactly when the part has no torques. Its cells spell out that gear, and the exact torque without its sign. Gathering the torques is only tested.
-- No single fault, of any kind above, makes a forward gear go backward, or a reverse gear forward. In a box without freewheels, none turns one ratio into another.
-- A fault is listed exactly when it's one of the kinds above, and a box that had it would do all that was reported in each gear. Whether a sound box would is decided rightly too.
-- A true report of one fault's symptoms is never refused. A report is always refused if it gives a gear symptoms that can't go together, complains of what a sound box does, or is one of the others that are refused above.
-- A gear is never said to work with a fault that makes it stall the engine, or let go of the input or the output where it should hold them. Once a shaft has snapped, that's judged at the engine or the load.
+- Of the torques that `loads` collects for a part, it gives the largest, exactly and without its sign, and the first gear that has it. A `shared` torque counts as larger than any number. A part reads `none` exactly when no torque was collected for it. Collecting the same torques that `solve` prints, from just the gears that count, is only tested.
+
+Proved of diagnoses, for the kinds of fault that are listed above:
+- A fault is listed exactly when a box that had it would do all that you reported. Whether a sound box would is decided rightly too.
+- A true report of one fault's symptoms is never refused.
+- A report is always refused if it gives a gear symptoms that can't go together, or complains of what a sound box does. So is one that calls a gear with no ratio too low or too high, or says that such a gear works and also coasts or brakes.
+- No single fault makes a forward gear go backward, or a reverse gear forward. In a box without freewheels, none turns one ratio into another.
+- A gear is never said to work if the fault makes it stall the engine, or lets the engine or the load turn where the gear should hold it.
 - No gear is said to bind because of a snapped shaft or a sheared drum, and no gear drives once the input or the output has snapped.
-- In a box that has been read, every shaft or planet that a part refers to exists, no mesh is there twice, and no two gears share a name. The planet that each mesh line ends with, each freewheel, and each band or clutch that a gear applies, is among the parts whose faults are tried.
-- The result and ratio cells of a chart spell out the right result and the exact ratio, with no number for neutral or lockup. So does the summary in a survey's line or a solution's heading, apart from which shaft is held. A speed's cell spells out the exact speed, or says `free`.
 
-Only tested:
+Proved of a box once it has been read:
+- Every shaft or planet that a part refers to exists, no mesh is there twice, and no two gears share a name.
+- Faults are tried for every band, clutch and freewheel in it, and for every planet that's named after `meshes`.
+
+Also only tested:
 - That the box that's read is the one that the file describes, and reading the command line.
-- The rest of what's printed: the decimals, the other words of the headings, a solution's table of torques, the table of faults, the order of rows, and which name goes beside which cell or summary.
-- That `loads` gathers just the torques that `solve` prints, so that each figure agrees with its gear's solution, and only the right gears count for each part.
+- The rest of what's printed: the decimals, the other words of the headings, a solution's table of torques, the table of faults, the order of rows, and which name goes at the start of each row.
 - Listing the combinations for a survey.
-- Which freewheels hold, and that they never slip or push the wrong way. What's proved of torques takes those as clutches.
+- That a freewheel that holds never slips or pushes the wrong way.
 
-To test those, made-up boxes of one or two gearsets and up to six freewheels are written out as files, and the lines that all five commands print are compared with a separate model's. For a diagnosis, each of the box's faults is planted in the model. Mistakes in a file or a command line, the padding of columns, and larger boxes are tried on fixed examples.
+For all that's only tested, made-up boxes of one or two gearsets and up to six freewheels are written out as files, and the lines that all five commands print are compared with a separate model's. For a diagnosis, each of the box's faults is planted in the model. Mistakes in a file or a command line, the padding of columns, and larger boxes are tried on fixed examples.
