@@ -679,6 +679,34 @@ test "a broken rear band loses reverse, but the sprag keeps first" with scenario
   )
 }
 
+test "a sprag that went in backward is found" with scenarios {
+  expect_output(
+    "diagnose simpson --slips first --binds second,third --works low,reverse",
+    """
+      1 single fault would explain all the symptoms:
+
+        fault                     low    first  second  third  reverse  neutral
+        sprag is fitted backward  works  slips  binds   binds  works    works
+      """,
+  )
+}
+
+test "backward freewheels are listed after other faults, in the file's order" with scenarios {
+  expect_output(
+    "diagnose two-freewheels --binds D3 --works L1",
+    """
+      5 single faults would explain all the symptoms:
+
+        fault                      D1            D2              D3     L2     L1     R      N
+        sprag never releases       works         works+brakes    binds  works  works  works  works
+        roller never releases      works+brakes  binds           binds  binds  works  works  works
+        rear-band never releases   works+brakes  binds           binds  binds  works  works  works
+        sprag is fitted backward   works         too-low+brakes  binds  works  works  works  works
+        roller is fitted backward  slips         binds           binds  binds  works  works  works
+      """,
+  )
+}
+
 test "a second that drops to the sprag is too low, and coasts" with scenarios {
   expect_output(
     "diagnose simpson --too-low second --coasts second",
