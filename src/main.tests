@@ -1058,6 +1058,18 @@ test "made-up boxes with freewheels often give each symptom" {
   for kind in kinds { expect symptoms.count(felt => felt.contains(kind)) >= 10 }
 }
 
+test "backward freewheels in made-up boxes often give each symptom" {
+  symptoms = List.filled_by(200, seed => {
+    plain_report.faults(with_freewheel_holding(u64(seed)))
+      .filter(fault => fault.name.ends_with("backward"))
+      .flat_map(fault => fault.gears.map(gear => gear.cell()))
+      .join(" ")
+  })
+
+  kinds = ["works", "slips", "binds", "creeps", "too-low", "too-high", "+coasts", "+brakes"]
+  for kind in kinds { expect symptoms.count(felt => felt.contains(kind)) >= 5 }
+}
+
 test "made-up boxes often have each of the faults that need a certain layout" {
   names = List.filled_by(200, seed => {
     plain_report.faults(PlainBox.with_shared_wheels(u64(seed))).map(fault => fault.name).join("\n")

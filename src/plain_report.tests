@@ -238,7 +238,18 @@ pub fn faults(box: PlainBox) -> List<PlainFault> {
     fault(box, "planet {box.names[planet.member]} is seized on its pin", gained: [pin])
   })
 
-  slipping + stuck + stripped + broken + seized + stripped_wheels(box) + broken_shafts(box)
+  [slipping, stuck, stripped, broken, seized].join([])
+    + stripped_wheels(box)
+    + broken_shafts(box)
+    + backward_freewheels(box)
+}
+
+fn backward_freewheels(box: PlainBox) -> List<PlainFault> {
+  box.couplings.filter(joint => joint.is_freewheel).map(freewheel => {
+    [(shaft, _), (other, _)] = freewheel.terms else panic("a freewheel has two shafts")
+    swapped = Joint { ..tie(freewheel.part, other, shaft), is_freewheel: true }
+    fault(box, "{freewheel.part} is fitted backward", lost: [freewheel], gained: [swapped])
+  })
 }
 
 fn stripped_wheels(box: PlainBox) -> List<PlainFault> {
