@@ -17,7 +17,7 @@
 ## Other rules
 - Lockup means that the input or the output can't turn. The engine never turns backward, so an input that could only do that is held. Direct drive is a drive with the ratio 1.
 - A gear that always stalls the engine can't bind, and works as long as it holds all that it should.
-- The single faults are a band, a clutch or a freewheel that never holds or never releases, a stripped mesh, a planet that's broken or seized on its pin, a stripped wheel, a snapped input or output, and a sheared drum.
+- The single faults are a band, a clutch or a freewheel that never holds or never releases, a stripped mesh, a planet that's broken or seized on its pin, a stripped wheel, a snapped input or output, a sheared drum, and a freewheel that's fitted backward.
 - To find which freewheels hold, each set of them is tried as freewheels, with the others taken out. It has to give the same ratio, but needn't coast or brake as the whole box does. So of two that face opposite ways, only the one that takes the load holds.
 - A selection that holds only the output, as a transmission brake does, is a lockup, and its speeds are still given. One that holds the input is a lockup even if the output is free.
 - Decimals have three places, and halves are rounded away from zero. The fraction beside each is exact.

@@ -132,6 +132,8 @@ These are tried too, and listed after those:
 
 Wheels are in the order of their first mesh lines, and then shafts of both kinds in the order in which the file introduces them. A file doesn't say where things sit along a shaft, so no other break is tried.
 
+Last comes each **freewheel that's fitted backward,** in the file's order. The box then behaves as if the two shafts on that freewheel's line were swapped.
+
 ## What's proved, and what's tested
 
 The proofs are about the answers that the program gives. That it always gives one, and never stops at one of its own checks, is only tested.

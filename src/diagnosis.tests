@@ -60,6 +60,7 @@ fn faults_of(train: Train) -> List<Fault> {
   })
 
   faults += train.freewheels.map(freewheel => Fault.slipping(freewheel))
+  faults += train.freewheels.map(freewheel => Fault.backward(freewheel))
   faults += [:snapped_input, :snapped_output]
   for link in train.links {
     :mesh(mesh) = link else continue

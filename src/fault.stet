@@ -23,6 +23,7 @@ pub type Fault =
   | snapped_input          // the engine is parted from its shaft
   | snapped_output         // the load is parted from its shaft
   | sheared(Member)        // a drum's bands, clutches and freewheels are parted from its gearing
+  | backward(Tie)          // a freewheel is fitted with its two shafts swapped
 
 pub spec fn Fault.breaks_shaft(self) -> Bool {
   self is :snapped_input | :snapped_output | :sheared(_)
@@ -47,6 +48,7 @@ pub spec fn can_have(box: Gearbox, fault: Fault) -> Bool {
       and (any tie in box.couplings { tie.first == drum or tie.second == drum })
       and ((any mesh in box.meshes { mesh.member == drum })
         or any planet in box.planets { planet.carrier == drum })
+    :backward(freewheel) => box.freewheels.has(freewheel)
   }
 }
 
@@ -60,6 +62,7 @@ pub fn all(box: Gearbox) -> List<Fault> {
     + box.planets.map(planet => Fault.seized(planet))
     + shared_wheels(box).map(wheel => Fault.stripped_wheel(wheel))
     + broken_shafts(box)
+    + box.freewheels.map(freewheel => Fault.backward(freewheel))
 }
 
 // Returns the suns and rings that have several meshes, in the order of their first.
@@ -131,6 +134,7 @@ spec fn freewheels_permit(train: Train, fault: Fault, speeds: Vector) -> Bool {
       :slipping(tie) => freewheel == tie or permits(freewheel, speeds)
       :sheared(drum) => end_speed(train, drum, freewheel.first, speeds)
         >= end_speed(train, drum, freewheel.second, speeds)
+      :backward(tie) if freewheel == tie => entry(speeds, tie.first) <= entry(speeds, tie.second)
       else => permits(freewheel, speeds)
     }
   }
@@ -159,6 +163,7 @@ pub spec fn allows_with(train: Train, fault: Fault, speeds: Vector) -> Bool {
           end_speed(train, drum, tie.first, speeds) == end_speed(train, drum, tie.second, speeds)
       }
     }
+    :backward(_) => every link in train.links { obeys(link, speeds) }
   }
 }
 
@@ -194,6 +199,10 @@ pub fn Fault.damage(self, train: Train) -> Train {
       links: train.links.map(link => move_tie(link, drum, piece)),
       freewheels: train.freewheels.map(freewheel => move_ends(freewheel, drum, piece)),
     }
+    :backward(tie) => return Train {
+      ..train,
+      freewheels: train.freewheels.map(other => if other == tie { swap_ends(tie) } else { other }),
+    }
   }
 
   Train { ..train, links }
@@ -213,6 +222,8 @@ fn move_ends(tie: Tie, from: Member, to: Member) -> Tie {
   second = if tie.second == from { to } else { tie.second }
   Tie { ..tie, first, second }
 }
+
+fn swap_ends(tie: Tie) -> Tie { Tie { ..tie, first: tie.second, second: tie.first } }
 
 // No single fault makes a forward gear go backward, or a reverse gear forward. Nor does it turn one
 // fixed ratio into another. A fault either rules motions out or lets more in, so the two trains

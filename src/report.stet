@@ -199,6 +199,7 @@ fn describe_fault(box: Gearbox, fault: Fault) -> Text {
     :snapped_input => "input shaft {box.names[box.input]} is snapped"
     :snapped_output => "output shaft {box.names[box.output]} is snapped"
     :sheared(drum) => "{box.names[drum]} is sheared from its gears"
+    :backward(freewheel) => "{freewheel.name} is fitted backward"
   }
 }
 
