@@ -1,5 +1,5 @@
 // Finds the single faults that explain how the gears behave on the road.
-import ./fault { Fault, holds_nothing, keeps_direction, passes_no_drive }
+import ./fault { Fault, holds_nothing, keeps_direction, passes_no_drive, without_freewheel }
 import ./fraction { Fraction, equals_by_value, is_larger }
 import ./gearbox { Gear, Gearbox }
 import ./train { Train }
@@ -139,6 +139,10 @@ pub fn predict(box: Gearbox, fault: Fault, gear: Gear) -> Behavior {
 
   sound = judge(train)
   faulty = judge(fault.damage(train))
+
+  // The proof that a backward freewheel keeps the direction needs a verdict on this train too.
+  if fault is :backward(freewheel) { _ = judge(without_freewheel(train, freewheel)) }
+
   proof if sound.ratio() is some(before) and faulty.ratio() is some(after) {
     keeps_direction(fault, sound_train, faulty_train, before, after)
     equals_by_value(before, after)

@@ -84,3 +84,51 @@ proof fn pieces_can_turn_together(fault: Fault, sound: Train, faulty: Train) {
     prove allows_with(sound, fault, together)
   }
 }
+
+// The motions of `whole` are those of its two halves together.
+spec fn is_union(whole: Train, one: Train, other: Train) -> Bool {
+  whole.input == one.input == other.input
+    and whole.output == one.output == other.output
+    and every speeds: Vector {
+      is_motion(whole, speeds) == (is_motion(one, speeds) or is_motion(other, speeds))
+    }
+}
+
+proof fn either_way_round(freewheel: Tie, sound: Train, faulty: Train, loose: Train) {
+  require faulty == Fault.backward(freewheel).damage(sound)
+  require loose == without_freewheel(sound, freewheel)
+  claim is_union(loose, sound, faulty)
+
+  prove every speeds: Vector {
+    if is_motion(sound, speeds) or is_motion(faulty, speeds) { is_motion(loose, speeds) }
+  }
+
+  prove every speeds: Vector {
+    if is_motion(loose, speeds) {
+      if permits(freewheel, speeds) { is_motion(sound, speeds) } else { is_motion(faulty, speeds) }
+    }
+  }
+}
+
+// A proof can't build a Fraction, so it knows this only of a train that the code has judged.
+spec fn has_ratio_if_driving(train: Train) -> Bool {
+  not drives(train) or any ratio: Fraction { has_ratio(train, ratio) }
+}
+
+// If neither half can idle then nor can the whole, so it has a ratio, which both halves agree with.
+proof fn halves_agree(whole: Train, one: Train, other: Train, first: Fraction, second: Fraction) {
+  require is_union(whole, one, other), has_ratio_if_driving(whole)
+  require has_ratio(one, first), has_ratio(other, second)
+
+  spec agree = (first.numerator.value() > 0) == (second.numerator.value() > 0)
+  claim agree
+
+  prove not can_idle(whole)
+  prove drives(whole)
+  prove every ratio: Fraction {
+    if has_ratio(whole, ratio) { agree }
+  } by {
+    ratios_agree(whole, one, ratio, first)
+    ratios_agree(whole, other, ratio, second)
+  }
+}
