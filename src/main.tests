@@ -835,6 +835,17 @@ test "symptoms that can't be meant are refused" with scenarios {
   })
 }
 
+test "a refusal of a real symptom sends the driver to the file's mistake" with scenarios {
+  with_examples(() => {
+    write_file("box", simpson.replace("ring tailshaft  62 meshes rear 17\n", ""))
+    expect run_command("diagnose box --slips reverse --works second") == refusal(
+      2,
+      "the file's result for 'reverse' is neutral. Check the file with the chart command first. "
+        + "If it's right, the gear does that in a sound box too, so report it with --works",
+    )
+  })
+}
+
 test "a neutral can't both work and brake" with scenarios {
   with_examples(() => {
     expect run_command("diagnose simpson --works neutral --brakes neutral")
