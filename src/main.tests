@@ -806,6 +806,10 @@ test "if every gear works, no fault is left" with scenarios {
   )
 }
 
+fn check_file(gear: Str, result: Str) -> Text {
+  "the file's result for '{gear}' is {result}. Check the file with the chart command first."
+}
+
 const use_creeps = "has no ratio in a sound box, so report it with --creeps if it drives"
 const drop_works = "has no ratio in a sound box, so it doesn't work if it coasts or brakes"
 
@@ -1018,6 +1022,36 @@ test "a fault in a made-up box gets the model's diagnosis" (seed: u64, picks: [u
     options = said.map(((at, word)) => "--{word} {box.gears[at].name}").join(" ")
     expect_lines(box, "diagnose box {options}", plain_report.diagnosis(box, faults, said))
   }
+}
+
+// All that can be said of one gear without contradicting oneself.
+fn consistent_reports() -> List<Text> {
+  var reports: List<Text> = ["slips", "binds", "coasts", "brakes"]
+  for word in ["works", "creeps", "too-low", "too-high"] {
+    reports += [word, "{word} coasts", "{word} brakes"]
+  }
+
+  reports
+}
+
+test "a refusal that rests on a made-up box starts with the gear's result and the chart" (
+  seed: u64,
+  pick: u8,
+) with scenarios {
+  box = each(PlainBox.from_seed(seed), with_freewheel_holding(seed))
+  gear = box.gears[Int(pick) % box.gears.size]
+  scenarios.run(main, autostart: false, files: [("box", box.text)], () => {
+    for said in consistent_reports() {
+      words = said.words().list()
+      ran = run_command("diagnose box {words.map(word => "--{word} {gear.name}").join(" ")}")
+      if plain_report.result_against(box, gear, words) is some(result) {
+        expect ran.exit_code == 2 and ran.stdout == ""
+        expect ran.stderr.starts_with("epicyclic: {check_file(gear.name, result)}")
+      } else {
+        expect ran.exit_code == 0 and ran.stderr == ""
+      }
+    }
+  })
 }
 
 fn cells(box: PlainBox) -> List<Text> {

@@ -341,6 +341,20 @@ fn compare_ratios(before: Ratio, after: Ratio) -> Text {
   if after.0.abs() * before.1 > before.0.abs() * after.1 { "too-low" } else { "too-high" }
 }
 
+// Returns the gear's result in the chart, if that result rules out saying these words of it.
+pub fn result_against(box: PlainBox, gear: PlainGear, words: [Str]) -> Text? {
+  sound = outcome_of(box, joints_with(box, gear.applied))
+  needs_ratio = words[0] is "too-low" | "too-high" or words is ["works", "coasts" | "brakes"]
+  is_ruled_out = match sound {
+    :ratio(_, _) => words.has("creeps")
+    :neutral => needs_ratio or words.has("slips")
+    :input_held | :both_held => needs_ratio or words.has("binds")
+    :output_held => needs_ratio
+  }
+
+  if is_ruled_out { describe(sound) } else { none }
+}
+
 // The answer to a driver who says each word of the gear with that number. Some fault has to fit.
 pub fn diagnosis(box: PlainBox, possible: [PlainFault], report: [(Int, Text)]) -> List<Text> {
   suspects =
