@@ -123,6 +123,8 @@ The table shows how every gear would behave with each fault, so here you'd try f
 
 A report is refused, with exit 2 and the gear's name, if it says that a gear both coasts and brakes, or does either while it slips or binds. A gear with no ratio in a sound box can't be too low or too high. If it coasts or brakes then it creeps, so the answer is the same with or without its `--creeps`, and its `--works` is refused.
 
+If a refusal rests on what a gear does in a sound box, the mistake may be in the file and not in your report. So it says what result the file gives that gear, and tells you first to check the file with `chart`.
+
 The faults that are tried are a band, a clutch or a freewheel that never holds or never releases, a stripped mesh, and a planet that's broken or seized on its pin. A freewheel that never releases locks both ways. A stripped mesh or a broken planet stands for all the identical planets. To suspect a bush between two shafts as well, enter it as a clutch that no gear line applies, and read its "never releases" as seized. Its "never holds" is no fault.
 
 These are tried too, and listed after those:

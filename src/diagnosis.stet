@@ -4,7 +4,8 @@ import ./fraction { Fraction, equals_by_value, is_larger }
 import ./gearbox { Gear, Gearbox }
 import ./train { Train }
 import ./verdict {
-  Overrun, Verdict, can_run_away, can_turn, drives, has_ratio, is_locked, is_neutral, judge,
+  Overrun, Verdict, can_run_away, can_turn, describe, drives, has_ratio, is_locked, is_neutral,
+  judge,
 }
 
 // How a gear behaves, compared with the same gear in a sound box. To creep is to drive where a
@@ -256,27 +257,36 @@ pub fn objection(box: Gearbox, observations: [Observation]) -> Text? {
     }
 
     sound = judge(box.train(seen.gear.applied))
-    if seen.symptom is :too_low | :too_high and sound.ratio() is none {
-      return "'{name}' has no ratio in a sound box, so report it with --creeps if it drives"
-    }
-
     does_work = observations.any(other => other.gear.name == name and other.symptom is :works)
-    if seen.symptom is :coasts | :brakes and sound.ratio() is none and does_work {
-      return "'{name}' has no ratio in a sound box, so it doesn't work if it coasts or brakes"
-    }
-
-    if is_normal(seen.symptom, sound) {
-      advice = if seen.symptom is :binds {
-        "--works, or with --slips if a shaft that it should hold can turn"
-      } else {
-        "--works"
-      }
-
-      return "'{name}' does that in a sound box too, so report it with {advice}"
+    if advice_against(seen.symptom, sound, does_work) is some(advice) {
+      // The driver may well be right, and the file wrong.
+      return "the file's result for '{name}' is {describe(sound)}. "
+        + "Check the file with the chart command first. If it's right, the gear {advice}"
     }
   }
 
   none
+}
+
+// Returns what to tell the driver, if the gear's result in a sound box rules the symptom out.
+// `does_work` is whether the gear is reported as working.
+fn advice_against(symptom: Symptom, sound: Verdict, does_work: Bool) -> Text? {
+  if symptom is :too_low | :too_high and sound.ratio() is none {
+    return "has no ratio in a sound box, so report it with --creeps if it drives"
+  }
+
+  if symptom is :coasts | :brakes and sound.ratio() is none and does_work {
+    return "has no ratio in a sound box, so it doesn't work if it coasts or brakes"
+  }
+
+  if not is_normal(symptom, sound) { return none }
+  options = if symptom is :binds {
+    "--works, or with --slips if a shaft that it should hold can turn"
+  } else {
+    "--works"
+  }
+
+  "does that in a sound box too, so report it with {options}"
 }
 
 fn do_clash(one: Symptom, other: Symptom) -> Bool {

@@ -810,8 +810,13 @@ fn check_file(gear: Str, result: Str) -> Text {
   "the file's result for '{gear}' is {result}. Check the file with the chart command first."
 }
 
-const use_creeps = "has no ratio in a sound box, so report it with --creeps if it drives"
-const drop_works = "has no ratio in a sound box, so it doesn't work if it coasts or brakes"
+const use_works = "If it's right, the gear does that in a sound box too, so report it with --works"
+
+const use_creeps =
+  "If it's right, the gear has no ratio in a sound box, so report it with --creeps if it drives"
+
+const drop_works =
+  "If it's right, the gear has no ratio in a sound box, so it doesn't work if it coasts or brakes"
 
 test "symptoms that can't be meant are refused" with scenarios {
   (options, message) = each(
@@ -821,17 +826,20 @@ test "symptoms that can't be meant are refused" with scenarios {
         + "or with --too-low, --too-high, --coasts or --brakes",
     ),
     ("--slips low --works high,low", "'low' is reported with two different symptoms"),
-    ("--slips neutral", "'neutral' does that in a sound box too, so report it with --works"),
-    ("--creeps low", "'low' does that in a sound box too, so report it with --works"),
+    ("--slips neutral", "{check_file("neutral", "neutral")} {use_works}"),
+    ("--creeps low", "{check_file("low", "drive")} {use_works}"),
     ("--too-low low --too-high low", "'low' is reported with two different symptoms"),
     ("--too-low low --works low", "'low' is reported with two different symptoms"),
-    ("--too-low neutral", "'neutral' {use_creeps}"),
-    ("--too-high brake", "'brake' {use_creeps}"),
+    ("--too-low neutral", "{check_file("neutral", "neutral")} {use_creeps}"),
+    ("--too-high brake", "{check_file("brake", "lockup (output held)")} {use_creeps}"),
     ("--coasts low --brakes low", "'low' is reported with two different symptoms"),
     ("--coasts low --slips low", "'low' is reported with two different symptoms"),
     ("--brakes low --binds low", "'low' is reported with two different symptoms"),
-    ("--coasts neutral --works neutral", "'neutral' {drop_works}"),
-    ("--brakes brake --works brake --creeps neutral", "'brake' {drop_works}"),
+    ("--coasts neutral --works neutral", "{check_file("neutral", "neutral")} {drop_works}"),
+    (
+      "--brakes brake --works brake --creeps neutral",
+      "{check_file("brake", "lockup (output held)")} {drop_works}",
+    ),
     ("--binds top", "there's no gear named 'top' (the box has low, high, reverse, neutral, brake)"),
   )
   with_examples(() => {
@@ -853,16 +861,16 @@ test "a refusal of a real symptom sends the driver to the file's mistake" with s
 test "a neutral can't both work and brake" with scenarios {
   with_examples(() => {
     expect run_command("diagnose simpson --works neutral --brakes neutral")
-      == refusal(2, "'neutral' {drop_works}")
+      == refusal(2, "{check_file("neutral", "neutral")} {drop_works}")
   })
 }
 
 test "a driver is told both ways to report a gear that always locks up" with scenarios {
   with_examples(() => {
     write_file("box", model_t + "gear lock applies high-clutch brake-band")
-    advice = "--works, or with --slips if a shaft that it should hold can turn"
+    advice = "{use_works}, or with --slips if a shaft that it should hold can turn"
     expect run_command("diagnose box --binds lock")
-      == refusal(2, "'lock' does that in a sound box too, so report it with {advice}")
+      == refusal(2, "{check_file("lock", "lockup")} {advice}")
   })
 }
 

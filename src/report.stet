@@ -9,7 +9,7 @@ import ./peak { Peak }
 import ./speed
 import ./torque { Torque }
 import ./train { Member, Tie, Train, casing }
-import ./verdict { Verdict, can_run_away, can_turn, drives, has_ratio, is_neutral, judge }
+import ./verdict { Verdict, can_run_away, can_turn, describe, drives, has_ratio, is_neutral, judge }
 
 // A line for each gear, with its ratio if it has one.
 pub fn chart(box: Gearbox) -> Text {
@@ -221,17 +221,6 @@ fn summarize(train: Train) -> Text {
   cells = result_cells(train)
   [kind, ratio, decimal] = cells else return cells[0]
   "{kind}, ratio {ratio} ({decimal})"
-}
-
-table describe(verdict: Verdict) -> Str {
-  :drive(_, :brakes)         => "drive"
-  :drive(_, :coasts)         => "drive (coasts)"
-  :reverse_drive(_, :brakes) => "reverse"
-  :reverse_drive(_, :coasts) => "reverse (coasts)"
-  :neutral                   => "neutral"
-  :lockup(:input)            => "lockup (input held)"
-  :lockup(:output)           => "lockup (output held)"
-  :lockup(:both)             => "lockup"
 }
 
 fn list_controls(controls: [Tie]) -> Text {

@@ -32,6 +32,18 @@ pub fn Verdict.overrun(self) -> Overrun? {
   }
 }
 
+// The words for a result, as in the chart.
+pub table describe(verdict: Verdict) -> Str {
+  :drive(_, :brakes)         => "drive"
+  :drive(_, :coasts)         => "drive (coasts)"
+  :reverse_drive(_, :brakes) => "reverse"
+  :reverse_drive(_, :coasts) => "reverse (coasts)"
+  :neutral                   => "neutral"
+  :lockup(:input)            => "lockup (input held)"
+  :lockup(:output)           => "lockup (output held)"
+  :lockup(:both)             => "lockup"
+}
+
 // The engine never turns backward.
 pub spec fn can_turn(train: Train, member: Member) -> Bool {
   any speeds: Vector {
