@@ -900,6 +900,46 @@ test "a file that's wrong or missing is refused" with scenarios {
   })
 }
 
+const ring_too_small = "a ring needs more teeth than the sun inside it"
+
+test "a ring that's no larger than its sun is refused at the later line" with scenarios {
+  equal = """
+    input engine
+    output tailshaft
+    shaft drum
+    carrier tailshaft carries p
+    ring drum 60 meshes p 14
+    band low holds drum
+    sun engine 60 meshes p 14
+    """
+  with_examples(() => {
+    write_file("typo", simpson.replace("tailshaft  62", "tailshaft  26"))
+    write_file("equal", equal)
+    expect run_command("chart typo")
+      == refusal(1, "typo:13: {ring_too_small}, but the ring has 26 and the sun has 28")
+    expect run_command("loads equal")
+      == refusal(1, "equal:7: {ring_too_small}, but the ring has 60 and the sun has 60")
+  })
+}
+
+test "a ring may be smaller than a sun on another step of its planet" with scenarios {
+  stepped = """
+    #The steps of p have different pitches. See drawing no#2.
+    input engine\t#from the flywheel
+    output tailshaft ## part#7
+    shaft drum
+    carrier tailshaft carries p
+    sun engine 60 meshes p 12
+    ring drum 50 meshes p 14
+    band low holds drum
+    """
+  with_examples(() => {
+    write_file("stepped", stepped)
+    expect run_command("survey stepped")
+      == CommandResult { stdout: "nothing: neutral\nlow: drive, ratio 12/7 (1.714)\n" }
+  })
+}
+
 test "loads fails as a chart does" with scenarios {
   file = each("typo", "empty", "missing")
   with_examples(() => {
