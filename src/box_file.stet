@@ -49,6 +49,7 @@ type Draft {
   }
   claim have_own_names(@controls) and every control in @controls { @parts.has(control.name) }
   claim are_meshes_valid(@meshes, @planets) and are_gears_valid(@gears, @controls)
+  claim do_rings_surround_suns(@meshes)
   claim (@input else casing) < @names.size and (@output else casing) < @names.size
   claim are_members_below(@names.size, @planets, @meshes, @couplings)
   claim lists_both(@couplings, @controls, @freewheels) and @freewheels.size <= max_freewheels
@@ -81,6 +82,20 @@ spec fn are_meshes_valid(meshes: [Mesh], planets: [Planet]) -> Bool {
   }
 }
 
+// Each ring is larger than every sun on the same step of the same planet.
+spec fn do_rings_surround_suns(meshes: [Mesh]) -> Bool {
+  every ring in meshes {
+    every sun in meshes {
+      if ring.kind is :ring
+          and sun.kind is :sun
+          and ring.planet == sun.planet
+          and ring.planet_teeth == sun.planet_teeth {
+        ring.teeth > sun.teeth
+      }
+    }
+  }
+}
+
 // Each gear has a name of its own, and applies only these bands and clutches.
 spec fn are_gears_valid(gears: [Gear], controls: [Tie]) -> Bool {
   every at, gear in gears {
@@ -110,6 +125,9 @@ pub fn parse(text: Str) -> Gearbox {
       and result.output < result.names.size
       and are_members_below(result.names.size, result.planets, result.meshes, result.couplings)
   }
+
+  // The solver would give ratios even for a sun that can't fit inside its ring.
+  claim if succeeds { do_rings_surround_suns(result.meshes) }
 
   // Each freewheel may double the solver's work.
   claim if succeeds { result.freewheels.size <= 6 }

@@ -49,6 +49,35 @@ test "a gearset that doesn't fit together is accepted" {
   expect complaint(start + "sun in 90 meshes long 17\nring case 18 meshes long 17") == "accepted"
 }
 
+data WheelSketch {
+  is_ring: Bool,
+  teeth: Int where 3 <= it <= 5,
+  planet: Int where 0 <= it <= 1,
+  planet_teeth: Int where 1 <= it <= 2,
+}
+
+test "a file is refused just where a ring and a sun on one step first can't fit" (
+  wheels: [WheelSketch; 6],
+) {
+  var text = "input in\noutput out\nshaft s0 s1 s2 s3 s4 s5\ncarrier out carries p0 p1\n"
+  var misfits = List<Text>()
+  for at, wheel in wheels {
+    keyword = if wheel.is_ring { "ring" } else { "sun" }
+    text.add("{keyword} s{at} {wheel.teeth} meshes p{wheel.planet} {wheel.planet_teeth}\n")
+    for earlier in wheels[..at] {
+      (ring, sun) = if wheel.is_ring { (wheel, earlier) } else { (earlier, wheel) }
+      if ring.is_ring
+          and sun == WheelSketch { ..ring, is_ring: false, teeth: sun.teeth }
+          and sun.teeth >= ring.teeth {
+        counts = "the ring has {ring.teeth} and the sun has {sun.teeth}"
+        misfits.push("{at + 5}: a ring needs more teeth than the sun inside it, but {counts}")
+      }
+    }
+  }
+
+  expect complaint(text) == (misfits.first() else "accepted")
+}
+
 test "each mistake is explained, with its line" {
   (line, message) = each(
     ("input again", "the box already has an input"),
