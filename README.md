@@ -34,6 +34,8 @@ examples/ has a Ford Model T and boxes in the Simpson, Ravigneaux and Wilson lay
 
 Freewheels always act. They're never default gears or a survey's choices, and applying one is refused, in a gear line or with `--apply`.
 
+A ring needs more teeth than its planet. Where a sun and a ring mesh with the same planet, and both lines give that planet the same count of teeth, the ring needs more teeth than the sun too, or the file is refused at the later line. Nothing more about fit is checked, so **other wrong counts go unnoticed,** and give wrong figures.
+
 ## Solving it
 
 ```console
@@ -169,6 +171,7 @@ Proved of diagnoses, for the kinds of fault that are listed above:
 
 Proved of a box once it has been read:
 - Every shaft or planet that a part refers to exists, no mesh is there twice, and no two gears share a name.
+- Every ring has more teeth than each sun on the same step of its planet.
 - Faults are tried for every band, clutch and freewheel in it, and for every planet that's named after `meshes`.
 
 Also only tested:

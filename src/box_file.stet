@@ -249,6 +249,15 @@ fn Draft.objection_to(self, mesh: Mesh) -> Text? {
     return "'{name}' already meshes with '{planet}'"
   }
 
+  for other in @meshes {
+    if other.planet != mesh.planet or other.planet_teeth != mesh.planet_teeth { continue }
+    (ring, sun) = if mesh.kind is :ring { (mesh, other) } else { (other, mesh) }
+    if ring.kind is :ring and sun.kind is :sun and ring.teeth <= sun.teeth {
+      return "a ring needs more teeth than the sun inside it, "
+        + "but the ring has {ring.teeth} and the sun has {sun.teeth}"
+    }
+  }
+
   none
 }
 

@@ -46,7 +46,8 @@ test "names are case-sensitive, and a gear may share one with a part" {
 }
 
 test "a gearset that doesn't fit together is accepted" {
-  expect complaint(start + "sun in 90 meshes long 17\nring case 18 meshes long 17") == "accepted"
+  expect complaint(start + "sun in 90 meshes long 17\nring case 91 meshes long 17") == "accepted"
+  expect complaint(start + "sun in 90 meshes short 17\nring case 18 meshes long 17") == "accepted"
 }
 
 data WheelSketch {

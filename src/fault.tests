@@ -40,7 +40,7 @@ test "sun or ring lines are one wheel only if the kind, the shaft and the teeth 
     ring in 30 meshes b 10
     sun in 31 meshes c 10
     sun in 30 meshes d 11
-    sun case 30 meshes b 10
+    sun case 30 meshes b 11
     ring case 60 meshes c 10
     ring case 60 meshes d 11
     planet a 10 meshes b 10

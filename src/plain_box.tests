@@ -6,7 +6,15 @@ import random { Rng }
 // A freewheel only keeps its sum from being negative.
 pub data Joint { part: Text, terms: List<(Int, Int)>, is_freewheel: Bool = false }
 
-pub data PlainMesh { keyword: Text, gear: Int, teeth: Int, planet: Int, joint: Joint }
+pub data PlainMesh {
+  keyword: Text,
+  gear: Int,
+  teeth: Int,
+  planet: Int,
+  planet_teeth: Int,
+  joint: Joint,
+}
+
 pub data PlainPlanet { member: Int, carrier: Int, gearset: Text }
 pub data PlainGear { name: Text, applied: List<Joint> }
 
@@ -114,13 +122,31 @@ fn PlainBox.share_wheel(edit self, edit rng: Rng) {
   if @meshes.any(other => other.gear == mesh.gear and other.planet == planet.member) { return }
 
   planet_teeth = rng.between(1, if mesh.keyword == "ring" { mesh.teeth - 1 } else { most_teeth })
+  if @is_misfit(mesh.keyword, mesh.teeth, planet, planet_teeth) { return }
   @write_mesh(mesh.keyword, mesh.gear, mesh.teeth, planet, planet_teeth)
 }
 
 fn PlainBox.add_mesh(edit self, edit rng: Rng, keyword: Str, gear: Int, planet: PlainPlanet) {
   planet_teeth = rng.between(1, most_teeth)
   teeth = rng.between(1, most_teeth) + if keyword == "ring" { planet_teeth } else { 0 }
-  @write_mesh(keyword, gear, teeth, planet, planet_teeth)
+  if @is_misfit(keyword, teeth, planet, planet_teeth) {
+    @add_mesh(edit rng, keyword, gear, planet)
+  } else {
+    @write_mesh(keyword, gear, teeth, planet, planet_teeth)
+  }
+}
+
+// Whether this mesh would leave a sun that's no smaller than a ring on its step of the planet.
+fn PlainBox.is_misfit(
+  self,
+  keyword: Str,
+  teeth: Int,
+  planet: PlainPlanet,
+  planet_teeth: Int,
+) -> Bool {
+  step = @meshes.filter(mesh => mesh.planet == planet.member and mesh.planet_teeth == planet_teeth)
+  (keyword == "sun" and step.any(mesh => mesh.keyword == "ring" and mesh.teeth <= teeth))
+    or (keyword == "ring" and step.any(mesh => mesh.keyword == "sun" and mesh.teeth >= teeth))
 }
 
 fn PlainBox.write_mesh(
@@ -140,7 +166,7 @@ fn PlainBox.write_mesh(
     terms: [(gear, teeth), (planet.member, spin), (planet.carrier, -teeth - spin)],
   }
 
-  @meshes.push(PlainMesh { keyword, gear, teeth, planet: planet.member, joint })
+  @meshes.push(PlainMesh { keyword, gear, teeth, planet: planet.member, planet_teeth, joint })
 }
 
 fn PlainBox.add_control(edit self, edit rng: Rng) {
