@@ -940,6 +940,15 @@ test "a ring may be smaller than a sun on another step of its planet" with scena
   })
 }
 
+test "a # in a gear's name is refused" with scenarios {
+  (command, name) = each(("chart", "no#2"), ("loads", "second#"))
+  with_examples(() => {
+    write_file("box", simpson.replace("gear second", "gear {name}"))
+    expect run_command("{command} box")
+      == refusal(1, "box:23: a word can't hold a '#', and a comment needs a space before it")
+  })
+}
+
 test "loads fails as a chart does" with scenarios {
   file = each("typo", "empty", "missing")
   with_examples(() => {
