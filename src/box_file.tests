@@ -175,3 +175,32 @@ test "a box reads the same with any spaces, line endings and comments" (seed: u6
   expect parse(untidy) == parse(tidy)
   expect complaint(untidy + "oops") == complaint(tidy + "oops")
 }
+
+test "a # anywhere in a line either leaves whole words before it, or is refused" (seed: u64) {
+  var rng = random.new(seed)
+  space = spaces.char_list()[rng.below(spaces.char_count())]
+  ending = line_endings[rng.below(line_endings.size)]
+  text = PlainBox.from_seed(seed).text.replace(" ", "{space}")
+  lines = text.lines()
+  index = rng.below(lines.size)
+  above = each("", "\u{feff}") + lines[..index].map(line => line + ending).join("")
+  below = ending + lines[index + 1..].join(ending)
+  mark = each("#", "##", "#{space}#", "#no#2")
+
+  for count in 0..=lines[index].char_count() {
+    kept = lines[index].first_chars(count)
+    marked = above + kept + mark + lines[index][kept.size..] + below
+    if kept.is_empty() or kept.ends_with("{space}") {
+      shortened = above + kept + below
+      expect complaint(marked) == complaint(shortened)
+      if complaint(shortened) == "accepted" { expect parse(marked) == parse(shortened) }
+    } else {
+      expect complaint(marked) == "{index + 1}: {needs_space}"
+    }
+  }
+}
+
+const needs_space = "a word can't hold a '#', and a comment needs a space before it"
+
+// The first ends in the same byte as a no-break space, and the second doesn't separate words.
+expect complaint(start + each("gear voil\u{e0}#2", "gear no\u{200b}#2")) == "7: {needs_space}"
