@@ -13,7 +13,7 @@
 7. No single fault makes a forward gear go backward, or a reverse gear forward. In a box without freewheels, none turns one ratio into another.
 8. A true report of what one fault does is never refused.
 9. Each figure in the table of loads agrees with the solution of the gear beside it.
-10. A file gets no answer if a ring is no larger than a sun on the same step of a planet.
+10. A file gets no answer if a comment would cut one of its words short, or if a ring is no larger than a sun on the same step of a planet.
 
 ## Other rules
 - Lockup means that the input or the output can't turn. The engine never turns backward, so an input that could only do that is held. Direct drive is a drive with the ratio 1.
@@ -23,7 +23,7 @@
 - A selection that holds only the output, as a transmission brake does, is a lockup, and its speeds are still given. One that holds the input is a lockup even if the output is free.
 - Decimals have three places, and halves are rounded away from zero. The fraction beside each is exact.
 - A box's file is UTF-8. Any of Unicode's spaces separates words, and any of its line breaks ends a line and its comment.
-- Names are case-sensitive. They can't begin with a dash, or hold a comma or a control character. Shafts, planets, bands and clutches can't share a name, but a gear may share one with any of them.
+- Names are case-sensitive. They can't begin with a dash, or hold a comma, a `#` or a control character. Shafts, planets, bands and clutches can't share a name, but a gear may share one with any of them.
 - A ring needn't have the teeth of the sun and two planets, since real boxes often break that rule. One that's too small for both its planet and its sun is refused for its planet.
 - A mesh can't be entered twice, a planet can't mesh with itself or its own carrier, and a clutch or a freewheel can't join a shaft to itself.
 - A diagnosis needs at least one symptom. Coasting and braking aside, it refuses two different symptoms for one gear, and a complaint of what the gear does in a sound box, such as a neutral that slips. A gear that should hold only the output can be reported as binding, which means that it now holds the input.

@@ -17,7 +17,9 @@ It exits with 0 for any answer, 1 for a mistake in the box's file, 2 for a wrong
 
 ## Describing a box
 
-examples/ has a Ford Model T and boxes in the Simpson, Ravigneaux and Wilson layouts. Each line says one thing, a name has to be introduced before it's used, and `#` starts a comment.
+examples/ has a Ford Model T and boxes in the Simpson, Ravigneaux and Wilson layouts. Each line says one thing, and a name has to be introduced before it's used.
+
+A line's first `#` starts a comment if it's at the start of the line, or after a space of any kind. Anything may follow it. A first `#` anywhere else, as in `no#2`, is a mistake, and the file is refused.
 
 | Line | Meaning |
 |-|-|

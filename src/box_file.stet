@@ -134,8 +134,11 @@ pub fn parse(text: Str) -> Gearbox {
 
   var draft = Draft {}
   for index, line in split_lines(text.trim_prefix("\u{feff}")) {
-    (content, _) = line.cut('#')
-    words = unicode.words(content)
+    words = words_of(line) else fail Mistake {
+      line_number: index + 1,
+      message: "a word can't hold a '#', and a comment needs a space before it",
+    }
+
     if words.is_empty() { continue }
     draft.add_line(words[0], words[1..]) catch e {
       fail Mistake { line_number: index + 1, message: e.message }
@@ -151,6 +154,16 @@ fn split_lines(text: Str) -> List<Str> {
 }
 
 fn is_line_break(char: Char) -> Bool { char is '\n'..='\r' | '\u{85}' | '\u{2028}' | '\u{2029}' }
+
+// Returns the words before the line's comment, or none if the comment would cut one short.
+fn words_of(line: Str) -> List<Str>? {
+  (content, comment) = line.cut('#')
+  if comment is not none and content.char_list().last() is some(last) and not last.is_space() {
+    return none
+  }
+
+  unicode.words(content)
+}
 
 fn Draft.add_line(edit self, first_word: Str, words: [Str]) {
   keyword = Keyword.from_name(first_word) else {

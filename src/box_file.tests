@@ -27,8 +27,8 @@ test "the Model T's file gives its known ratios" {
 }
 
 test "a file from Windows, with tabs and comments, reads the same" {
-  untidy =
-    "\u{feff}" + model_t.replace(" ", " \t").replace("band\n", "band# note\n").replace("\n", "\r\n")
+  untidy = "\u{feff}"
+    + model_t.replace(" ", " \t").replace("band\n", "band\t# note\n").replace("\n", "\r\n")
   expect parse(untidy) == parse(model_t)
 }
 
