@@ -32,13 +32,18 @@ BOX
 expect_exit 0 chart overdrive.box
 expect_line out '^overdrive +overdrive +drive +25/32 +0\.781$'
 
+# Runs the program with its output going to a full disk.
+expect_lost() {
+  code=0
+  "$PROGRAM" "$@" > /dev/full 2> err || code=$?
+  test "$code" -eq 3 || { echo "$* > /dev/full: expected exit code 3, but got $code"; exit 1; }
+  expect_line err 'output was lost'
+}
+
 if [ -w /dev/full ]; then
-  for command in chart loads; do
-    code=0
-    "$PROGRAM" "$command" overdrive.box > /dev/full 2> err || code=$?
-    test "$code" -eq 3
-    expect_line err 'output was lost'
-  done
+  expect_lost chart overdrive.box
+  expect_lost loads overdrive.box
+  expect_lost --help
 fi
 
 expect_exit 2 chart missing
