@@ -40,10 +40,21 @@ expect_lost() {
   expect_line err 'output was lost'
 }
 
+# The commands come from the help, so that a new one is tried too.
+commands=$("$PROGRAM" --help | sed -n 's/^  \([a-z][a-z-]*\) .*/\1/p')
+test -n "$commands"
+
 if [ -w /dev/full ]; then
-  expect_lost chart overdrive.box
-  expect_lost loads overdrive.box
-  expect_lost --help
+  for request in --help -h help; do expect_lost "$request"; done
+  for command in $commands; do
+    expect_lost "$command" --help
+    expect_lost "$command" -h
+    expect_lost help "$command"
+    case $command in
+      diagnose) expect_lost diagnose overdrive.box --works direct ;;
+      *) expect_lost "$command" overdrive.box ;;
+    esac
+  done
 fi
 
 expect_exit 2 chart missing
