@@ -13,7 +13,7 @@ Build it with `stet build`, and copy `tmp/main` to your PATH as `epicyclic`.
 | `epicyclic survey BOX` | The result of every combination of bands and clutches |
 | `epicyclic diagnose BOX` | The single faults that explain the gears that you list after `--works`, `--slips`, `--binds`, `--creeps`, `--too-low`, `--too-high`, `--coasts` and `--brakes`, with commas between them |
 
-It exits with 0 for any answer, 1 for a mistake in the box's file, 2 for a wrong command line or a file that can't be read, and 3 if its answer couldn't be written. A pipe that closes early, as with `| head`, ends it quietly with 141.
+It exits with 0 for any answer, 1 for a mistake in the box's file, 2 for a wrong command line or a file that can't be read, and 3 if its answer or its help couldn't be written. A pipe that closes early, as with `| head`, ends it quietly with 141.
 
 ## Describing a box
 

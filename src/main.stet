@@ -132,7 +132,13 @@ fn diagnose(box: Gearbox, symptoms: Symptoms) {
   print(report.diagnosis(box, observations))
 }
 
-fn run(command: Command) {
+fn run() {
+  // Help is printed like any other answer, so that losing it gets the same exit code.
+  command = cli.read<Command>("epicyclic", prints_help: false) catch e {
+    if e.reason is not :help { fail e }
+    return print(e.help.map(line => "{line}\n").join(""))
+  }
+
   match command {
     :chart(file) => print(report.chart(read_box(file)))
     :solve(file, gear_names, options) => solve(file, gear_names, options)
@@ -147,9 +153,9 @@ fn stop(exit_code: u8, message: Str) -> u8 {
 }
 
 fn main() -> u8 {
-  command = cli.read<Command>("epicyclic") catch e { return cli.report(e) }
-  run(command) catch e {
+  run() catch e {
     return match e {
+      cli.Error(wrong) => cli.report(wrong)
       Failure(:bad_box(message)) => stop(1, message)
       Failure(:bad_request(message)) => stop(2, message)
       UnknownName(unknown) => stop(2, unknown.text())
