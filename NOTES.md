@@ -1,8 +1,5 @@
 # Notes
 
-## Open questions about the spec
-- The ticket on loads doesn't say how a `shared` torque ranks. It has no number, and may be more than the part carries in any other gear, so a number from another gear could lead to too weak a lining. The row therefore gives the first gear in which the part's torque is `shared`, and reads `shared`. Should it also give the largest torque that has a number?
-
 ## Rules that must always hold
 1. Every ratio is an exact fraction that satisfies every mesh and freewheel together, and the engine can't turn with the output any slower.
 2. A selection that locks the box or leaves the output free is never given a ratio. The output is free only if it can both stand still and turn while the engine turns.

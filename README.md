@@ -102,7 +102,9 @@ sprag           first     45/31  1.452
 
 Each band, clutch and freewheel has a row, in the file's order. It gives the gear in which that part carries the most torque, ignoring sign, and that torque as in the gear's solution, without the sign. Of gears that tie, it's the first in the chart.
 
-Only gears that have a ratio count, and for each part, only those that apply it or in which it holds. A part with no such gear, such as a transmission brake, reads `none`. If a part's torque is `shared` in any of them, its heaviest load isn't settled, so its row gives the first such gear and reads `shared`.
+Only gears that have a ratio count, and for each part, only those that apply it or in which it holds. A part with no such gear, such as a transmission brake, reads `none`. If a part's torque is `shared` in any of them, its heaviest load isn't settled, so its row gives the first such gear and reads `shared`. It gives no number, since that could lead to too weak a lining.
+
+**The gear beside `shared` needn't be the part's heaviest.** To size that part, solve every gear that uses it.
 
 ## Diagnosing it
 

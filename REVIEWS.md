@@ -1,5 +1,7 @@
 # Reviews
 
+Points 1, 2, 3, 5 and 8 have since been settled, and README.md says what holds now. The owner has left the others as they are.
+
 ## 2027-01-08, after the ticket on loads
 
 No bug was found.
