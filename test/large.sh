@@ -71,6 +71,11 @@ grep -q '^f2  *first  *7171/900 ' out
 "$PROGRAM" diagnose twenty.box --too-high first --coasts first > out
 grep -q '^12 single faults' out
 
+# A backward freewheel lets its ring turn back in first, and stops it turning forward in top.
+"$PROGRAM" diagnose twenty.box --slips first --binds top > out
+grep -q '^6 single faults' out
+test "$(grep -c '^  f[1-6] is fitted backward  *works  *binds  *slips$' out)" -eq 6
+
 # Now a gearset drives with neither on as well, and the box coasts if any gearset does that.
 add_freewheels >> six.box
 "$PROGRAM" survey six.box > out
