@@ -180,8 +180,10 @@ Proved of a box once it has been read:
 
 Also only tested:
 - That the box that's read is the one that the file describes, and reading the command line.
+- That a file is refused if a comment would cut a word short, and that a ring that's large enough is accepted.
+- The wording of refusals, and the exit codes.
 - The rest of what's printed: the decimals, the other words of the headings, a solution's table of torques, the table of faults, the order of rows, and which name goes at the start of each row.
 - Listing the combinations for a survey.
 - That a freewheel that holds never slips or pushes the wrong way.
 
-For all that's only tested, made-up boxes of one or two gearsets and up to six freewheels are written out as files, and the lines that all five commands print are compared with a separate model's. For a diagnosis, each of the box's faults is planted in the model. Mistakes in a file or a command line, the padding of columns, and larger boxes are tried on fixed examples.
+For all that's only tested, made-up boxes of one or two gearsets and up to six freewheels are written out as files, and the lines that all five commands print are compared with a separate model's. For a diagnosis, each of the box's faults is planted in the model. Misplaced comments, rings that are too small, and refusals that rest on a sound box are tried on made-up files too. Other mistakes in a file or a command line, the padding of columns, and larger boxes are tried on fixed examples.
