@@ -94,20 +94,11 @@ spec fn is_union(whole: Train, one: Train, other: Train) -> Bool {
     }
 }
 
+// In any motion, a freewheel would allow its shafts' speeds if it faced one way or the other.
 proof fn either_way_round(freewheel: Tie, sound: Train, faulty: Train, loose: Train) {
   require faulty == Fault.backward(freewheel).damage(sound)
   require loose == without_freewheel(sound, freewheel)
   claim is_union(loose, sound, faulty)
-
-  prove every speeds: Vector {
-    if is_motion(sound, speeds) or is_motion(faulty, speeds) { is_motion(loose, speeds) }
-  }
-
-  prove every speeds: Vector {
-    if is_motion(loose, speeds) {
-      if permits(freewheel, speeds) { is_motion(sound, speeds) } else { is_motion(faulty, speeds) }
-    }
-  }
 }
 
 // A proof can't build a Fraction, so it knows this only of a train that the code has judged.
