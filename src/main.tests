@@ -277,6 +277,106 @@ test "neutral and lockup get no ratio, and a free part gets no speed" with scena
   )
 }
 
+test "planets that mesh with each other put one torque on each shaft" with scenarios {
+  expect_output(
+    "solve ravigneaux second",
+    """
+      second: drive, ratio 335/231 (1.450), with front-clutch + front-band applied
+
+        part           speed
+        turbine            1   1.000
+        tailshaft    231/335   0.690
+        forward-sun        1   1.000
+        reverse-sun        0   0.000
+        cage            7/15   0.467
+        short          -7/15  -0.467
+        long         343/255   1.345
+
+        on           from              torque
+        turbine      the engine             1   1.000
+        turbine      front-clutch          -1  -1.000
+        tailshaft    short and long   335/231   1.450
+        tailshaft    the load        -335/231  -1.450
+        forward-sun  short and long        -1  -1.000
+        forward-sun  front-clutch           1   1.000
+        reverse-sun  short and long  -104/231  -0.450
+        reverse-sun  front-band       104/231   0.450
+        cage         short and long         0   0.000
+        case         front-band      -104/231  -0.450
+        case         the mountings    104/231   0.450
+      """,
+  )
+}
+
+test "a transmission brake still gets its speeds, and commas separate gears" with scenarios {
+  expect_output(
+    "solve model-t brake,neutral",
+    """
+      brake: lockup (output held), with brake-band applied
+
+        part          speed
+        flywheel          1   1.000
+        tailshaft         0   0.000
+        low-drum       -4/7  -0.571
+        reverse-drum    1/5   0.200
+        triple            2   2.000
+
+        No torque passes from the input to the output.
+
+      neutral: neutral, with nothing applied
+
+        part          speed
+        flywheel          1  1.000
+        tailshaft      free
+        low-drum       free
+        reverse-drum   free
+        triple         free
+
+        No torque passes from the input to the output.
+      """,
+  )
+}
+
+test "a band that's named twice is applied once" with scenarios {
+  expect_output(
+    "solve simpson --apply kickdown-band,direct-clutch --apply kickdown-band",
+    """
+      selection: lockup (input held), with kickdown-band + direct-clutch applied
+
+        The input can't turn, so there are no speeds or torques.
+      """,
+  )
+}
+
+test "two bands on one drum share its torque" with scenarios {
+  expect_output(
+    "solve twin-bands hill",
+    """
+      hill: drive, ratio 11/4 (2.750), with low-band + twin applied
+
+        part          speed
+        flywheel          1  1.000
+        tailshaft      4/11  0.364
+        low-drum          0  0.000
+        reverse-drum  27/55  0.491
+        triple        18/11  1.636
+
+        on            from           torque
+        flywheel      the engine          1   1.000
+        flywheel      triple             -1  -1.000
+        tailshaft     triple           11/4   2.750
+        tailshaft     the load        -11/4  -2.750
+        low-drum      triple           -7/4  -1.750
+        low-drum      low-band       shared
+        low-drum      twin           shared
+        reverse-drum  triple              0   0.000
+        case          low-band       shared
+        case          twin           shared
+        case          the mountings     7/4   1.750
+      """,
+  )
+}
+
 test "the sprag holds in first, but not where a band does its job" with scenarios {
   expect_output(
     "solve simpson first low reverse",
@@ -780,6 +880,25 @@ test "without a freewheel, no fault makes a gear coast" with scenarios {
   expect_output("diagnose model-t --coasts low", "No single fault explains all the symptoms.")
 }
 
+test "a neutral that stops the car from rolling only one way still works" with scenarios {
+  expect_output(
+    "diagnose simpson --binds low,third,reverse --works second,neutral",
+    """
+      1 single fault would explain all the symptoms:
+
+        fault                         low    first            second  third  reverse  neutral
+        kickdown-band never releases  binds  too-high+brakes  works   binds  binds    works
+      """,
+  )
+}
+
+test "a break between two of a drum's gears isn't tried" with scenarios {
+  expect_output(
+    "diagnose wilson --slips first,second,third,top --works reverse",
+    "No single fault explains all the symptoms.",
+  )
+}
+
 test "symptoms that need two faults get no suggestion" with scenarios {
   expect_output(
     "diagnose banded-simpson --slips first --binds third",
@@ -844,6 +963,22 @@ test "symptoms that can't be meant are refused" with scenarios {
   )
   with_examples(() => {
     expect run_command("diagnose model-t {options}") == refusal(2, message)
+  })
+}
+
+test "a report with several mistakes is refused for its slipping gear first" with scenarios {
+  with_examples(() => {
+    expect run_command("diagnose model-t --too-low brake --creeps low --slips neutral")
+      == refusal(2, "{check_file("neutral", "neutral")} {use_works}")
+  })
+}
+
+test "a report's options are checked in one order, however they're typed" with scenarios {
+  order = ["slips", "binds", "creeps", "works", "too-low", "too-high", "coasts", "brakes"]
+  at = each(1..order.size)
+  with_examples(() => {
+    expect run_command("diagnose hub --{order[at]} later --{order[at - 1]} earlier")
+      == refusal(2, "there's no gear named 'earlier' (the box has released)")
   })
 }
 
