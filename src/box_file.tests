@@ -1,8 +1,7 @@
 import random
 import ./plain_box { PlainBox }
+import ./sample_boxes { model_t }
 import ./verdict
-
-const model_t: Str = embed "../examples/model-t.box"
 
 // The line that follows this is line 7.
 const start = """

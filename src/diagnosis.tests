@@ -1,13 +1,12 @@
 import ./box_file
 import ./fault { Wheel }
 import ./gearbox { Planet }
-import ./samples { FreewheelSketch, TrainSketch, banded_ravigneaux, banded_simpson, with_any_ends }
+import ./sample_boxes {
+  banded_ravigneaux, banded_simpson, lock_gear, model_t, park_gear, ravigneaux, simpson, stall_gear,
+  wilson,
+}
+import ./sample_trains { FreewheelSketch, TrainSketch, with_any_ends }
 import ./train { Tie }
-
-const model_t: Str = embed "../examples/model-t.box"
-const simpson: Str = embed "../examples/simpson.box"
-const ravigneaux: Str = embed "../examples/ravigneaux.box"
-const wilson: Str = embed "../examples/wilson.box"
 
 fn observe(box: Gearbox, reports: [(Str, Symptom)]) -> List<Observation> {
   var observations = List<Observation>()
@@ -99,17 +98,14 @@ test "without freewheels, no single fault turns one ratio into another" (sketch:
 }
 
 test "a gear can be reported as binding only if its input turns in a sound box" {
-  box = box_file.parse(
-    banded_simpson
-      + "gear stall applies direct-clutch kickdown-band\ngear park applies kickdown-band rear-band"
-  )
+  box = box_file.parse(banded_simpson + stall_gear + park_gear)
   expect objection(box, observe(box, [("stall", :binds)])) is not none
   expect objection(box, observe(box, [("park", :binds), ("park", :binds)])) is none
 }
 
 // A stuck rear band makes this gear hold the output too, but the driver is told to say it works.
 test "a gear that always stalls the engine doesn't hide the real fault" {
-  box = box_file.parse(banded_simpson + "gear stall applies direct-clutch kickdown-band")
+  box = box_file.parse(banded_simpson + stall_gear)
   found = suspects(box, observe(box, [("second", :binds), ("stall", :works)]))
   expect found.has(:stuck(box.control("rear-band")))
   expect predict(box, :slipping(box.control("kickdown-band")), box.gear("stall")).symptom == :slips
@@ -117,19 +113,14 @@ test "a gear that always stalls the engine doesn't hide the real fault" {
 
 // Without the clutch, this gear no longer stalls the engine. Without the band, the car rolls.
 test "a gear that should hold both shafts slips if it lets one go" {
-  box = box_file.parse(banded_simpson + "gear lock applies direct-clutch kickdown-band rear-band")
+  box = box_file.parse(banded_simpson + lock_gear)
   real = Fault.slipping(box.control(each("direct-clutch", "rear-band")))
   expect not suspects(box, observe(box, [("lock", :works)])).has(real)
   expect suspects(box, observe(box, [("reverse", :slips), ("lock", :slips)])).has(real)
 }
 
 test "a snapped shaft frees only the engine or only the load" {
-  box = box_file.parse(
-    banded_simpson
-      + "gear stall applies direct-clutch kickdown-band\n"
-      + "gear park applies kickdown-band rear-band\n"
-      + "gear lock applies direct-clutch kickdown-band rear-band"
-  )
+  box = box_file.parse(banded_simpson + stall_gear + park_gear + lock_gear)
   locked = box.gears.last_items(3)
   expect locked.map(gear => predict(box, :snapped_input, gear).symptom) == [:slips, :works, :slips]
   expect locked.map(gear => predict(box, :snapped_output, gear).symptom) == [:works, :slips, :slips]

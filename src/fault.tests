@@ -1,5 +1,5 @@
 import ./box_file
-import ./samples { banded_ravigneaux }
+import ./sample_boxes { banded_ravigneaux }
 import ./verdict { Verdict, judge }
 
 // Returns the result in first, second, third, reverse and neutral.

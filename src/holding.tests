@@ -1,4 +1,4 @@
-import ./samples { FreewheelSketch, carrier, ring, simple_train, sun, with_any_ends }
+import ./sample_trains { FreewheelSketch, carrier, ring, simple_train, sun, with_any_ends }
 import ./speed
 import ./torque
 import ./train { Member, casing }

@@ -3,101 +3,10 @@ import random
 import server/scenarios { CommandResult, run_command, start_command, write_file }
 import ./plain_box { PlainBox, PlainGear }
 import ./plain_report { Told }
-import ./samples { banded_ravigneaux, banded_simpson }
-
-const model_t: Str = embed "../examples/model-t.box"
-const simpson: Str = embed "../examples/simpson.box"
-const ravigneaux: Str = embed "../examples/ravigneaux.box"
-const wilson: Str = embed "../examples/wilson.box"
-
-// The link has gearing but no band or clutch, and the coupling has clutches but no gearing.
-const two_stage = """
-  input engine
-  output tailshaft
-  shaft drum link coupling
-  carrier link carries front
-  sun engine 30 meshes front 15
-  ring drum 60 meshes front 15
-  carrier tailshaft carries rear
-  sun link 30 meshes rear 15
-  ring drum 60 meshes rear 15
-  band low-band holds drum
-  clutch near joins engine coupling
-  clutch far joins coupling tailshaft
-  gear low applies low-band
-  gear high applies near far
-  """
-
-// Each gearset has a freewheel, so this drives with nothing applied.
-const overdrive = """
-  input engine
-  output tailshaft
-  shaft low-sun middle top-sun
-  carrier middle carries front
-  sun low-sun 30 meshes front 20
-  ring engine 70 meshes front 20
-  carrier middle carries rear
-  sun top-sun 20 meshes rear 20
-  ring tailshaft 60 meshes rear 20
-  clutch direct joins engine low-sun
-  band overdrive holds top-sun
-  band brake holds tailshaft
-  freewheel sprag lets low-sun overrun case
-  freewheel roller lets tailshaft overrun middle
-  """
-
-// The sprag holds the sun only while a band holds its race.
-const two_freewheels = """
-  input turbine
-  output tail
-  shaft rear-ring sun race reaction
-  carrier tail carries rp
-  sun sun 37 meshes rp 20
-  ring rear-ring 77 meshes rp 20
-  carrier reaction carries fp
-  sun sun 37 meshes fp 20
-  ring tail 77 meshes fp 20
-  clutch forward joins turbine rear-ring
-  clutch direct joins turbine sun
-  band intermediate holds race
-  freewheel sprag lets sun overrun race
-  freewheel roller lets reaction overrun case
-  band front-band holds sun
-  band rear-band holds reaction
-  gear D1 applies forward
-  gear D2 applies forward intermediate
-  gear D3 applies forward intermediate direct
-  gear L2 applies forward intermediate front-band
-  gear L1 applies forward rear-band
-  gear R applies direct rear-band
-  gear N
-  """
-
-// The pump carries no load, and the band does the sprag's work.
-const pump = """
-  input engine
-  output tailshaft
-  shaft drum pump
-  carrier tailshaft carries p
-  sun engine 32 meshes p 17
-  ring drum 66 meshes p 17
-  freewheel sprag lets drum overrun case
-  clutch pump-clutch joins engine pump
-  band low-band holds drum
-  clutch top-clutch joins drum engine
-  gear both applies low-band top-clutch pump-clutch
-  gear low applies low-band
-  gear top applies top-clutch pump-clutch
-  """
-
-// This has no bands, clutches or freewheels.
-const hub = """
-  input axle
-  output wheel
-  carrier wheel carries p
-  sun axle 20 meshes p 20
-  ring case 60 meshes p 20
-  """
+import ./sample_boxes {
+  banded_ravigneaux, banded_simpson, hub, lock_gear, model_t, overdrive, pump, ravigneaux, simpson,
+  twin_bands, two_freewheels, two_stage, wilson,
+}
 
 fn with_examples(scene: fn()) {
   scenarios.run(
@@ -113,10 +22,10 @@ fn with_examples(scene: fn()) {
       ("two-freewheels", two_freewheels),
       ("pump", pump),
       ("hub", hub),
-      ("twin-bands", model_t + "band twin holds low-drum\ngear hill applies low-band twin"),
+      ("twin-bands", twin_bands),
       ("banded-simpson", banded_simpson),
       ("banded-ravigneaux", banded_ravigneaux),
-      ("simpson-lock", banded_simpson + "gear lock applies direct-clutch kickdown-band rear-band"),
+      ("simpson-lock", banded_simpson + lock_gear),
     ],
     scene,
   )

@@ -1,5 +1,5 @@
 import ./model
-import ./samples { TrainSketch, carrier, planet, ring, simple_train, sun }
+import ./sample_trains { TrainSketch, carrier, planet, ring, simple_train, sun }
 import ./train { casing }
 
 fn of(train: Train, member: Member) -> Fraction? { all(train)[member] }

@@ -1,5 +1,5 @@
 import ./model
-import ./samples { TrainSketch, carrier, ring, simple_train, sun }
+import ./sample_trains { TrainSketch, carrier, ring, simple_train, sun }
 import ./train { Mesh }
 
 fn amount(train: Train, member: Member, source: Source) -> Text {

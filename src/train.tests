@@ -1,4 +1,4 @@
-import ./samples { carrier, planet, ring, simple_train, sun }
+import ./sample_trains { carrier, planet, ring, simple_train, sun }
 
 fn sum_of(terms: [(Member, Int)]) -> Sum {
   terms.map(((unknown, factor)) => Term { unknown, coefficient: Integer.from_int(factor) })

@@ -1,5 +1,7 @@
 import ./model
-import ./samples { FreewheelSketch, TrainSketch, carrier, ring, simple_train, sun, with_any_ends }
+import ./sample_trains {
+  FreewheelSketch, TrainSketch, carrier, ring, simple_train, sun, with_any_ends,
+}
 import ./train { Link, Mesh, casing }
 
 fn ratio_text(train: Train) -> Text? { judge(train).ratio()?.text() }

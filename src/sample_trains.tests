@@ -1,4 +1,4 @@
-// Gear trains and boxes for the tests of several modules.
+// Gear trains for the tests of several modules.
 import ./train { GearKind, Link, Member, Mesh, Tie, Train }
 import ./verdict { judge }
 
@@ -99,47 +99,3 @@ pub fn with_any_ends(train: Train) -> List<Train> {
 pub fn TrainSketch.trains_with_ratios(self) -> List<Train> {
   with_any_ends(@train()).filter(choice => judge(choice).ratio() is not none)
 }
-
-// The Simpson and Ravigneaux examples, with the rear band in place of the freewheel.
-pub const banded_simpson = """
-  input turbine
-  output tailshaft
-  shaft front-ring sun-shell rear-carrier
-  carrier tailshaft carries front
-  sun sun-shell 28 meshes front 17
-  ring front-ring 62 meshes front 17
-  carrier rear-carrier carries rear
-  sun sun-shell 28 meshes rear 17
-  ring tailshaft 62 meshes rear 17
-  clutch forward-clutch joins turbine front-ring
-  clutch direct-clutch joins turbine sun-shell
-  band kickdown-band holds sun-shell
-  band rear-band holds rear-carrier
-  gear first applies forward-clutch rear-band
-  gear second applies forward-clutch kickdown-band
-  gear third applies forward-clutch direct-clutch
-  gear reverse applies direct-clutch rear-band
-  gear neutral
-
-  """
-
-pub const banded_ravigneaux = """
-  input turbine
-  output tailshaft
-  shaft forward-sun reverse-sun cage
-  carrier cage carries short long
-  sun forward-sun 28 meshes short 16
-  planet short 16 meshes long 17
-  sun reverse-sun 32 meshes long 17
-  ring tailshaft 67 meshes long 17
-  clutch front-clutch joins turbine forward-sun
-  clutch rear-clutch joins turbine reverse-sun
-  band front-band holds reverse-sun
-  band rear-band holds cage
-  gear first applies front-clutch rear-band
-  gear second applies front-clutch front-band
-  gear third applies front-clutch rear-clutch
-  gear reverse applies rear-clutch rear-band
-  gear neutral
-
-  """
