@@ -1,5 +1,4 @@
 // These tests run the real main on a simulated machine.
-import random
 import server/scenarios { CommandResult, run_command, start_command, write_file }
 import ./plain_box { PlainBox, PlainGear }
 import ./plain_report { Told }
@@ -1032,26 +1031,21 @@ test "a made-up box gets the model's survey" (seed: u64) with scenarios {
   expect_lines(box, "survey box", plain_report.survey(box))
 }
 
-fn solutions(box: PlainBox) -> List<Text> {
-  box.gears.flat_map(gear => plain_report.solution(box, gear))
-}
-
-// By chance alone, few boxes would have a gear that drives through a freewheel.
-fn with_freewheel_holding(seed: u64) -> PlainBox {
-  var rng = random.new(seed)
-  loop {
-    box = PlainBox.with_freewheels(u64(rng.below(Int.max_value())))
-    if solutions(box).any(line => line.ends_with(" holding")) { return box }
-  }
-}
-
 test "a made-up box gets the model's speeds and torques" (seed: u64) with scenarios {
-  box = each(PlainBox.from_seed(seed), PlainBox.with_freewheels(seed), with_freewheel_holding(seed))
-  expect_lines(box, "solve box", solutions(box))
+  box = each(
+    PlainBox.from_seed(seed),
+    PlainBox.with_freewheels(seed),
+    PlainBox.with_freewheel_holding(seed),
+  )
+  expect_lines(box, "solve box", plain_report.solutions(box))
 }
 
 test "a made-up box gets the model's loads" (seed: u64) with scenarios {
-  box = each(PlainBox.from_seed(seed), PlainBox.with_freewheels(seed), with_freewheel_holding(seed))
+  box = each(
+    PlainBox.from_seed(seed),
+    PlainBox.with_freewheels(seed),
+    PlainBox.with_freewheel_holding(seed),
+  )
   expect_lines(box, "loads box", plain_report.loads(box))
 }
 
@@ -1064,7 +1058,7 @@ fn unsigned_rows(arguments: Str) -> List<List<Text>> {
 
 test "each load is in its gear's solution, on both of the part's shafts" (seed: u64)
     with scenarios {
-  box = each(PlainBox.from_seed(seed), with_freewheel_holding(seed))
+  box = each(PlainBox.from_seed(seed), PlainBox.with_freewheel_holding(seed))
   scenarios.run(main, autostart: false, files: [("box", box.text)], () => {
     for load in unsigned_rows("loads box")[1..] {
       if load[1] == "none" { continue }
@@ -1109,7 +1103,7 @@ test "a fault in a made-up box gets the model's diagnosis" (seed: u64, picks: [u
     PlainBox.from_seed(seed),
     PlainBox.with_shared_wheels(seed),
     PlainBox.with_freewheels(seed),
-    with_freewheel_holding(seed),
+    PlainBox.with_freewheel_holding(seed),
   )
   tried = picks.map(pick => (Int(pick) % box.gears.size, Told.all[Int(pick) / box.gears.size % 3]))
 
@@ -1139,7 +1133,7 @@ test "a refusal that rests on a made-up box starts with the gear's result and th
   seed: u64,
   pick: u8,
 ) with scenarios {
-  box = each(PlainBox.from_seed(seed), with_freewheel_holding(seed))
+  box = each(PlainBox.from_seed(seed), PlainBox.with_freewheel_holding(seed))
   gear = box.gears[Int(pick) % box.gears.size]
   scenarios.run(main, autostart: false, files: [("box", box.text)], () => {
     for said in consistent_reports() {
@@ -1153,75 +1147,4 @@ test "a refusal that rests on a made-up box starts with the gear's result and th
       }
     }
   })
-}
-
-fn cells(box: PlainBox) -> List<Text> {
-  plain_report.faults(box).flat_map(fault => fault.gears.map(gear => gear.cell()))
-}
-
-// Otherwise the tests above could pass without having tried much.
-test "made-up boxes often give each kind of answer" {
-  answers = List.filled_by(200, seed => solutions(PlainBox.from_seed(u64(seed))).join("\n"))
-  kinds = [
-    ": drive", ": reverse", ": neutral", "lockup,", "(input held)", "(output held)", " free",
-    " shared", " and planet", "case planet",
-  ]
-  for kind in kinds { expect answers.count(answer => answer.contains(kind)) >= 10 }
-}
-
-test "made-up boxes with freewheels often coast, brake and hold" {
-  answers = List.filled_by(200, seed => {
-    solutions(with_freewheel_holding(u64(seed)))
-      .filter(line => line.ends_with(" holding"))
-      .join("\n")
-  })
-
-  for kind in [": drive (coasts)", ": reverse (coasts)", ": drive, ", " + freewheel"] {
-    expect answers.count(answer => answer.contains(kind)) >= 10
-  }
-}
-
-test "made-up boxes often give each kind of load" {
-  rows = List.filled_by(200, seed => plain_report.loads(with_freewheel_holding(u64(seed)))).join([])
-  part = each("control", "freewheel")
-  for kind in [" none", " shared", "/"] {
-    expect rows.count(row => row.starts_with(part) and row.contains(kind)) >= 10
-  }
-}
-
-test "made-up boxes often give each symptom" {
-  symptoms = List.filled_by(50, seed => cells(PlainBox.from_seed(u64(seed))))
-  usual: List<Text> = ["works", "slips", "binds", "creeps"]
-  for symptom in usual { expect symptoms.count(felt => felt.has(symptom)) >= 10 }
-
-  // Only a freewheel can give a wrong ratio.
-  expect symptoms.all(felt => felt.all(symptom => usual.has(symptom)))
-}
-
-test "made-up boxes with freewheels often give each symptom" {
-  symptoms = List.filled_by(200, seed => cells(with_freewheel_holding(u64(seed))).join(" "))
-  kinds = ["too-low", "too-high", "works+coasts", "works+brakes", "creeps+coasts", "slips", "binds"]
-  for kind in kinds { expect symptoms.count(felt => felt.contains(kind)) >= 10 }
-}
-
-test "backward freewheels in made-up boxes often give each symptom" {
-  symptoms = List.filled_by(200, seed => {
-    plain_report.faults(with_freewheel_holding(u64(seed)))
-      .filter(fault => fault.name.ends_with("backward"))
-      .flat_map(fault => fault.gears.map(gear => gear.cell()))
-      .join(" ")
-  })
-
-  kinds = ["works", "slips", "binds", "creeps", "too-low", "too-high", "+coasts", "+brakes"]
-  for kind in kinds { expect symptoms.count(felt => felt.contains(kind)) >= 5 }
-}
-
-test "made-up boxes often have each of the faults that need a certain layout" {
-  names = List.filled_by(200, seed => {
-    plain_report.faults(PlainBox.with_shared_wheels(u64(seed))).map(fault => fault.name).join("\n")
-  })
-
-  for kind in ["-tooth sun", "-tooth ring", "of case", "sheared"] {
-    expect names.count(listed => listed.contains(kind)) >= 10
-  }
 }

@@ -1,6 +1,7 @@
 // Makes up a gearbox, both as the text of its file and as equations for the model. It uses none of
 // the program's code, so a slip in reading a file can't be in both.
 import random { Rng }
+import ./plain_report
 
 // A mesh, a band or a clutch. It keeps a sum of speeds at 0, whose terms are (member, coefficient).
 // A freewheel only keeps its sum from being negative.
@@ -64,6 +65,15 @@ pub fn PlainBox.from_seed(seed: u64, freewheel_count: Size = 0) -> PlainBox {
 
 pub fn PlainBox.with_freewheels(seed: u64) -> PlainBox {
   PlainBox.from_seed(seed, freewheel_count: [1, 1, 2, 2, 2, 3, 3, 4, 5, 6][Int(seed % 10)])
+}
+
+// By chance alone, few boxes would have a gear that drives through a freewheel.
+pub fn PlainBox.with_freewheel_holding(seed: u64) -> PlainBox {
+  var rng = random.new(seed)
+  loop {
+    box = PlainBox.with_freewheels(u64(rng.below(Int.max_value())))
+    if plain_report.solutions(box).any(line => line.ends_with(" holding")) { return box }
+  }
 }
 
 // By chance alone, few boxes would have a wheel with several meshes.

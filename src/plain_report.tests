@@ -91,6 +91,8 @@ pub fn survey(box: PlainBox) -> List<Text> {
   choices.map(choice => "{names_of(choice)}: {summary(outcome_of(box, joints_with(box, choice)))}")
 }
 
+pub fn solutions(box: PlainBox) -> List<Text> { box.gears.flat_map(gear => solution(box, gear)) }
+
 pub fn solution(box: PlainBox, gear: PlainGear) -> List<Text> {
   joints = joints_with(box, gear.applied)
   outcome = outcome_of(box, joints)
