@@ -1,6 +1,6 @@
 // These tests run the real main on a simulated machine.
 import server/scenarios { CommandResult, run_command, start_command, write_file }
-import ./plain_box { PlainBox, PlainGear }
+import ./plain_box { Joint, PlainBox, PlainGear }
 import ./plain_report { Told }
 import ./sample_boxes {
   banded_ravigneaux, banded_simpson, hub, lock_gear, model_t, overdrive, pump, ravigneaux, simpson,
@@ -28,6 +28,11 @@ fn with_examples(scene: fn()) {
     ],
     scene,
   )
+}
+
+// Runs the scene on a machine whose only file is named "box".
+fn with_box(text: Str, scene: fn()) {
+  scenarios.run(main, autostart: false, files: [("box", text)], scene)
 }
 
 fn expect_output(arguments: Str, lines: Str) {
@@ -833,7 +838,7 @@ test "if every gear works, no fault is left" with scenarios {
   )
 }
 
-fn check_file(gear: Str, result: Str) -> Text {
+fn advice_to_check_file(gear: Str, result: Str) -> Text {
   "the file's result for '{gear}' is {result}. Check the file with the chart command first."
 }
 
@@ -853,19 +858,22 @@ test "symptoms that can't be meant are refused" with scenarios {
         + "or with --too-low, --too-high, --coasts or --brakes",
     ),
     ("--slips low --works high,low", "'low' is reported with two different symptoms"),
-    ("--slips neutral", "{check_file("neutral", "neutral")} {use_works}"),
-    ("--creeps low", "{check_file("low", "drive")} {use_works}"),
+    ("--slips neutral", "{advice_to_check_file("neutral", "neutral")} {use_works}"),
+    ("--creeps low", "{advice_to_check_file("low", "drive")} {use_works}"),
     ("--too-low low --too-high low", "'low' is reported with two different symptoms"),
     ("--too-low low --works low", "'low' is reported with two different symptoms"),
-    ("--too-low neutral", "{check_file("neutral", "neutral")} {use_creeps}"),
-    ("--too-high brake", "{check_file("brake", "lockup (output held)")} {use_creeps}"),
+    ("--too-low neutral", "{advice_to_check_file("neutral", "neutral")} {use_creeps}"),
+    ("--too-high brake", "{advice_to_check_file("brake", "lockup (output held)")} {use_creeps}"),
     ("--coasts low --brakes low", "'low' is reported with two different symptoms"),
     ("--coasts low --slips low", "'low' is reported with two different symptoms"),
     ("--brakes low --binds low", "'low' is reported with two different symptoms"),
-    ("--coasts neutral --works neutral", "{check_file("neutral", "neutral")} {drop_works}"),
+    (
+      "--coasts neutral --works neutral",
+      "{advice_to_check_file("neutral", "neutral")} {drop_works}",
+    ),
     (
       "--brakes brake --works brake --creeps neutral",
-      "{check_file("brake", "lockup (output held)")} {drop_works}",
+      "{advice_to_check_file("brake", "lockup (output held)")} {drop_works}",
     ),
     ("--binds top", "there's no gear named 'top' (the box has low, high, reverse, neutral, brake)"),
   )
@@ -877,7 +885,7 @@ test "symptoms that can't be meant are refused" with scenarios {
 test "a report with several mistakes is refused for its slipping gear first" with scenarios {
   with_examples(() => {
     expect run_command("diagnose model-t --too-low brake --creeps low --slips neutral")
-      == refusal(2, "{check_file("neutral", "neutral")} {use_works}")
+      == refusal(2, "{advice_to_check_file("neutral", "neutral")} {use_works}")
   })
 }
 
@@ -891,8 +899,7 @@ test "a report's options are checked in one order, however they're typed" with s
 }
 
 test "a refusal of a real symptom sends the driver to the file's mistake" with scenarios {
-  with_examples(() => {
-    write_file("box", simpson.replace("ring tailshaft  62 meshes rear 17\n", ""))
+  with_box(simpson.replace("ring tailshaft  62 meshes rear 17\n", ""), () => {
     expect run_command("diagnose box --slips reverse --works second") == refusal(
       2,
       "the file's result for 'reverse' is neutral. Check the file with the chart command first. "
@@ -904,16 +911,15 @@ test "a refusal of a real symptom sends the driver to the file's mistake" with s
 test "a neutral can't both work and brake" with scenarios {
   with_examples(() => {
     expect run_command("diagnose simpson --works neutral --brakes neutral")
-      == refusal(2, "{check_file("neutral", "neutral")} {drop_works}")
+      == refusal(2, "{advice_to_check_file("neutral", "neutral")} {drop_works}")
   })
 }
 
 test "a driver is told both ways to report a gear that always locks up" with scenarios {
-  with_examples(() => {
-    write_file("box", model_t + "gear lock applies high-clutch brake-band")
+  with_box(model_t + "gear lock applies high-clutch brake-band", () => {
     advice = "{use_works}, or with --slips if a shaft that it should hold can turn"
     expect run_command("diagnose box --binds lock")
-      == refusal(2, "{check_file("lock", "lockup")} {advice}")
+      == refusal(2, "{advice_to_check_file("lock", "lockup")} {advice}")
   })
 }
 
@@ -985,8 +991,7 @@ test "a ring may be smaller than a sun on another step of its planet" with scena
 
 test "a # in a gear's name is refused" with scenarios {
   (command, name) = each(("chart", "no#2"), ("loads", "second#"))
-  with_examples(() => {
-    write_file("box", simpson.replace("gear second", "gear {name}"))
+  with_box(simpson.replace("gear second", "gear {name}"), () => {
     expect run_command("{command} box")
       == refusal(1, "box:23: a word can't hold a '#', and a comment needs a space before it")
   })
@@ -1013,7 +1018,7 @@ test "a reader that goes away ends the tool with 141" with scenarios {
 
 // Runs a command on a made-up box. The tests above cover the padding and the blank lines.
 fn expect_lines(box: PlainBox, arguments: Str, expected: [Text]) {
-  scenarios.run(main, autostart: false, files: [("box", box.text)], () => {
+  with_box(box.text, () => {
     ran = run_command(arguments)
     lines = ran.stdout.lines().map(line => line.words().list().join(" "))
     expect ran.stderr == "" and ran.exit_code == 0
@@ -1059,7 +1064,7 @@ fn unsigned_rows(arguments: Str) -> List<List<Text>> {
 test "each load is in its gear's solution, on both of the part's shafts" (seed: u64)
     with scenarios {
   box = each(PlainBox.from_seed(seed), PlainBox.with_freewheel_holding(seed))
-  scenarios.run(main, autostart: false, files: [("box", box.text)], () => {
+  with_box(box.text, () => {
     for load in unsigned_rows("loads box")[1..] {
       if load[1] == "none" { continue }
       rows = unsigned_rows("solve box {load[1]}").filter(row => row.get(1) == load[0])
@@ -1068,32 +1073,36 @@ test "each load is in its gear's solution, on both of the part's shafts" (seed: 
   })
 }
 
+fn pick_controls(box: PlainBox, picks: [u8]) -> List<Joint> {
+  picks.map(pick => box.controls[Int(pick) % box.controls.size])
+}
+
+fn solution_with(box: PlainBox, named: [Joint]) -> List<Text> {
+  plain_report.solution(box, PlainGear { name: "selection", applied: Set.of(named).keys() })
+}
+
 test "a made-up box is solved with any bands and clutches, even if one is named twice" (
   seed: u64,
   picks: [u8; 3],
 ) with scenarios {
   box = PlainBox.from_seed(seed)
-  named = picks.map(pick => box.controls[Int(pick) % box.controls.size])
-  gear = PlainGear { name: "selection", applied: Set.of(named).keys() }
+  named = pick_controls(box, picks)
   names = named.map(control => control.part).join(",")
-  expect_lines(box, "solve box --apply {names}", plain_report.solution(box, gear))
+  expect_lines(box, "solve box --apply {names}", solution_with(box, named))
 }
 
 test "--apply solves just the one selection that was named, or refuses" (seed: u64, picks: [u8; 3])
     with scenarios {
   box = PlainBox.from_seed(seed)
-  named = picks.map(pick => box.controls[Int(pick) % box.controls.size])
+  named = pick_controls(box, picks)
   lead = each("", "{box.gears[0].name} ")
   gaps = [each(",", " --apply ", " "), each(",", " --apply ", " ")]
   names = "{named[0].part}{gaps[0]}{named[1].part}{gaps[1]}{named[2].part}"
   arguments = "solve box {lead}--apply {names}"
   if lead.is_empty() and not gaps.has(" ") {
-    gear = PlainGear { name: "selection", applied: Set.of(named).keys() }
-    expect_lines(box, arguments, plain_report.solution(box, gear))
+    expect_lines(box, arguments, solution_with(box, named))
   } else {
-    scenarios.run(main, autostart: false, files: [("box", box.text)], () => {
-      expect run_command(arguments) == refusal(2, use_commas)
-    })
+    with_box(box.text, () => { expect run_command(arguments) == refusal(2, use_commas) })
   }
 }
 
@@ -1135,13 +1144,13 @@ test "a refusal that rests on a made-up box starts with the gear's result and th
 ) with scenarios {
   box = each(PlainBox.from_seed(seed), PlainBox.with_freewheel_holding(seed))
   gear = box.gears[Int(pick) % box.gears.size]
-  scenarios.run(main, autostart: false, files: [("box", box.text)], () => {
+  with_box(box.text, () => {
     for said in consistent_reports() {
       words = said.words().list()
       ran = run_command("diagnose box {words.map(word => "--{word} {gear.name}").join(" ")}")
       if plain_report.result_against(box, gear, words) is some(result) {
         expect ran.exit_code == 2 and ran.stdout == ""
-        expect ran.stderr.starts_with("epicyclic: {check_file(gear.name, result)}")
+        expect ran.stderr.starts_with("epicyclic: {advice_to_check_file(gear.name, result)}")
       } else {
         expect ran.exit_code == 0 and ran.stderr == ""
       }
