@@ -1,8 +1,9 @@
 // Compares what each command prints for made-up boxes with what the model says that it should.
 import server/scenarios { run_command }
-import ../main { advice_to_check_file, refusal, use_commas, with_box }
+import ../main { with_box }
 import ../plain_box { Joint, PlainBox, PlainGear }
 import ../plain_report { Told }
+import ./refusals { advice_to_check_file, refusal, use_commas }
 
 // Runs a command on a made-up box. The fixed answers cover the padding and the blank lines.
 fn expect_lines(box: PlainBox, arguments: Str, expected: [Text]) {
