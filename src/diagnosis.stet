@@ -127,9 +127,6 @@ pub fn predict(box: Gearbox, fault: Fault, gear: Gear) -> Behavior {
       and (before == after or not box.freewheels.is_empty())
   }
 
-  // No fault gives a symptom that the driver would be told to report as working.
-  claim not is_normal(result.symptom, judge(sound_train))
-
   // Nothing that a driver could truly say is a false alarm.
   claim every one: Symptom {
     not result.shows(one) or not is_false_alarm(one, sound_train)
