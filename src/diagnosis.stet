@@ -4,8 +4,7 @@ import ./fraction { Fraction, equals_by_value, is_larger }
 import ./gearbox { Gear, Gearbox }
 import ./train { Train }
 import ./verdict {
-  Overrun, Verdict, can_run_away, can_turn, describe, drives, has_ratio, is_locked, is_neutral,
-  judge,
+  Overrun, Verdict, can_run_away, can_turn, drives, has_ratio, is_locked, is_neutral, judge,
 }
 
 // How a gear behaves, compared with the same gear in a sound box. To creep is to drive where a
@@ -31,7 +30,7 @@ pub type Behavior {
   claim @symptom != :coasts and @symptom != :brakes
   claim if @symptom is :slips | :binds { @overrun is none }
 
-fn Behavior.shows(self, symptom: Symptom) -> Bool {
+pub fn Behavior.shows(self, symptom: Symptom) -> Bool {
   match symptom {
     :coasts => @overrun is some(:coasts)
     :brakes => @overrun is some(:brakes)
@@ -92,6 +91,17 @@ pub spec fn is_felt(symptom: Symptom, sound: Train, faulty: Train) -> Bool {
 pub spec fn explains(box: Gearbox, fault: Fault, seen: Observation) -> Bool {
   sound = box.train(seen.gear.applied)
   is_felt(seen.symptom, sound, fault.damage(sound))
+}
+
+// Whether the symptom complains of what the gear does in a sound box, or of a ratio that it lacks.
+pub spec fn is_false_alarm(symptom: Symptom, sound: Train) -> Bool {
+  match symptom {
+    :works | :coasts | :brakes => false
+    :slips => is_neutral(sound)
+    :binds => not can_turn(sound, sound.input)
+    :creeps => drives(sound)
+    :too_low | :too_high => not drives(sound)
+  }
 }
 
 // Returns how the gear would behave if the box had this fault.
@@ -185,121 +195,6 @@ table symptom_of_change(sound: Verdict, faulty: Verdict) -> Symptom {
   :lockup(:input) | :lockup(:both)                       => :works
   _               | :lockup(_)                           => :binds
   _               | :drive(_, _) or :reverse_drive(_, _) => :creeps
-}
-
-spec fn has_one_gear_per_name(observations: [Observation]) -> Bool {
-  every one in observations {
-    every other in observations { one.gear.name != other.gear.name or one.gear == other.gear }
-  }
-}
-
-// Whether the symptom complains of what the gear does in a sound box, or of a ratio that it lacks.
-spec fn is_false_alarm(symptom: Symptom, sound: Train) -> Bool {
-  match symptom {
-    :works | :coasts | :brakes => false
-    :slips => is_neutral(sound)
-    :binds => not can_turn(sound, sound.input)
-    :creeps => drives(sound)
-    :too_low | :too_high => not drives(sound)
-  }
-}
-
-// Coasting or braking can stand beside any other symptom of a gear that may drive.
-spec fn can_go_together(one: Symptom, other: Symptom) -> Bool {
-  one == other
-    or (one is :coasts | :brakes and other is :works | :too_low | :too_high | :creeps)
-    or (other is :coasts | :brakes and one is :works | :too_low | :too_high | :creeps)
-}
-
-// A gear that has no ratio in a sound box is said to coast or brake, and so to creep, but also to
-// work.
-spec fn denies_creeping(box: Gearbox, observations: [Observation], seen: Observation) -> Bool {
-  seen.symptom is :coasts | :brakes
-    and not drives(box.train(seen.gear.applied))
-    and any other in observations {
-      other.gear.name == seen.gear.name and other.symptom is :works
-    }
-}
-
-// Returns why a driver can't have meant these observations, if there's a reason. Otherwise such a
-// slip of the pen would be blamed on several faults at once.
-pub fn objection(box: Gearbox, observations: [Observation]) -> Text? {
-  // A true report of what one fault does is never refused.
-  claim every real: Fault {
-    if fault.can_have(box, real)
-        and has_one_gear_per_name(observations)
-        and (every seen in observations {
-          predict(box, real, seen.gear) returns behavior and behavior.shows(seen.symptom)
-        }) {
-      result is none
-    }
-  }
-
-  // A report is accepted exactly when each gear's symptoms go together, none is a false alarm,
-  // and no creeping is denied.
-  claim (result is none) == every seen in observations {
-    not is_false_alarm(seen.symptom, box.train(seen.gear.applied))
-      and not denies_creeping(box, observations, seen)
-      and every other in observations {
-        other.gear.name != seen.gear.name or can_go_together(seen.symptom, other.symptom)
-      }
-  }
-
-  for seen in observations {
-    name = seen.gear.name
-    if observations.any(
-      other => other.gear.name == name and do_clash(seen.symptom, other.symptom)
-    ) {
-      return "'{name}' is reported with two different symptoms"
-    }
-
-    sound = judge(box.train(seen.gear.applied))
-    does_work = observations.any(other => other.gear.name == name and other.symptom is :works)
-    if advice_against(seen.symptom, sound, does_work) is some(advice) {
-      // The driver may well be right, and the file wrong.
-      return "the file's result for '{name}' is {describe(sound)}. "
-        + "Check the file with the chart command first. If it's right, the gear {advice}"
-    }
-  }
-
-  none
-}
-
-// Returns what to tell the driver, if the gear's result in a sound box rules the symptom out.
-// `does_work` is whether the gear is reported as working.
-fn advice_against(symptom: Symptom, sound: Verdict, does_work: Bool) -> Text? {
-  if symptom is :too_low | :too_high and sound.ratio() is none {
-    return "has no ratio in a sound box, so report it with --creeps if it drives"
-  }
-
-  if symptom is :coasts | :brakes and sound.ratio() is none and does_work {
-    return "has no ratio in a sound box, so it doesn't work if it coasts or brakes"
-  }
-
-  if not is_normal(symptom, sound) { return none }
-  options = if symptom is :binds {
-    "--works, or with --slips if a shaft that it should hold can turn"
-  } else {
-    "--works"
-  }
-
-  "does that in a sound box too, so report it with {options}"
-}
-
-fn do_clash(one: Symptom, other: Symptom) -> Bool {
-  match (one, other) {
-    (:coasts | :brakes, :works | :creeps | :too_low | :too_high) => false
-    (:works | :creeps | :too_low | :too_high, :coasts | :brakes) => false
-    else => one != other
-  }
-}
-
-// A gear that should hold only the output can still bind, by stalling the engine too.
-table is_normal(symptom: Symptom, sound: Verdict) -> Bool {
-  :slips  | :neutral                             => true
-  :binds  | :lockup(:input) or :lockup(:both)    => true
-  :creeps | :drive(_, _) or :reverse_drive(_, _) => true
-  _       | _                                    => false
 }
 
 pub fn fits_sound_box(box: Gearbox, observations: [Observation]) -> Bool {

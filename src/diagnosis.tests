@@ -8,7 +8,7 @@ import ./sample_boxes {
 import ./sample_trains { FreewheelSketch, TrainSketch, with_any_ends }
 import ./train { Tie }
 
-fn observe(box: Gearbox, reports: [(Str, Symptom)]) -> List<Observation> {
+pub fn observe(box: Gearbox, reports: [(Str, Symptom)]) -> List<Observation> {
   var observations = List<Observation>()
   for (name, symptom) in reports {
     observations.push(Observation { gear: box.gear(name), symptom })
@@ -97,12 +97,6 @@ test "without freewheels, no single fault turns one ratio into another" (sketch:
   }
 }
 
-test "a gear can be reported as binding only if its input turns in a sound box" {
-  box = box_file.parse(banded_simpson + stall_gear + park_gear)
-  expect objection(box, observe(box, [("stall", :binds)])) is not none
-  expect objection(box, observe(box, [("park", :binds), ("park", :binds)])) is none
-}
-
 // A stuck rear band makes this gear hold the output too, but the driver is told to say it works.
 test "a gear that always stalls the engine doesn't hide the real fault" {
   box = box_file.parse(banded_simpson + stall_gear)
@@ -124,23 +118,4 @@ test "a snapped shaft frees only the engine or only the load" {
   locked = box.gears.last_items(3)
   expect locked.map(gear => predict(box, :snapped_input, gear).symptom) == [:slips, :works, :slips]
   expect locked.map(gear => predict(box, :snapped_output, gear).symptom) == [:works, :slips, :slips]
-}
-
-// Returns what can be reported of the gear along with `symptom`.
-fn accepted_beside(symptom: Symptom, gear: Str) -> List<Symptom> {
-  box = box_file.parse(simpson)
-  var accepted = List<Symptom>()
-  for other in Symptom.all {
-    if objection(box, observe(box, [(gear, symptom), (gear, other)])) is none {
-      accepted.push(other)
-    }
-  }
-
-  accepted
-}
-
-test "coasting or braking stands alone, or beside a symptom that lets the gear drive" {
-  overrun = each(Symptom.coasts, Symptom.brakes)
-  expect accepted_beside(overrun, each("first", "low")) == [:works, :too_low, :too_high, overrun]
-  expect accepted_beside(overrun, "neutral") == [:creeps, overrun]
 }

@@ -5,9 +5,10 @@ import system
 import ./box_file
 import ./diagnosis { Observation, Symptom }
 import ./gearbox { Gear, Gearbox, UnknownName }
-import ./train { Tie }
+import ./objection
 import ./report
 import ./subsets
+import ./train { Tie }
 
 // Solves a planetary gearbox exactly, and diagnoses its faults. BOX is a file of tooth counts and
 // connections, in the format that README.md describes.
@@ -128,7 +129,7 @@ fn diagnose(box: Gearbox, symptoms: Symptoms) {
     )
   }
 
-  if diagnosis.objection(box, observations) is some(reason) { fail Failure.bad_request(reason) }
+  if objection.find(box, observations) is some(found) { fail Failure.bad_request(found.text()) }
   print(report.diagnosis(box, observations))
 }
 
