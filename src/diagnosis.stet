@@ -4,7 +4,7 @@ import ./fraction { Fraction, equals_by_value, is_larger }
 import ./gearbox { Gear, Gearbox }
 import ./train { Train }
 import ./verdict {
-  Overrun, Verdict, can_run_away, can_turn, drives, has_ratio, is_locked, is_neutral, judge,
+  Held, Overrun, Verdict, can_run_away, can_turn, drives, has_ratio, is_locked, is_neutral, judge,
 }
 
 // How a gear behaves, compared with the same gear in a sound box. To creep is to drive where a
@@ -181,20 +181,31 @@ proof fn ratios_compare(one: Train, other: Train, first: Fraction?, second: Frac
 }
 
 fn symptom_of(sound: Verdict, faulty: Verdict) -> Symptom {
-  if sound.ratio() is some(before) and faulty.ratio() is some(after) {
-    if after == before { return :works }
-    return if after.is_larger_than(before) { :too_low } else { :too_high }
+  match faulty {
+    :drive(after, _) | :reverse_drive(after, _) => if sound.ratio() is some(before) {
+      compare_ratios(before, after)
+    } else {
+      :creeps
+    }
+    :neutral => if sound is :neutral { :works } else { :slips }
+    :lockup(after) => if sound is :lockup(before) { compare_lockups(before, after) } else { :binds }
   }
-
-  if faulty == sound { :works } else { symptom_of_change(sound, faulty) }
 }
 
-table symptom_of_change(sound: Verdict, faulty: Verdict) -> Symptom {
-  _               | :neutral                             => :slips
-  :lockup(_)      | :lockup(:input) or :lockup(:output)  => :slips
-  :lockup(:input) | :lockup(:both)                       => :works
-  _               | :lockup(_)                           => :binds
-  _               | :drive(_, _) or :reverse_drive(_, _) => :creeps
+fn compare_ratios(sound: Fraction, faulty: Fraction) -> Symptom {
+  if faulty == sound { return :works }
+  if faulty.is_larger_than(sound) { :too_low } else { :too_high }
+}
+
+// Letting go of either shaft is a slip. A gear that always stalls the engine can't bind.
+table compare_lockups(sound: Held, faulty: Held) -> Symptom {
+  :input  | :input or :both   => :works
+  :input  | :output           => :slips
+  :output | :output           => :works
+  :output | :input            => :slips
+  :output | :both             => :binds
+  :both   | :both             => :works
+  :both   | :input or :output => :slips
 }
 
 pub fn fits_sound_box(box: Gearbox, observations: [Observation]) -> Bool {
