@@ -143,13 +143,13 @@ spec fn freewheels_permit(train: Train, fault: Fault, speeds: Vector) -> Bool {
 // Whether the members can turn at these speeds once the train has the fault.
 pub spec fn allows_with(train: Train, fault: Fault, speeds: Vector) -> Bool {
   entry(speeds, casing) == 0 and freewheels_permit(train, fault, speeds) and match fault {
-    :slipping(control) => every link in train.links { link == :tie(control) or obeys(link, speeds) }
+    :slipping(tie) => every link in train.links { link == :tie(tie) or obeys(link, speeds) }
     :stripped(mesh) => every link in train.links { link == :mesh(mesh) or obeys(link, speeds) }
     :broken(planet) => every link in train.links {
       (link is :mesh(mesh) and (mesh.member == planet.member or mesh.planet == planet.member))
         or obeys(link, speeds)
     }
-    :stuck(control) => allows(train, speeds) and obeys(:tie(control), speeds)
+    :stuck(tie) => allows(train, speeds) and obeys(:tie(tie), speeds)
     :seized(planet) =>
       allows(train, speeds) and entry(speeds, planet.member) == entry(speeds, planet.carrier)
     :stripped_wheel(wheel) => every link in train.links {
@@ -184,7 +184,7 @@ pub fn Fault.damage(self, train: Train) -> Train {
     }
     :stripped(mesh) => train.links.filter(link => link != :mesh(mesh))
     :broken(planet) => train.links.filter(link => not is_mesh_of(link, planet))
-    :stuck(control) => train.links + [Link.tie(control)]
+    :stuck(tie) => train.links + [Link.tie(tie)]
     :seized(planet) => {
       pin = Tie { name: planet.gearset, first: planet.member, second: planet.carrier }
       train.links + [Link.tie(pin)]

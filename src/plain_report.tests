@@ -220,9 +220,9 @@ pub fn Felt.cell(self) -> Text {
 }
 
 pub fn faults(box: PlainBox) -> List<PlainFault> {
-  slipping = box.couplings.map(control => fault(box, "{control.part} never holds", lost: [control]))
-  stuck = box.couplings.map(control => {
-    fault(box, "{control.part} never releases", gained: [Joint { ..control, is_freewheel: false }])
+  slipping = box.couplings.map(joint => fault(box, "{joint.part} never holds", lost: [joint]))
+  stuck = box.couplings.map(joint => {
+    fault(box, "{joint.part} never releases", gained: [Joint { ..joint, is_freewheel: false }])
   })
 
   stripped = box.meshes.map(mesh => {

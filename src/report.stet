@@ -15,7 +15,7 @@ import ./verdict { Verdict, can_run_away, can_turn, describe, drives, has_ratio,
 pub fn chart(box: Gearbox) -> Text {
   var rows: List<List<Text>> = [["gear", "applies", "result", "ratio"]]
   for gear in box.gears {
-    rows.push([gear.name, list_controls(gear.applied)] + result_cells(box.train(gear.applied)))
+    rows.push([gear.name, list_names(gear.applied)] + result_cells(box.train(gear.applied)))
   }
 
   unicode.format_table(rows, [:left, :left, :left, :right, :right])
@@ -54,7 +54,7 @@ fn result_cells(train: Train) -> List<Text> {
 }
 
 pub fn survey_line(box: Gearbox, applied: [Tie]) -> Text {
-  "{list_controls(applied)}: {summarize(box.train(applied))}\n"
+  "{list_names(applied)}: {summarize(box.train(applied))}\n"
 }
 
 // The full working for one selection.
@@ -62,8 +62,8 @@ pub fn solution(box: Gearbox, gear: Gear) -> Text {
   train = box.train(gear.applied)
   verdict = judge(train)
   freewheels = holding.freewheels(train)
-  ending = if freewheels.is_empty() { "" } else { " and {list_controls(freewheels)} holding" }
-  heading = "{gear.name}: {summarize(train)}, with {list_controls(gear.applied)} applied{ending}\n"
+  ending = if freewheels.is_empty() { "" } else { " and {list_names(freewheels)} holding" }
+  heading = "{gear.name}: {summarize(train)}, with {list_names(gear.applied)} applied{ending}\n"
   if verdict is :lockup(:input) | :lockup(:both) {
     return heading + indent("The input can't turn, so there are no speeds or torques.")
   }
@@ -188,8 +188,8 @@ fn describe_behavior(behavior: Behavior) -> Text {
 
 fn describe_fault(box: Gearbox, fault: Fault) -> Text {
   match fault {
-    :slipping(control) => "{control.name} never holds"
-    :stuck(control) => "{control.name} never releases"
+    :slipping(tie) => "{tie.name} never holds"
+    :stuck(tie) => "{tie.name} never releases"
     :stripped(mesh) =>
       "teeth stripped between {box.names[mesh.member]} and {box.names[mesh.planet]}"
     :broken(planet) => "planet {box.names[planet.member]} is broken"
@@ -223,8 +223,8 @@ fn summarize(train: Train) -> Text {
   "{kind}, ratio {ratio} ({decimal})"
 }
 
-fn list_controls(controls: [Tie]) -> Text {
-  if controls.is_empty() { "nothing" } else { controls.map(control => control.name).join(" + ") }
+fn list_names(ties: [Tie]) -> Text {
+  if ties.is_empty() { "nothing" } else { ties.map(tie => tie.name).join(" + ") }
 }
 
 // The cells for an exact number and its decimal, or else a word for why there's no number.
