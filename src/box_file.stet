@@ -1,6 +1,6 @@
 // Reads the text that describes a gearbox. README.md gives the format.
 import unicode
-import ./gearbox { Gear, Gearbox, Planet }
+import ./gearbox { Coupling, CouplingKind, Gear, Gearbox, Planet }
 import ./train { GearKind, Member, Mesh, Teeth, Tie, casing }
 
 // `line_number` is none if the mistake is something that the file lacks.
@@ -24,7 +24,7 @@ table Keyword | form: Str {
   gear        | "gear NAME [applies BAND-OR-CLUTCH...]"
 }
 
-type Part = shaft(Member) | planet(Planet) | control(Tie) | freewheel
+type Part = shaft(Member) | planet(Planet) | coupling(Coupling)
 
 // What the lines so far have said.
 type Draft {
@@ -34,38 +34,35 @@ type Draft {
   output: Member? = none,
   planets: List<Planet> = [],
   meshes: List<Mesh> = [],
-  controls: List<Tie> = [],
-  freewheels: List<Tie> = [],
-  couplings: List<Tie> = [],
+  couplings: List<Coupling> = [],
   gears: List<Gear> = [],
 }
   claim every _, part in @parts {
     match part {
       :shaft(member) => member < @names.size
       :planet(planet) => @planets.has(planet)
-      :control(control) => @controls.has(control)
-      :freewheel => true
+      :coupling(coupling) => @couplings.has(coupling)
     }
   }
-  claim have_own_names(@controls) and every control in @controls { @parts.has(control.name) }
-  claim are_meshes_valid(@meshes, @planets) and are_gears_valid(@gears, @controls)
+  claim have_own_names(@couplings)
+  claim every coupling in @couplings { @parts.has(coupling.tie.name) }
+  claim are_meshes_valid(@meshes, @planets) and are_gears_valid(@gears, @couplings)
   claim do_rings_surround_suns(@meshes)
   claim (@input else casing) < @names.size and (@output else casing) < @names.size
   claim are_members_below(@names.size, @planets, @meshes, @couplings)
-  claim lists_both(@couplings, @controls, @freewheels) and @freewheels.size <= max_freewheels
+  claim count_freewheels(@couplings) <= max_freewheels
 
-spec fn lists_both(couplings: [Tie], controls: [Tie], freewheels: [Tie]) -> Bool {
-  every tie: Tie {
-    couplings.has(tie) == (controls.has(tie) or freewheels.has(tie))
-  }
-}
-
-spec fn are_members_below(count: Size, planets: [Planet], meshes: [Mesh], ties: [Tie]) -> Bool {
+spec fn are_members_below(
+  count: Size,
+  planets: [Planet],
+  meshes: [Mesh],
+  couplings: [Coupling],
+) -> Bool {
   (every planet in planets { planet.member < count and planet.carrier < count })
     and (every mesh in meshes {
       mesh.member < count and mesh.planet < count and mesh.carrier < count
     })
-    and every tie in ties { tie.first < count and tie.second < count }
+    and every coupling in couplings { coupling.tie.first < count and coupling.tie.second < count }
 }
 
 // Each mesh is on one of the planets, and no two members mesh twice.
@@ -96,17 +93,17 @@ spec fn do_rings_surround_suns(meshes: [Mesh]) -> Bool {
   }
 }
 
-// Each gear has a name of its own, and applies only these bands and clutches.
-spec fn are_gears_valid(gears: [Gear], controls: [Tie]) -> Bool {
+// Each gear has a name of its own, and applies only bands and clutches that the box has.
+spec fn are_gears_valid(gears: [Gear], couplings: [Coupling]) -> Bool {
   every at, gear in gears {
-    (every control in gear.applied { controls.has(control) })
+    (every tie in gear.applied { couplings.has(Coupling { kind: :control, tie }) })
       and every earlier in 0..at { gears[earlier].name != gear.name }
   }
 }
 
-spec fn have_own_names(controls: [Tie]) -> Bool {
-  every at, control in controls {
-    every earlier in 0..at { controls[earlier].name != control.name }
+spec fn have_own_names(couplings: [Coupling]) -> Bool {
+  every at, coupling in couplings {
+    every earlier in 0..at { couplings[earlier].tie.name != coupling.tie.name }
   }
 }
 
@@ -115,8 +112,7 @@ pub fn parse(text: Str) -> Gearbox {
   // that was there twice, would hide a fault.
   claim if succeeds {
     are_meshes_valid(result.meshes, result.planets)
-      and are_gears_valid(result.gears, result.controls)
-      and lists_both(result.couplings, result.controls, result.freewheels)
+      and are_gears_valid(result.gears, result.couplings)
   }
 
   // The solver would stop at a member that doesn't exist, and its claims would then say nothing.
@@ -130,7 +126,7 @@ pub fn parse(text: Str) -> Gearbox {
   claim if succeeds { do_rings_surround_suns(result.meshes) }
 
   // Each freewheel may double the solver's work.
-  claim if succeeds { result.freewheels.size <= 6 }
+  claim if succeeds { result.freewheels().size <= 6 }
 
   var draft = Draft {}
   for index, line in split_lines(text.trim_prefix("\u{feff}")) {
@@ -185,10 +181,11 @@ fn Draft.add_line(edit self, first_word: Str, words: [Str]) {
     (:sun, [_, _, "meshes", _, _]) => @add_mesh(:sun, words)
     (:ring, [_, _, "meshes", _, _]) => @add_mesh(:ring, words)
     (:planet, [_, _, "meshes", _, _]) => @add_mesh(:planet, words)
-    (:band, [name, "holds", drum]) => @add_control(name, @shaft(drum), casing)
-    (:clutch, [name, "joins", first, second]) => @add_control(name, @shaft(first), @shaft(second))
+    (:band, [name, "holds", drum]) => @add_coupling(:control, name, @shaft(drum), casing)
+    (:clutch, [name, "joins", first, second]) =>
+      @add_coupling(:control, name, @shaft(first), @shaft(second))
     (:freewheel, [name, "lets", shaft, "overrun", other]) =>
-      @add_freewheel(name, @shaft(shaft), @shaft(other))
+      @add_coupling(:freewheel, name, @shaft(shaft), @shaft(other))
     (:gear, [name]) => @add_gear(name, [])
     (:gear, [name, "applies", _, ..]) => @add_gear(name, words[2..])
     else => fail BadLine { message: "expected '{keyword.form}'" }
@@ -274,35 +271,25 @@ fn Draft.objection_to(self, mesh: Mesh) -> Text? {
   none
 }
 
-fn Draft.add_control(edit self, name: Str, first: Member, second: Member) {
+fn Draft.add_coupling(edit self, kind: CouplingKind, name: Str, first: Member, second: Member) {
   proved require first < @names.size and second < @names.size
 
-  control = @new_tie(name, first, second)
-  @parts[name] = :control(control)
-  @controls.push(control)
-  @couplings.push(control)
-}
-
-fn Draft.add_freewheel(edit self, name: Str, shaft: Member, other: Member) {
-  proved require shaft < @names.size and other < @names.size
-
-  freewheel = @new_tie(name, shaft, other)
-  if @freewheels.size == max_freewheels {
-    fail BadLine { message: "a box can't have more than {max_freewheels} freewheels" }
-  }
-
-  @parts[name] = :freewheel
-  @freewheels.push(freewheel)
-  @couplings.push(freewheel)
-}
-
-fn Draft.new_tie(self, name: Str, first: Member, second: Member) -> Tie {
   if first == second {
     fail BadLine { message: "'{name}' would tie '{@names[first]}' to itself" }
   }
 
   @check_new_part(name)
-  Tie { name, first, second }
+  if kind is :freewheel and count_freewheels(@couplings) == max_freewheels {
+    fail BadLine { message: "a box can't have more than {max_freewheels} freewheels" }
+  }
+
+  coupling = Coupling { kind, tie: Tie { name, first, second } }
+  @parts[name] = :coupling(coupling)
+  @couplings.push(coupling)
+}
+
+fn count_freewheels(couplings: [Coupling]) -> Int {
+  couplings.count(coupling => coupling.kind == :freewheel)
 }
 
 fn Draft.add_gear(edit self, name: Str, control_names: [Str]) {
@@ -313,10 +300,6 @@ fn Draft.add_gear(edit self, name: Str, control_names: [Str]) {
 
   var applied = List<Tie>()
   for control_name in control_names {
-    if gearbox.objection_to_applying(control_name, @freewheels) is some(message) {
-      fail BadLine { message }
-    }
-
     control = @control(control_name)
     if applied.has(control) {
       fail BadLine { message: "'{control_name}' is applied twice" }
@@ -339,8 +322,12 @@ fn Draft.planet(self, name: Str) -> Planet {
 }
 
 fn Draft.control(self, name: Str) -> Tie {
-  some(:control(control)) = @parts.get(name) else fail unknown("band or clutch", name)
-  control
+  if @parts.get(name) is some(:coupling(coupling)) and coupling.kind is :control {
+    return coupling.tie
+  }
+
+  if gearbox.objection_to_applying(name, @couplings) is some(message) { fail BadLine { message } }
+  fail unknown("band or clutch", name)
 }
 
 fn unknown(kind: Str, name: Str) -> BadLine {
@@ -364,23 +351,35 @@ fn parse_teeth(word: Str) -> Teeth {
 fn Draft.finish(take self) -> Gearbox {
   input = @input else fail Mistake { line_number: none, message: "the box has no input line" }
   output = @output else fail Mistake { line_number: none, message: "the box has no output line" }
-  gears = if @gears.is_empty() { default_gears(@controls) } else { @gears }
+  gears = if @gears.is_empty() { default_gears(@couplings) } else { @gears }
   Gearbox {
     names: @names,
     input,
     output,
     planets: @planets,
     meshes: @meshes,
-    controls: @controls,
-    freewheels: @freewheels,
     couplings: @couplings,
     gears,
   }
 }
 
 // Each band or clutch alone, and then none of them.
-fn default_gears(controls: [Tie]) -> List<Gear> {
-  var gears = controls.map(control => Gear { name: control.name, applied: [control] })
+fn default_gears(couplings: [Coupling]) -> List<Gear> {
+  proved require have_own_names(couplings)
+  claim are_gears_valid(result, couplings)
+
+  var gears = List<Gear>()
+  for at, coupling in couplings {
+    invariant are_gears_valid(gears, couplings)
+    invariant every gear in gears {
+      any done in 0..at { couplings[done].tie.name == gear.name }
+    }
+
+    if coupling.kind is :control {
+      gears.push(Gear { name: coupling.tie.name, applied: [coupling.tie] })
+    }
+  }
+
   released = Gear { name: "released", applied: [] }
   if not gears.any(gear => gear.name == released.name) { gears.push(released) }
   gears

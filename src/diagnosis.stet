@@ -134,7 +134,7 @@ pub fn predict(box: Gearbox, fault: Fault, gear: Gear) -> Behavior {
   claim if judge(sound_train).ratio() is some(before)
       and judge(faulty_train).ratio() is some(after) {
     (before.numerator.value() > 0) == (after.numerator.value() > 0)
-      and (before == after or not box.freewheels.is_empty())
+      and (before == after or not box.freewheels().is_empty())
   }
 
   // Nothing that a driver could truly say is a false alarm.

@@ -3,7 +3,7 @@ part proofs/fault
 
 import big { Integer }
 import ./fraction { Fraction, is_same_quotient }
-import ./gearbox { Gearbox, Planet }
+import ./gearbox { Coupling, Gearbox, Planet }
 import ./linear { Vector, entry, max_vector_size }
 import ./train {
   GearKind, Link, Member, Mesh, Teeth, Tie, Train, allows, casing, is_motion, obeys, permits, rolls,
@@ -35,7 +35,7 @@ spec fn is_on(mesh: Mesh, wheel: Wheel) -> Bool {
 
 pub spec fn can_have(box: Gearbox, fault: Fault) -> Bool {
   match fault {
-    :slipping(tie) | :stuck(tie) => box.couplings.has(tie)
+    :slipping(tie) | :stuck(tie) => any coupling in box.couplings { coupling.tie == tie }
     :stripped(mesh) => box.meshes.has(mesh)
     :broken(planet) | :seized(planet) => box.planets.has(planet)
     :stripped_wheel(wheel) =>
@@ -45,24 +45,28 @@ pub spec fn can_have(box: Gearbox, fault: Fault) -> Bool {
     :sheared(drum) => casing < drum < box.names.size
       and drum != box.input
       and drum != box.output
-      and (any tie in box.couplings { tie.first == drum or tie.second == drum })
+      and (any coupling in box.couplings {
+        coupling.tie.first == drum or coupling.tie.second == drum
+      })
       and ((any mesh in box.meshes { mesh.member == drum })
         or any planet in box.planets { planet.carrier == drum })
-    :backward(freewheel) => box.freewheels.has(freewheel)
+    :backward(tie) => box.couplings.has(Coupling { kind: :freewheel, tie })
   }
 }
 
 pub fn all(box: Gearbox) -> List<Fault> {
   claim every fault: Fault { result.has(fault) == can_have(box, fault) }
 
-  box.couplings.map(tie => Fault.slipping(tie))
-    + box.couplings.map(tie => Fault.stuck(tie))
+  ties = box.couplings.map(coupling => coupling.tie)
+  prove every tie: Tie { ties.has(tie) == can_have(box, :slipping(tie)) }
+  ties.map(tie => Fault.slipping(tie))
+    + ties.map(tie => Fault.stuck(tie))
     + box.meshes.map(mesh => Fault.stripped(mesh))
     + box.planets.map(planet => Fault.broken(planet))
     + box.planets.map(planet => Fault.seized(planet))
     + shared_wheels(box).map(wheel => Fault.stripped_wheel(wheel))
     + broken_shafts(box)
-    + box.freewheels.map(freewheel => Fault.backward(freewheel))
+    + box.freewheels().map(freewheel => Fault.backward(freewheel))
 }
 
 // Returns the suns and rings that have several meshes, in the order of their first.
@@ -119,7 +123,8 @@ fn broken_shafts(box: Gearbox) -> List<Fault> {
 fn can_shear(box: Gearbox, member: Member) -> Bool {
   has_gearing = box.meshes.any(mesh => mesh.member == member)
     or box.planets.any(planet => planet.carrier == member)
-  has_coupling = box.couplings.any(tie => [tie.first, tie.second].has(member))
+  has_coupling =
+    box.couplings.any(coupling => [coupling.tie.first, coupling.tie.second].has(member))
   has_gearing and has_coupling and not [casing, box.input, box.output].has(member)
 }
 
