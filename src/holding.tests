@@ -1,10 +1,10 @@
 import ./sample_trains { FreewheelSketch, carrier, ring, simple_train, sun, with_any_ends }
 import ./speed
-import ./torque
 import ./train { Member, casing }
 
 fn names(ties: [(Member, Member)], fitted: [(Member, Member)]) -> Text {
-  freewheels(simple_train(sun, carrier, ties, fitted)).map(freewheel => freewheel.name).join(" ")
+  loading = under_power(simple_train(sun, carrier, ties, fitted)) else return ""
+  loading.freewheels.map(freewheel => freewheel.name).join(" ")
 }
 
 test "none holds where a band suffices, or where there's no ratio" {
@@ -23,12 +23,12 @@ test "one that's overrun doesn't hold, and nor does one that faces away from the
 
 test "a freewheel that holds never slips, or drags its shaft back" (sketch: FreewheelSketch) {
   for train in with_any_ends(sketch.train()) {
-    holding = freewheels(train)
+    loading = under_power(train) else continue
     speeds = speed.all(train)
-    for freewheel in holding {
+    for freewheel in loading.freewheels {
       expect speeds[freewheel.first] == speeds[freewheel.second]
 
-      push = torque.all(as_clutches(train, holding)).first_where(found => {
+      push = loading.torques.first_where(found => {
         found.member == freewheel.first and found.source == :part(freewheel.name)
       }) else panic("expected a torque")
 

@@ -3,8 +3,7 @@ import ./fraction { Fraction, is_larger }
 import ./gearbox { Gearbox }
 import ./holding
 import ./torque { Torque }
-import ./train { Tie, Train }
-import ./verdict { judge }
+import ./train { Tie }
 
 // As in a solution, there's no amount if the torque is shared.
 pub data Peak { gear_index: Size, amount: Fraction? }
@@ -61,12 +60,7 @@ pub fn all(box: Gearbox) -> List<Peak?> {
 
 // These are the solutions' torques, so a part is among a gear's only if it's applied or holds.
 fn torques_by_gear(box: Gearbox) -> List<List<Torque>> {
-  box.gears.map(gear => torques_in(box.train(gear.applied)))
-}
-
-fn torques_in(train: Train) -> List<Torque> {
-  if judge(train).ratio() is none { return [] }
-  torque.all(holding.as_clutches(train, holding.freewheels(train)))
+  box.gears.map(gear => holding.under_power(box.train(gear.applied))?.torques else [])
 }
 
 fn find(part: Tie, by_gear: [List<Torque>]) -> Peak? {

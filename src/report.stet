@@ -60,16 +60,16 @@ pub fn survey_line(box: Gearbox, applied: [Tie]) -> Text {
 // The full working for one selection.
 pub fn solution(box: Gearbox, gear: Gear) -> Text {
   train = box.train(gear.applied)
-  verdict = judge(train)
-  freewheels = holding.freewheels(train)
+  loading = holding.under_power(train)
+  freewheels = loading?.freewheels else []
   ending = if freewheels.is_empty() { "" } else { " and {list_names(freewheels)} holding" }
   heading = "{gear.name}: {summarize(train)}, with {list_names(gear.applied)} applied{ending}\n"
-  if verdict is :lockup(:input) | :lockup(:both) {
+  if judge(train) is :lockup(:input) | :lockup(:both) {
     return heading + indent("The input can't turn, so there are no speeds or torques.")
   }
 
-  torques = if verdict.ratio() is not none {
-    torque_table(box, torque.all(holding.as_clutches(train, freewheels)))
+  torques = if loading is some(found) {
+    torque_table(box, found.torques)
   } else {
     "No torque passes from the input to the output."
   }
