@@ -220,9 +220,9 @@ fn summarize(train: Train) -> Text {
     result is "lockup" | "lockup (input held)" | "lockup (output held)"
   }
 
-  cells = result_cells(train)
-  [kind, ratio, decimal] = cells else return cells[0]
-  "{kind}, ratio {ratio} ({decimal})"
+  verdict = judge(train)
+  ratio = verdict.ratio() else return describe(verdict)
+  "{describe(verdict)}, ratio {ratio.text()} ({ratio.decimal()})"
 }
 
 fn list_names(ties: [Tie]) -> Text {
