@@ -181,36 +181,40 @@ pub fn Fault.damage(self, train: Train) -> Train {
   claim result.freewheels.size <= train.freewheels.size
 
   piece = train.member_count
-  links = match self {
-    :slipping(tie) => return Train {
-      ..train,
-      links: train.links.filter(link => link != :tie(tie)),
-      freewheels: train.freewheels.filter(freewheel => freewheel != tie),
-    }
-    :stripped(mesh) => train.links.filter(link => link != :mesh(mesh))
-    :broken(planet) => train.links.filter(link => not is_mesh_of(link, planet))
-    :stuck(tie) => train.links + [Link.tie(tie)]
-    :seized(planet) => {
-      pin = Tie { name: planet.gearset, first: planet.member, second: planet.carrier }
-      train.links + [Link.tie(pin)]
-    }
+  match self {
+    :slipping(tie) => without_freewheel(without_links(train, link => link == :tie(tie)), tie)
+    :stuck(tie) => with_tie(train, tie)
+    :stripped(mesh) => without_links(train, link => link == :mesh(mesh))
+    :broken(planet) => without_links(train, link => is_mesh_of(link, planet))
+    :seized(planet) =>
+      with_tie(train, Tie { name: planet.gearset, first: planet.member, second: planet.carrier })
     :stripped_wheel(wheel) =>
-      train.links.filter(link => not (link is :mesh(mesh) and wheel_of(mesh) == wheel))
-    :snapped_input => return Train { ..train, member_count: piece + 1, input: piece }
-    :snapped_output => return Train { ..train, member_count: piece + 1, output: piece }
-    :sheared(drum) => return Train {
+      without_links(train, link => link is :mesh(mesh) and wheel_of(mesh) == wheel)
+    :snapped_input => Train { ..train, member_count: piece + 1, input: piece }
+    :snapped_output => Train { ..train, member_count: piece + 1, output: piece }
+    :sheared(drum) => Train {
       ..train,
       member_count: piece + 1,
       links: train.links.map(link => move_tie(link, drum, piece)),
       freewheels: train.freewheels.map(freewheel => move_ends(freewheel, drum, piece)),
     }
-    :backward(tie) => return Train {
+    :backward(tie) => Train {
       ..train,
       freewheels: train.freewheels.map(other => if other == tie { swap_ends(tie) } else { other }),
     }
   }
+}
 
-  Train { ..train, links }
+fn with_tie(train: Train, tie: Tie) -> Train {
+  Train { ..train, links: train.links + [Link.tie(tie)] }
+}
+
+fn without_links(train: Train, is_lost: fn(Link) -> Bool) -> Train {
+  Train { ..train, links: train.links.filter(link => not is_lost(link)) }
+}
+
+pub fn without_freewheel(take train: Train, freewheel: Tie) -> Train {
+  Train { ..train, freewheels: train.freewheels.filter(other => other != freewheel) }
 }
 
 fn is_mesh_of(link: Link, planet: Planet) -> Bool {
@@ -229,10 +233,6 @@ fn move_ends(tie: Tie, from: Member, to: Member) -> Tie {
 }
 
 fn swap_ends(tie: Tie) -> Tie { Tie { ..tie, first: tie.second, second: tie.first } }
-
-pub fn without_freewheel(train: Train, freewheel: Tie) -> Train {
-  Train { ..train, freewheels: train.freewheels.filter(other => other != freewheel) }
-}
 
 // No single fault makes a forward gear go backward, or a reverse gear forward. Any fault but a
 // backward freewheel either rules motions out or lets more in, so the two trains have a motion in
