@@ -234,9 +234,8 @@ fn move_ends(tie: Tie, from: Member, to: Member) -> Tie {
 
 fn swap_ends(tie: Tie) -> Tie { Tie { ..tie, first: tie.second, second: tie.first } }
 
-// No single fault makes a forward gear go backward, or a reverse gear forward. Any fault but a
-// backward freewheel either rules motions out or lets more in, so the two trains have a motion in
-// common, and one fixed ratio can't turn into another.
+// No single fault makes a forward gear go backward, or a reverse gear forward, and only a freewheel
+// lets one ratio turn into another.
 pub proof fn keeps_direction(
   fault: Fault,
   sound: Train,
@@ -246,23 +245,13 @@ pub proof fn keeps_direction(
 ) {
   require sound.counts_every_member(), faulty == fault.damage(sound)
   require faulty.member_count <= max_vector_size
-  require has_ratio(sound, before), has_ratio(faulty, after)
-  require if fault is :backward(tie) { has_ratio_if_driving(without_freewheel(sound, tie)) }
+  require is_judged_at(sound, before), is_judged_at(faulty, after)
+  require is_judged(union_of(fault, sound, faulty))
   claim (before.numerator.value() > 0) == (after.numerator.value() > 0)
-  claim if is_fixed_at(sound, before) and is_fixed_at(faulty, after) {
-    before == after or (fault is :backward(_) and not sound.freewheels.is_empty())
-  }
+  claim before == after or not sound.freewheels.is_empty()
 
-  if fault.breaks_shaft() { pieces_can_turn_together(fault, sound, faulty) }
-  if fault is :stuck(_) | :seized(_) {
-    ratios_agree(sound, faulty, before, after)
-  } else if fault is :backward(tie) and not sound.freewheels.is_empty() {
-    loose = without_freewheel(sound, tie)
-    either_way_round(tie, sound, faulty, loose)
-    halves_agree(loose, sound, faulty, before, after)
-  } else {
-    ratios_agree(faulty, sound, after, before)
-  }
+  makes_union(fault, sound, faulty)
+  halves_agree(union_of(fault, sound, faulty), sound, faulty, before, after)
 }
 
 // Whatever could turn before a shaft broke still can.

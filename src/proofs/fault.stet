@@ -1,4 +1,6 @@
-// Why a faulty train and a sound one have a motion in common, even if a shaft has broken.
+// Why no fault reverses a gear. For each fault there's a train, the union, that can do just what
+// the sound one or the faulty one can. If both of those drive then so does the union, and both
+// agree with its ratio.
 part of fault
 
 // Whatever the engine and the load can do in `tight`, they can do in `loose`.
@@ -85,39 +87,58 @@ proof fn pieces_can_turn_together(fault: Fault, sound: Train, faulty: Train) {
   }
 }
 
-// The motions of `whole` are those of its two halves together.
-spec fn is_union(whole: Train, one: Train, other: Train) -> Bool {
-  whole.input == one.input == other.input
-    and whole.output == one.output == other.output
-    and every speeds: Vector {
-      is_motion(whole, speeds) == (is_motion(one, speeds) or is_motion(other, speeds))
-    }
+// A fault rules motions out, lets more in, or swaps those that a freewheel allows for those that it
+// stops.
+spec fn union_of(fault: Fault, sound: Train, faulty: Train) -> Train {
+  match fault {
+    :stuck(_) | :seized(_) => sound
+    :slipping(_) | :stripped(_) | :broken(_) | :stripped_wheel(_) => faulty
+    :snapped_input | :snapped_output | :sheared(_) => faulty
+    :backward(freewheel) => without_freewheel(sound, freewheel)
+  }
 }
 
-// In any motion, a freewheel would allow its shafts' speeds if it faced one way or the other.
-proof fn either_way_round(freewheel: Tie, sound: Train, faulty: Train, loose: Train) {
-  require faulty == Fault.backward(freewheel).damage(sound)
-  require loose == without_freewheel(sound, freewheel)
-  claim is_union(loose, sound, faulty)
+// The engine and the load can do in `whole` just what they can do in one half or the other.
+spec fn is_union(whole: Train, one: Train, other: Train) -> Bool {
+  covers(whole, one) and covers(whole, other) and every speeds: Vector {
+    if is_motion(whole, speeds) {
+      (is_motion(one, speeds) and have_same_ends(whole, speeds, one, speeds))
+        or (is_motion(other, speeds) and have_same_ends(whole, speeds, other, speeds))
+    }
+  }
+}
+
+proof fn makes_union(fault: Fault, sound: Train, faulty: Train) {
+  require sound.counts_every_member(), faulty == fault.damage(sound)
+  require faulty.member_count <= max_vector_size
+  claim is_union(union_of(fault, sound, faulty), sound, faulty)
+
+  if fault.breaks_shaft() { pieces_can_turn_together(fault, sound, faulty) }
+}
+
+// What `judge` shows of a train to which it gives this ratio.
+spec fn is_judged_at(train: Train, ratio: Fraction) -> Bool {
+  has_ratio(train, ratio) and (is_fixed_at(train, ratio) or not train.freewheels.is_empty())
 }
 
 // A proof can't build a Fraction, so it knows this only of a train that the code has judged.
-spec fn has_ratio_if_driving(train: Train) -> Bool {
-  not drives(train) or any ratio: Fraction { has_ratio(train, ratio) }
+spec fn is_judged(train: Train) -> Bool {
+  not drives(train) or any ratio: Fraction { is_judged_at(train, ratio) }
 }
 
 // If neither half can idle then nor can the whole, so it has a ratio, which both halves agree with.
 proof fn halves_agree(whole: Train, one: Train, other: Train, first: Fraction, second: Fraction) {
-  require is_union(whole, one, other), has_ratio_if_driving(whole)
-  require has_ratio(one, first), has_ratio(other, second)
+  require is_union(whole, one, other), is_judged(whole)
+  require is_judged_at(one, first), is_judged_at(other, second)
 
   spec agree = (first.numerator.value() > 0) == (second.numerator.value() > 0)
+    and (first == second or whole.freewheels.size + one.freewheels.size + other.freewheels.size > 0)
   claim agree
 
   prove not can_idle(whole)
   prove drives(whole)
   prove every ratio: Fraction {
-    if has_ratio(whole, ratio) { agree }
+    if is_judged_at(whole, ratio) { agree }
   } by {
     ratios_agree(whole, one, ratio, first)
     ratios_agree(whole, other, ratio, second)
