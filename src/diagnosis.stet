@@ -1,5 +1,5 @@
 // Finds the single faults that explain how the gears behave on the road.
-import ./fault { Fault, holds_nothing, keeps_direction, passes_no_drive, without_freewheel }
+import ./fault { Effect, Fault }
 import ./fraction { Fraction, equals_by_value, is_larger }
 import ./gearbox { Gear, Gearbox }
 import ./train { Train }
@@ -108,11 +108,16 @@ pub spec fn is_false_alarm(symptom: Symptom, sound: Train) -> Bool {
 pub fn predict(box: Gearbox, fault: Fault, gear: Gear) -> Behavior {
   spec sound_train = box.train(gear.applied)
   spec faulty_train = fault.damage(sound_train)
+
+  // The behavior is just what the driver would feel.
   claim every symptom: Symptom {
     result.shows(symptom) == is_felt(symptom, sound_train, faulty_train)
   }
 
   claim result.sound_overrun == judge(sound_train).overrun()
+
+  // A gear works if its result or its ratio is as before, or if it already stalled the engine and
+  // now holds the output too.
   claim (result.symptom is :works)
     == (judge(faulty_train) == judge(sound_train)
       or (drives(sound_train) and judge(faulty_train).ratio() == judge(sound_train).ratio())
@@ -125,40 +130,17 @@ pub fn predict(box: Gearbox, fault: Fault, gear: Gear) -> Behavior {
       and (can_turn(sound_train, box.output) or not can_turn(faulty_train, faulty_train.output))
   }
 
-  // Nobody looks for a broken shaft in a box that binds, or for a snapped one in a car that drives.
-  // These don't rely on the broken piece being modeled rightly.
+  // Nobody looks for a broken shaft in a box that binds.
   claim if fault.breaks_shaft() { result.symptom != :binds }
-  claim if fault is :snapped_input | :snapped_output { not drives(faulty_train) }
-
-  // A car never goes the wrong way, and only a freewheel can give it a wrong ratio.
-  claim if judge(sound_train).ratio() is some(before)
-      and judge(faulty_train).ratio() is some(after) {
-    (before.numerator.value() > 0) == (after.numerator.value() > 0)
-      and (before == after or not box.freewheels().is_empty())
-  }
 
   // Nothing that a driver could truly say is a false alarm.
   claim every one: Symptom {
     not result.shows(one) or not is_false_alarm(one, sound_train)
   }
 
-  train = box.train(gear.applied)
-  if not train.counts_every_member() { panic("a box refers only to members that it has") }
-
-  sound = judge(train)
-  faulty = judge(fault.damage(train))
-
-  // The proof that a backward freewheel keeps the direction needs a verdict on this train too.
-  if fault is :backward(freewheel) { _ = judge(without_freewheel(train, freewheel)) }
-
+  Effect { sound, faulty } = fault.effect_on(box.train(gear.applied))
   proof if sound.ratio() is some(before) and faulty.ratio() is some(after) {
-    keeps_direction(fault, sound_train, faulty_train, before, after)
     equals_by_value(before, after)
-  }
-
-  proof if fault.breaks_shaft() { holds_nothing(fault, sound_train, faulty_train) }
-  proof if fault is :snapped_input | :snapped_output {
-    passes_no_drive(fault, sound_train, faulty_train)
   }
 
   proof ratios_compare(sound_train, faulty_train, sound.ratio(), faulty.ratio())

@@ -8,7 +8,7 @@ import ./linear { Vector, entry, max_vector_size }
 import ./train {
   GearKind, Link, Member, Mesh, Teeth, Tie, Train, allows, casing, is_motion, obeys, permits, rolls,
 }
-import ./verdict { can_idle, can_turn, drives, has_ratio, is_fixed_at }
+import ./verdict { Verdict, can_idle, can_turn, drives, has_ratio, is_fixed_at, judge }
 
 // The gear on `shaft` in every mesh that has this kind and this count of teeth.
 pub data Wheel { kind: GearKind, shaft: Member, teeth: Teeth }
@@ -213,7 +213,7 @@ fn without_links(train: Train, is_lost: fn(Link) -> Bool) -> Train {
   Train { ..train, links: train.links.filter(link => not is_lost(link)) }
 }
 
-pub fn without_freewheel(take train: Train, freewheel: Tie) -> Train {
+fn without_freewheel(take train: Train, freewheel: Tie) -> Train {
   Train { ..train, freewheels: train.freewheels.filter(other => other != freewheel) }
 }
 
@@ -234,51 +234,39 @@ fn move_ends(tie: Tie, from: Member, to: Member) -> Tie {
 
 fn swap_ends(tie: Tie) -> Tie { Tie { ..tie, first: tie.second, second: tie.first } }
 
-// No single fault makes a forward gear go backward, or a reverse gear forward, and only a freewheel
-// lets one ratio turn into another.
-pub proof fn keeps_direction(
-  fault: Fault,
-  sound: Train,
-  faulty: Train,
-  before: Fraction,
-  after: Fraction,
-) {
-  require sound.counts_every_member(), faulty == fault.damage(sound)
-  require faulty.member_count <= max_vector_size
-  require is_judged_at(sound, before), is_judged_at(faulty, after)
-  require is_judged(union_of(fault, sound, faulty))
-  claim (before.numerator.value() > 0) == (after.numerator.value() > 0)
-  claim before == after or not sound.freewheels.is_empty()
+// The verdicts on a train without a fault and with it.
+pub data Effect { sound: Verdict, faulty: Verdict }
 
-  makes_union(fault, sound, faulty)
-  halves_agree(union_of(fault, sound, faulty), sound, faulty, before, after)
-}
+pub fn Fault.effect_on(self, train: Train) -> Effect {
+  spec damaged = @damage(train)
+  claim result.sound == judge(train) and result.faulty == judge(damaged)
+  claim (result.sound.ratio() is not none) == drives(train)
 
-// Whatever could turn before a shaft broke still can.
-pub proof fn holds_nothing(fault: Fault, sound: Train, faulty: Train) {
-  require sound.counts_every_member(), faulty == fault.damage(sound)
-  require faulty.member_count <= max_vector_size, fault.breaks_shaft()
-  claim if can_turn(sound, sound.input) { can_turn(faulty, faulty.input) }
-  claim if can_turn(sound, sound.output) { can_turn(faulty, faulty.output) }
-
-  pieces_can_turn_together(fault, sound, faulty)
-}
-
-pub proof fn passes_no_drive(fault: Fault, sound: Train, faulty: Train) {
-  require sound.counts_every_member(), faulty == fault.damage(sound)
-  require faulty.member_count <= max_vector_size, fault is :snapped_input | :snapped_output
-  claim not drives(faulty)
-
-  // The engine can turn with the load stopped, by itself or along with the box.
-  if fault is :snapped_input {
-    idling = with_piece([], sound.member_count, Integer.from_int(1))
-    prove is_motion(faulty, idling) and entry(idling, faulty.output) == 0
-  } else {
-    prove every speeds: Vector {
-      if is_motion(faulty, speeds) and entry(speeds, faulty.input) > 0 { can_idle(faulty) }
-    } by {
-      idling = with_piece(speeds, sound.member_count, Integer.from_int(0))
-      prove is_motion(faulty, idling) and entry(idling, faulty.input) > 0
-    }
+  // A car never goes the wrong way, and only a freewheel can give it a wrong ratio.
+  claim if result.sound.ratio() is some(before) and result.faulty.ratio() is some(after) {
+    (before.numerator.value() > 0) == (after.numerator.value() > 0)
+      and (before == after or not train.freewheels.is_empty())
   }
+
+  // A broken shaft holds nothing, and a snapped one passes no drive. These don't rely on the broken
+  // piece being modeled rightly.
+  claim if @breaks_shaft() and can_turn(train, train.input) { can_turn(damaged, damaged.input) }
+  claim if @breaks_shaft() and can_turn(train, train.output) { can_turn(damaged, damaged.output) }
+  claim if self is :snapped_input | :snapped_output { not drives(damaged) }
+
+  if not train.counts_every_member() { panic("a box refers only to members that it has") }
+
+  sound = judge(train)
+  faulty = judge(@damage(train))
+
+  // The proof of direction needs a verdict on `union_of`, which is a third train for this fault.
+  if self is :backward(freewheel) { _ = judge(without_freewheel(train, freewheel)) }
+
+  proof if sound.ratio() is some(before) and faulty.ratio() is some(after) {
+    keeps_direction(self, train, damaged, before, after)
+  }
+
+  proof if @breaks_shaft() { holds_nothing(self, train, damaged) }
+  proof if self is :snapped_input | :snapped_output { passes_no_drive(self, train, damaged) }
+  Effect { sound, faulty }
 }

@@ -1,6 +1,6 @@
-// Why no fault reverses a gear. For each fault there's a train, the union, that can do just what
-// the sound one or the faulty one can. If both of those drive then so does the union, and both
-// agree with its ratio.
+// Why no fault reverses a gear, and why a broken shaft can only free things. For each fault there's
+// a train, the union, that can do just what the sound one or the faulty one can. If both of those
+// drive then so does the union, and both agree with its ratio.
 part of fault
 
 // Whatever the engine and the load can do in `tight`, they can do in `loose`.
@@ -142,5 +142,54 @@ proof fn halves_agree(whole: Train, one: Train, other: Train, first: Fraction, s
   } by {
     ratios_agree(whole, one, ratio, first)
     ratios_agree(whole, other, ratio, second)
+  }
+}
+
+// No single fault makes a forward gear go backward, or a reverse gear forward, and only a freewheel
+// lets one ratio turn into another.
+proof fn keeps_direction(
+  fault: Fault,
+  sound: Train,
+  faulty: Train,
+  before: Fraction,
+  after: Fraction,
+) {
+  require sound.counts_every_member(), faulty == fault.damage(sound)
+  require faulty.member_count <= max_vector_size
+  require is_judged_at(sound, before), is_judged_at(faulty, after)
+  require is_judged(union_of(fault, sound, faulty))
+  claim (before.numerator.value() > 0) == (after.numerator.value() > 0)
+  claim before == after or not sound.freewheels.is_empty()
+
+  makes_union(fault, sound, faulty)
+  halves_agree(union_of(fault, sound, faulty), sound, faulty, before, after)
+}
+
+// Whatever could turn before a shaft broke still can.
+proof fn holds_nothing(fault: Fault, sound: Train, faulty: Train) {
+  require sound.counts_every_member(), faulty == fault.damage(sound)
+  require faulty.member_count <= max_vector_size, fault.breaks_shaft()
+  claim if can_turn(sound, sound.input) { can_turn(faulty, faulty.input) }
+  claim if can_turn(sound, sound.output) { can_turn(faulty, faulty.output) }
+
+  pieces_can_turn_together(fault, sound, faulty)
+}
+
+proof fn passes_no_drive(fault: Fault, sound: Train, faulty: Train) {
+  require sound.counts_every_member(), faulty == fault.damage(sound)
+  require faulty.member_count <= max_vector_size, fault is :snapped_input | :snapped_output
+  claim not drives(faulty)
+
+  // The engine can turn with the load stopped, by itself or along with the box.
+  if fault is :snapped_input {
+    idling = with_piece([], sound.member_count, Integer.from_int(1))
+    prove is_motion(faulty, idling) and entry(idling, faulty.output) == 0
+  } else {
+    prove every speeds: Vector {
+      if is_motion(faulty, speeds) and entry(speeds, faulty.input) > 0 { can_idle(faulty) }
+    } by {
+      idling = with_piece(speeds, sound.member_count, Integer.from_int(0))
+      prove is_motion(faulty, idling) and entry(idling, faulty.input) > 0
+    }
   }
 }
