@@ -57,13 +57,6 @@ fn greatest_common_factor(top: Integer, bottom: Integer) -> Integer {
   }
 }
 
-pub fn Fraction.whole(number: Int) -> Fraction {
-  claim result.numerator.value() == number and result.denominator.value() == 1
-
-  proof combine(Multiples { first: 0, second: 1 }, number, 1)
-  Fraction { numerator: Integer.from_int(number), denominator: Integer.from_int(1) }
-}
-
 pub fn Fraction.is_negative(self) -> Bool { @numerator.negative }
 
 pub fn Fraction.abs(self) -> Fraction {

@@ -5,10 +5,10 @@ fn over(top: Int, bottom: Int) -> Fraction {
 expect "{over(22, 8)}" == "11/4"
 expect "{over(8, -2)}" == "-4"
 expect "{over(-3, -9)}" == "1/3"
-expect over(0, -7) == Fraction.whole(0)
+expect "{over(0, -7)}" == "0"
 
 expect over(each(7, -7), 4).abs() == over(7, 4)
-expect over(0, -4).abs() == Fraction.whole(0)
+expect "{over(0, -4).abs()}" == "0"
 
 expect over(11, 4).decimal() == "2.750"
 expect over(-2, 3).decimal() == "-0.667"

@@ -13,12 +13,12 @@ test "two equations in three unknowns settle their proportions" {
 test "a sum can be settled though its terms aren't" {
   solutions = Solutions.all(3).where_zero(sum_of([4, -1, -1]))
   expect solutions.value_of(only(1), 0) is none
-  expect solutions.value_of(sum_of([0, 1, 1]), 0) == Fraction.whole(4)
+  expect solutions.value_of(sum_of([0, 1, 1]), 0)?.text() == "4"
 }
 
 test "a repeated equation changes nothing, and a conflicting one leaves only zeros" {
   solutions = Solutions.all(2).where_zero(sum_of([1, -2])).where_zero(sum_of([-3, 6]))
-  expect solutions.value_of(only(0), 1) == Fraction.whole(2)
+  expect solutions.value_of(only(0), 1)?.text() == "2"
 
   stuck = solutions.where_zero(sum_of([1, -3]))
   expect stuck.find_nonzero(0) is none
@@ -63,7 +63,7 @@ test "limits act together, and may leave no solution" {
 
 test "a ring of limits settles a sum, though no two of them do" {
   ring = [[0, 1, -1], [-3, 0, 1], [3, -1, 0]]
-  expect cone_of(ring).value_of(only(1), 0) == Fraction.whole(3)
+  expect cone_of(ring).value_of(only(1), 0)?.text() == "3"
   expect cone_of(ring).is_always_zero(sum_of([0, 1, -1]))
 
   pair = cone_of([ring[each(0..3)], ring[each(0..3)]])

@@ -5,8 +5,8 @@ import ./train { casing }
 fn of(train: Train, member: Member) -> Fraction? { all(train)[member] }
 
 expect of(simple_train(sun, carrier, [(ring, casing)]), planet)?.text() == "-5/7"
-expect of(simple_train(sun, carrier, [(ring, casing)]), ring) == Fraction.whole(0)
-expect of(simple_train(sun, carrier, []), sun) == Fraction.whole(1)
+expect of(simple_train(sun, carrier, [(ring, casing)]), ring)?.text() == "0"
+expect of(simple_train(sun, carrier, []), sun)?.text() == "1"
 expect of(simple_train(sun, carrier, []), ring) is none
 
 test "a member has a speed just when the model settles it" (sketch: TrainSketch) {
@@ -25,7 +25,7 @@ test "a member has a speed just when the model settles it" (sketch: TrainSketch)
 }
 
 test "a freewheel settles a speed under load, and two that face opposite ways always do" {
-  expect of(simple_train(sun, carrier, [], [(ring, casing)]), ring) == Fraction.whole(0)
+  expect of(simple_train(sun, carrier, [], [(ring, casing)]), ring)?.text() == "0"
   expect of(simple_train(sun, carrier, [], [(casing, ring)]), ring) is none
 
   parked = simple_train(sun, carrier, [], [(carrier, casing), (casing, carrier)])

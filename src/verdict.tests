@@ -12,7 +12,9 @@ expect ratio_text(simple_train(ring, carrier, [(sun, casing)])) == "17/12"
 expect ratio_text(simple_train(carrier, ring, [(sun, casing)])) == "12/17"
 expect ratio_text(simple_train(sun, ring, [(carrier, casing)])) == "-12/5"
 expect judge(simple_train(sun, ring, [(carrier, casing)])) is :reverse_drive(_, :brakes)
-expect judge(simple_train(sun, carrier, [(sun, ring)])) == :drive(Fraction.whole(1), :brakes)
+
+expect judge(simple_train(sun, carrier, [(sun, ring)])) is :drive(ratio, :brakes)
+  and ratio.text() == "1"
 
 expect judge(simple_train(sun, carrier, [])) == :neutral
 expect judge(simple_train(sun, carrier, [(sun, casing)])) == :lockup(:input)
