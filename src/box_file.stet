@@ -178,9 +178,12 @@ fn Draft.add_line(edit self, first_word: Str, words: [Str]) {
     }
     (:shaft, [_, ..]) => for name in words { _ = @add_shaft(name) }
     (:carrier, [carrier, "carries", _, ..]) => @add_gearset(@shaft(carrier), words[2..])
-    (:sun, [_, _, "meshes", _, _]) => @add_mesh(:sun, words)
-    (:ring, [_, _, "meshes", _, _]) => @add_mesh(:ring, words)
-    (:planet, [_, _, "meshes", _, _]) => @add_mesh(:planet, words)
+    (:sun, [shaft, teeth, "meshes", planet, planet_teeth]) =>
+      @add_mesh(:sun, shaft, teeth, planet, planet_teeth)
+    (:ring, [shaft, teeth, "meshes", planet, planet_teeth]) =>
+      @add_mesh(:ring, shaft, teeth, planet, planet_teeth)
+    (:planet, [other, teeth, "meshes", planet, planet_teeth]) =>
+      @add_mesh(:planet, other, teeth, planet, planet_teeth)
     (:band, [name, "holds", drum]) => @add_coupling(:control, name, @shaft(drum), casing)
     (:clutch, [name, "joins", first, second]) =>
       @add_coupling(:control, name, @shaft(first), @shaft(second))
@@ -219,56 +222,62 @@ fn Draft.add_gearset(edit self, carrier: Member, names: [Str]) {
   }
 }
 
-// `words` are a gear, its teeth, "meshes", a planet and its teeth.
-fn Draft.add_mesh(edit self, kind: GearKind, words: [Str]) {
-  member = if kind is :planet { @planet(words[0]).member } else { @shaft(words[0]) }
-  planet = @planet(words[3])
+fn Draft.add_mesh(
+  edit self,
+  kind: GearKind,
+  name: Str,
+  teeth: Str,
+  planet_name: Str,
+  planet_teeth: Str,
+) {
+  member = if kind is :planet { @planet(name).member } else { @shaft(name) }
+  planet = @planet(planet_name)
   mesh = Mesh {
     gearset: planet.gearset,
     kind,
     member,
-    teeth: parse_teeth(words[1]),
+    teeth: parse_teeth(teeth),
     planet: planet.member,
-    planet_teeth: parse_teeth(words[4]),
+    planet_teeth: parse_teeth(planet_teeth),
     carrier: planet.carrier,
   }
 
-  if kind is :planet and @planet(words[0]).gearset != planet.gearset {
+  if kind is :planet and @planet(name).gearset != planet.gearset {
     fail BadLine { message: "planets that mesh have to be named on one carrier line" }
   }
 
-  if @objection_to(mesh) is some(message) { fail BadLine { message } }
+  @check_new_mesh(mesh)
   @meshes.push(mesh)
 }
 
-fn Draft.objection_to(self, mesh: Mesh) -> Text? {
+fn Draft.check_new_mesh(self, mesh: Mesh) {
   name = @names[mesh.member]
   planet = @names[mesh.planet]
-  if mesh.member == mesh.planet { return "'{name}' can't mesh with itself" }
+  if mesh.member == mesh.planet { fail BadLine { message: "'{name}' can't mesh with itself" } }
   if mesh.member == mesh.carrier {
-    return "'{name}' carries '{planet}', so it can't mesh with it"
+    fail BadLine { message: "'{name}' carries '{planet}', so it can't mesh with it" }
   }
 
   if mesh.kind is :ring and mesh.teeth <= mesh.planet_teeth {
-    return "a ring needs more teeth than the planet inside it"
+    fail BadLine { message: "a ring needs more teeth than the planet inside it" }
   }
 
   // A second copy of a mesh would hide the first one's failure from a diagnosis.
   pairs = [(mesh.member, mesh.planet), (mesh.planet, mesh.member)]
   if @meshes.any(other => pairs.has((other.member, other.planet))) {
-    return "'{name}' already meshes with '{planet}'"
+    fail BadLine { message: "'{name}' already meshes with '{planet}'" }
   }
 
   for other in @meshes {
     if other.planet != mesh.planet or other.planet_teeth != mesh.planet_teeth { continue }
     (ring, sun) = if mesh.kind is :ring { (mesh, other) } else { (other, mesh) }
     if ring.kind is :ring and sun.kind is :sun and ring.teeth <= sun.teeth {
-      return "a ring needs more teeth than the sun inside it, "
-        + "but the ring has {ring.teeth} and the sun has {sun.teeth}"
+      fail BadLine {
+        message: "a ring needs more teeth than the sun inside it, "
+          + "but the ring has {ring.teeth} and the sun has {sun.teeth}",
+      }
     }
   }
-
-  none
 }
 
 fn Draft.add_coupling(edit self, kind: CouplingKind, name: Str, first: Member, second: Member) {
