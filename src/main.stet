@@ -105,24 +105,32 @@ fn survey(box: Gearbox) {
   }
 }
 
-fn observe(box: Gearbox, gear_names: [Text], symptom: Symptom) -> List<Observation> {
+// A report with several mistakes is refused for the first in this order, however it was typed.
+// Every gear is looked up before any symptom is judged, so unknown names come before the rest.
+fn observe(box: Gearbox, symptoms: Symptoms) -> List<Observation> {
+  options = [
+    (Symptom.slips, symptoms.slips),
+    (Symptom.binds, symptoms.binds),
+    (Symptom.creeps, symptoms.creeps),
+    (Symptom.works, symptoms.works),
+    (Symptom.too_low, symptoms.too_low),
+    (Symptom.too_high, symptoms.too_high),
+    (Symptom.coasts, symptoms.coasts),
+    (Symptom.brakes, symptoms.brakes),
+  ]
+
   var observations = List<Observation>()
-  for name in split_names(gear_names) {
-    observations.push(Observation { gear: box.gear(name), symptom })
+  for (symptom, gear_names) in options {
+    for name in split_names(gear_names) {
+      observations.push(Observation { gear: box.gear(name), symptom })
+    }
   }
 
   observations
 }
 
 fn diagnose(box: Gearbox, symptoms: Symptoms) {
-  observations = observe(box, symptoms.slips, :slips)
-    + observe(box, symptoms.binds, :binds)
-    + observe(box, symptoms.creeps, :creeps)
-    + observe(box, symptoms.works, :works)
-    + observe(box, symptoms.too_low, :too_low)
-    + observe(box, symptoms.too_high, :too_high)
-    + observe(box, symptoms.coasts, :coasts)
-    + observe(box, symptoms.brakes, :brakes)
+  observations = observe(box, symptoms)
   if observations.is_empty() {
     fail Failure.bad_request(
       "name at least one gear with --works, --slips, --binds or --creeps, "
