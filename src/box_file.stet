@@ -1,6 +1,6 @@
 // Reads the text that describes a gearbox. README.md gives the format.
 import unicode
-import ./gearbox { Coupling, CouplingKind, Gear, Gearbox, Planet }
+import ./gearbox { Gear, Gearbox, Planet }
 import ./train { GearKind, Member, Mesh, Teeth, Tie, casing }
 
 // `line_number` is none if the mistake is something that the file lacks.
@@ -24,7 +24,8 @@ table Keyword | form: Str {
   gear        | "gear NAME [applies BAND-OR-CLUTCH...]"
 }
 
-type Part = shaft(Member) | planet(Planet) | coupling(Coupling)
+type CouplingKind = control | freewheel
+type Part = shaft(Member) | planet(Planet) | control(Tie) | freewheel
 
 // What the lines so far have said.
 type Draft {
@@ -34,35 +35,31 @@ type Draft {
   output: Member? = none,
   planets: List<Planet> = [],
   meshes: List<Mesh> = [],
-  couplings: List<Coupling> = [],
+  controls: List<Tie> = [],
+  freewheels: List<Tie> = [],
   gears: List<Gear> = [],
 }
   claim every _, part in @parts {
     match part {
       :shaft(member) => member < @names.size
       :planet(planet) => @planets.has(planet)
-      :coupling(coupling) => @couplings.has(coupling)
+      :control(control) => @controls.has(control)
+      :freewheel => true
     }
   }
-  claim have_own_names(@couplings)
-  claim every coupling in @couplings { @parts.has(coupling.tie.name) }
-  claim are_meshes_valid(@meshes, @planets) and are_gears_valid(@gears, @couplings)
+  claim have_own_names(@controls) and every control in @controls { @parts.has(control.name) }
+  claim are_meshes_valid(@meshes, @planets) and are_gears_valid(@gears, @controls)
   claim do_rings_surround_suns(@meshes)
   claim (@input else casing) < @names.size and (@output else casing) < @names.size
-  claim are_members_below(@names.size, @planets, @meshes, @couplings)
-  claim count_freewheels(@couplings) <= max_freewheels
+  claim are_members_below(@names.size, @planets, @meshes, @controls + @freewheels)
+  claim @freewheels.size <= max_freewheels
 
-spec fn are_members_below(
-  count: Size,
-  planets: [Planet],
-  meshes: [Mesh],
-  couplings: [Coupling],
-) -> Bool {
+spec fn are_members_below(count: Size, planets: [Planet], meshes: [Mesh], ties: [Tie]) -> Bool {
   (every planet in planets { planet.member < count and planet.carrier < count })
     and (every mesh in meshes {
       mesh.member < count and mesh.planet < count and mesh.carrier < count
     })
-    and every coupling in couplings { coupling.tie.first < count and coupling.tie.second < count }
+    and every tie in ties { tie.first < count and tie.second < count }
 }
 
 // Each mesh is on one of the planets, and no two members mesh twice.
@@ -93,17 +90,17 @@ spec fn do_rings_surround_suns(meshes: [Mesh]) -> Bool {
   }
 }
 
-// Each gear has a name of its own, and applies only bands and clutches that the box has.
-spec fn are_gears_valid(gears: [Gear], couplings: [Coupling]) -> Bool {
+// Each gear has a name of its own, and applies only these bands and clutches.
+spec fn are_gears_valid(gears: [Gear], controls: [Tie]) -> Bool {
   every at, gear in gears {
-    (every tie in gear.applied { couplings.has(Coupling { kind: :control, tie }) })
+    (every control in gear.applied { controls.has(control) })
       and every earlier in 0..at { gears[earlier].name != gear.name }
   }
 }
 
-spec fn have_own_names(couplings: [Coupling]) -> Bool {
-  every at, coupling in couplings {
-    every earlier in 0..at { couplings[earlier].tie.name != coupling.tie.name }
+spec fn have_own_names(controls: [Tie]) -> Bool {
+  every at, control in controls {
+    every earlier in 0..at { controls[earlier].name != control.name }
   }
 }
 
@@ -112,21 +109,22 @@ pub fn parse(text: Str) -> Gearbox {
   // that was there twice, would hide a fault.
   claim if succeeds {
     are_meshes_valid(result.meshes, result.planets)
-      and are_gears_valid(result.gears, result.couplings)
+      and are_gears_valid(result.gears, result.controls)
   }
 
   // The solver would stop at a member that doesn't exist, and its claims would then say nothing.
   claim if succeeds {
+    ties = result.controls + result.freewheels
     result.input < result.names.size
       and result.output < result.names.size
-      and are_members_below(result.names.size, result.planets, result.meshes, result.couplings)
+      and are_members_below(result.names.size, result.planets, result.meshes, ties)
   }
 
   // The solver would give ratios even for a sun that can't fit inside its ring.
   claim if succeeds { do_rings_surround_suns(result.meshes) }
 
   // Each freewheel may double the solver's work.
-  claim if succeeds { result.freewheels().size <= 6 }
+  claim if succeeds { result.freewheels.size <= 6 }
 
   var draft = Draft {}
   for index, line in split_lines(text.trim_prefix("\u{feff}")) {
@@ -288,17 +286,21 @@ fn Draft.add_coupling(edit self, kind: CouplingKind, name: Str, first: Member, s
   }
 
   @check_new_part(name)
-  if kind is :freewheel and count_freewheels(@couplings) == max_freewheels {
-    fail BadLine { message: "a box can't have more than {max_freewheels} freewheels" }
+  tie = Tie { name, first, second, place: @controls.size + @freewheels.size }
+  match kind {
+    :control => {
+      @parts[name] = :control(tie)
+      @controls.push(tie)
+    }
+    :freewheel => {
+      if @freewheels.size == max_freewheels {
+        fail BadLine { message: "a box can't have more than {max_freewheels} freewheels" }
+      }
+
+      @parts[name] = :freewheel
+      @freewheels.push(tie)
+    }
   }
-
-  coupling = Coupling { kind, tie: Tie { name, first, second } }
-  @parts[name] = :coupling(coupling)
-  @couplings.push(coupling)
-}
-
-fn count_freewheels(couplings: [Coupling]) -> Int {
-  couplings.count(coupling => coupling.kind == :freewheel)
 }
 
 fn Draft.add_gear(edit self, name: Str, control_names: [Str]) {
@@ -309,6 +311,10 @@ fn Draft.add_gear(edit self, name: Str, control_names: [Str]) {
 
   var applied = List<Tie>()
   for control_name in control_names {
+    if gearbox.objection_to_applying(control_name, @freewheels) is some(message) {
+      fail BadLine { message }
+    }
+
     control = @control(control_name)
     if applied.has(control) {
       fail BadLine { message: "'{control_name}' is applied twice" }
@@ -331,12 +337,8 @@ fn Draft.planet(self, name: Str) -> Planet {
 }
 
 fn Draft.control(self, name: Str) -> Tie {
-  if @parts.get(name) is some(:coupling(coupling)) and coupling.kind is :control {
-    return coupling.tie
-  }
-
-  if gearbox.objection_to_applying(name, @couplings) is some(message) { fail BadLine { message } }
-  fail unknown("band or clutch", name)
+  some(:control(control)) = @parts.get(name) else fail unknown("band or clutch", name)
+  control
 }
 
 fn unknown(kind: Str, name: Str) -> BadLine {
@@ -360,35 +362,22 @@ fn parse_teeth(word: Str) -> Teeth {
 fn Draft.finish(take self) -> Gearbox {
   input = @input else fail Mistake { line_number: none, message: "the box has no input line" }
   output = @output else fail Mistake { line_number: none, message: "the box has no output line" }
-  gears = if @gears.is_empty() { default_gears(@couplings) } else { @gears }
+  gears = if @gears.is_empty() { default_gears(@controls) } else { @gears }
   Gearbox {
     names: @names,
     input,
     output,
     planets: @planets,
     meshes: @meshes,
-    couplings: @couplings,
+    controls: @controls,
+    freewheels: @freewheels,
     gears,
   }
 }
 
 // Each band or clutch alone, and then none of them.
-fn default_gears(couplings: [Coupling]) -> List<Gear> {
-  proved require have_own_names(couplings)
-  claim are_gears_valid(result, couplings)
-
-  var gears = List<Gear>()
-  for at, coupling in couplings {
-    invariant are_gears_valid(gears, couplings)
-    invariant every gear in gears {
-      any done in 0..at { couplings[done].tie.name == gear.name }
-    }
-
-    if coupling.kind is :control {
-      gears.push(Gear { name: coupling.tie.name, applied: [coupling.tie] })
-    }
-  }
-
+fn default_gears(controls: [Tie]) -> List<Gear> {
+  var gears = controls.map(control => Gear { name: control.name, applied: [control] })
   released = Gear { name: "released", applied: [] }
   if not gears.any(gear => gear.name == released.name) { gears.push(released) }
   gears

@@ -3,7 +3,7 @@ part proofs/fault
 
 import big { Integer }
 import ./fraction { Fraction, is_same_quotient }
-import ./gearbox { Coupling, Gearbox, Planet }
+import ./gearbox { Gearbox, Planet }
 import ./linear { Vector, entry, max_vector_size }
 import ./train {
   GearKind, Link, Member, Mesh, Teeth, Tie, Train, allows, casing, is_motion, obeys, permits, rolls,
@@ -35,7 +35,7 @@ spec fn is_on(mesh: Mesh, wheel: Wheel) -> Bool {
 
 pub spec fn can_have(box: Gearbox, fault: Fault) -> Bool {
   match fault {
-    :slipping(tie) | :stuck(tie) => any coupling in box.couplings { coupling.tie == tie }
+    :slipping(tie) | :stuck(tie) => box.controls.has(tie) or box.freewheels.has(tie)
     :stripped(mesh) => box.meshes.has(mesh)
     :broken(planet) | :seized(planet) => box.planets.has(planet)
     :stripped_wheel(wheel) =>
@@ -45,28 +45,33 @@ pub spec fn can_have(box: Gearbox, fault: Fault) -> Bool {
     :sheared(drum) => casing < drum < box.names.size
       and drum != box.input
       and drum != box.output
-      and (any coupling in box.couplings {
-        coupling.tie.first == drum or coupling.tie.second == drum
-      })
+      and (any tie in box.controls + box.freewheels { tie.first == drum or tie.second == drum })
       and ((any mesh in box.meshes { mesh.member == drum })
         or any planet in box.planets { planet.carrier == drum })
-    :backward(tie) => box.couplings.has(Coupling { kind: :freewheel, tie })
+    :backward(freewheel) => box.freewheels.has(freewheel)
   }
 }
 
 pub fn all(box: Gearbox) -> List<Fault> {
   claim every fault: Fault { result.has(fault) == can_have(box, fault) }
 
-  ties = box.couplings.map(coupling => coupling.tie)
-  prove every tie: Tie { ties.has(tie) == can_have(box, :slipping(tie)) }
-  ties.map(tie => Fault.slipping(tie))
-    + ties.map(tie => Fault.stuck(tie))
+  failed_couplings(box)
     + box.meshes.map(mesh => Fault.stripped(mesh))
     + box.planets.map(planet => Fault.broken(planet))
     + box.planets.map(planet => Fault.seized(planet))
     + shared_wheels(box).map(wheel => Fault.stripped_wheel(wheel))
     + broken_shafts(box)
-    + box.freewheels().map(freewheel => Fault.backward(freewheel))
+    + box.freewheels.map(freewheel => Fault.backward(freewheel))
+}
+
+// Returns each band, clutch and freewheel as never holding, and then as never releasing.
+fn failed_couplings(box: Gearbox) -> List<Fault> {
+  claim every fault: Fault {
+    result.has(fault) == (can_have(box, fault) and fault is :slipping(_) | :stuck(_))
+  }
+
+  couplings = box.couplings()
+  couplings.map(tie => Fault.slipping(tie)) + couplings.map(tie => Fault.stuck(tie))
 }
 
 // Returns the suns and rings that have several meshes, in the order of their first.
@@ -123,9 +128,12 @@ fn broken_shafts(box: Gearbox) -> List<Fault> {
 fn can_shear(box: Gearbox, member: Member) -> Bool {
   has_gearing = box.meshes.any(mesh => mesh.member == member)
     or box.planets.any(planet => planet.carrier == member)
-  has_coupling =
-    box.couplings.any(coupling => [coupling.tie.first, coupling.tie.second].has(member))
+  has_coupling = acts_on(box.controls, member) or acts_on(box.freewheels, member)
   has_gearing and has_coupling and not [casing, box.input, box.output].has(member)
+}
+
+fn acts_on(ties: [Tie], member: Member) -> Bool {
+  ties.any(tie => [tie.first, tie.second].has(member))
 }
 
 // The speed at one end of a tie, once `drum` has sheared.

@@ -85,7 +85,7 @@ test "a freewheel is enough for a drum to shear, and goes with the loose piece" 
     freewheel sprag lets drum overrun case
     """)
   expect broken_shafts(box) == [:snapped_input, :snapped_output, :sheared(3)]
-  expect results(box, :stuck(box.freewheels()[0])) == "3"
-  expect results(box, :slipping(box.freewheels()[0])) == "free"
+  expect results(box, :stuck(box.freewheels[0])) == "3"
+  expect results(box, :slipping(box.freewheels[0])) == "free"
   expect results(box, :sheared(3)) == "free"
 }

@@ -5,10 +5,6 @@ import ./train { Link, Member, Mesh, Tie, Train, allows, casing, permits, rolls 
 // Planets that can mesh with each other belong to one gearset.
 pub data Planet { member: Member, carrier: Member, gearset: Text }
 
-// A control is a band or a clutch, which acts only when it's applied. A freewheel always acts.
-pub type CouplingKind = control | freewheel
-pub data Coupling { kind: CouplingKind, tie: Tie }
-
 // A selection, with the bands and clutches that it applies.
 pub data Gear { name: Text, applied: List<Tie> }
 
@@ -18,29 +14,30 @@ pub data Gearbox {
   output: Member,
   planets: List<Planet>,
   meshes: List<Mesh>,
-  couplings: List<Coupling>,  // in the file's order
+  controls: List<Tie>,  // the bands and clutches
+  freewheels: List<Tie>,
   gears: List<Gear>,
 }
 
-pub fn Gearbox.controls(self) -> List<Tie> { @ties_of(:control) }
-pub fn Gearbox.freewheels(self) -> List<Tie> { @ties_of(:freewheel) }
+// Returns the bands, clutches and freewheels together, in the file's order. They're stored apart
+// since every train needs the freewheels, and shouldn't have to search for them.
+pub fn Gearbox.couplings(self) -> List<Tie> {
+  claim every tie: Tie {
+    result.has(tie) == (@controls.has(tie) or @freewheels.has(tie))
+  }
 
-fn Gearbox.ties_of(self, kind: CouplingKind) -> List<Tie> {
-  claim every tie: Tie { result.has(tie) == @couplings.has(Coupling { kind, tie }) }
-  claim result.size == @couplings.count(coupling => coupling.kind == kind)
-
-  @couplings.filter_map(coupling => if coupling.kind == kind { some(coupling.tie) } else { none })
+  (@controls + @freewheels).sorted_by(tie => tie.place)
 }
 
 // Returns the train that the box becomes when these bands and clutches are applied.
 pub fn Gearbox.train(self, applied: [Tie]) -> Train {
   claim result.input == @input and result.output == @output
-  claim result.member_count == @names.size and result.freewheels == @freewheels()
+  claim result.member_count == @names.size and result.freewheels == @freewheels
   claim every speeds: Vector {
     allows(result, speeds)
       == (entry(speeds, casing) == 0
         and every mesh in @meshes { rolls(mesh, speeds) }
-        and every freewheel in @freewheels() { permits(freewheel, speeds) }
+        and every freewheel in @freewheels { permits(freewheel, speeds) }
         and every tie in applied { entry(speeds, tie.first) == entry(speeds, tie.second) })
   }
 
@@ -50,14 +47,13 @@ pub fn Gearbox.train(self, applied: [Tie]) -> Train {
     input: @input,
     output: @output,
     links,
-    freewheels: @freewheels(),
+    freewheels: @freewheels,
   }
 }
 
 // Returns a message if the name that someone wants to apply is a freewheel's.
-pub fn objection_to_applying(name: Str, couplings: [Coupling]) -> Text? {
-  named = try couplings.first_where(coupling => coupling.tie.name == name)
-  if named.kind is :control { return none }
+pub fn objection_to_applying(name: Str, freewheels: [Tie]) -> Text? {
+  if not freewheels.any(freewheel => freewheel.name == name) { return none }
   "'{name}' is a freewheel, which always acts and can't be applied"
 }
 
@@ -80,12 +76,11 @@ pub fn Gearbox.gear(self, name: Str) -> Gear {
 }
 
 pub fn Gearbox.control(self, name: Str) -> Tie {
-  claim if succeeds { result.name == name and @controls().has(result) }
-  claim succeeds == any control in @controls() { control.name == name }
+  claim if succeeds { result.name == name and @controls.has(result) }
+  claim succeeds == any control in @controls { control.name == name }
 
-  for coupling in @couplings {
-    if coupling.kind is :control and coupling.tie.name == name { return coupling.tie }
+  @controls.first_where(control => control.name == name) else {
+    known = @controls.map(control => control.name)
+    fail UnknownName { kind: "band or clutch", name, known }
   }
-
-  fail UnknownName { kind: "band or clutch", name, known: @controls().map(control => control.name) }
 }

@@ -73,7 +73,7 @@ fn choose_gears(box: Gearbox, gear_names: [Text], control_names: [Text]) -> List
   var gears = List<Gear>(), applied = List<Tie>()
   for name in split_names(gear_names) { gears.push(box.gear(name)) }
   for name in split_names(control_names) {
-    if gearbox.objection_to_applying(name, box.couplings) is some(reason) {
+    if gearbox.objection_to_applying(name, box.freewheels) is some(reason) {
       fail Failure.bad_request(reason)
     }
 
@@ -99,9 +99,8 @@ fn solve(file: cli.File, gear_names: [Text], options: Solve) {
 
 // There may be a great many lines, so each is printed as it's ready.
 fn survey(box: Gearbox) {
-  controls = box.controls()
-  for chosen in subsets.of(controls.size) {
-    print(report.survey_line(box, chosen.map(at => controls[at])))
+  for chosen in subsets.of(box.controls.size) {
+    print(report.survey_line(box, chosen.map(at => box.controls[at])))
   }
 }
 

@@ -37,16 +37,16 @@ spec fn is_peak(found: Peak?, part: Tie, by_gear: [List<Torque>]) -> Bool {
 
 // Returns a peak for each of the box's couplings, or none if no gear uses it to drive.
 pub fn all(box: Gearbox) -> List<Peak?> {
-  claim result.size == box.couplings.size
-  claim every at, part in box.couplings { is_peak(result[at], part.tie, torques_by_gear(box)) }
+  claim result.size == box.couplings().size
+  claim every at, part in box.couplings() { is_peak(result[at], part, torques_by_gear(box)) }
 
   // A lining that's chosen for a number never has to bear more, or an unknown share, in any gear.
   // This doesn't rely on `is_heavier` being right.
-  claim every at, part in box.couplings {
+  claim every at, part in box.couplings() {
     if result[at]?.amount is some(most) {
       every torques in torques_by_gear(box) {
         every torque in torques {
-          if torque.source == :part(part.tie.name) {
+          if torque.source == :part(part.name) {
             torque.amount is some(amount) and not is_larger(amount, most)
           }
         }
@@ -55,7 +55,7 @@ pub fn all(box: Gearbox) -> List<Peak?> {
   }
 
   by_gear = torques_by_gear(box)
-  box.couplings.map(part => find(part.tie, by_gear))
+  box.couplings().map(part => find(part, by_gear))
 }
 
 // These are the solutions' torques, so a part is among a gear's only if it's applied or holds.

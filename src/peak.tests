@@ -17,7 +17,7 @@ const one_gearset = """
 
 fn peak_of(name: Str, more_lines: [Str]) -> Text {
   box = box_file.parse(one_gearset + more_lines.join("\n"))
-  at = box.couplings.find_where(part => part.tie.name == name) else panic("expected a part")
+  at = box.couplings().find_where(part => part.name == name) else panic("expected a part")
   peak = all(box)[at] else return "none"
   "{box.gears[peak.gear_index].name} {peak.amount?.abs().text() else "shared"}"
 }

@@ -122,9 +122,8 @@ fn torque_table(box: Gearbox, torques: [Torque]) -> Text {
 // A line for each band, clutch and freewheel, with the gear that works it hardest.
 pub fn loads(box: Gearbox) -> Text {
   var rows: List<List<Text>> = [["part", "gear", "torque"]]
-  for at, found in peak.all(box) {
-    rows.push([box.couplings[at].tie.name] + peak_cells(box, found))
-  }
+  parts = box.couplings()
+  for at, found in peak.all(box) { rows.push([parts[at].name] + peak_cells(box, found)) }
 
   unicode.format_table(rows, [:left, :left, :right, :right])
 }

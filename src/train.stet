@@ -27,8 +27,9 @@ pub data Mesh {
 }
 
 // Two members turn as one. A band is a tie to the casing. A freewheel is a tie that lets its first
-// member overrun its second.
-pub data Tie { name: Text, first: Member, second: Member }
+// member overrun its second. `place` only orders the answers, and counts the ties that come earlier
+// in the box's file.
+pub data Tie { name: Text, first: Member, second: Member, place: Size = 0 }
 
 pub type Link = mesh(Mesh) | tie(Tie)
 
