@@ -23,6 +23,4 @@
 - Decimals have three places, and halves are rounded away from zero.
 - A survey goes from the fewest bands and clutches applied to the most.
 - A gear name along with `--apply` is refused before the box is read, so that exits with 2 even if the file has a mistake.
-- A diagnosis needs at least one symptom. Coasting and braking aside, it refuses two different symptoms for one gear, and a complaint of what the gear does in a sound box, such as a neutral that slips. A gear that should hold only the output can be reported as binding, which means that it now holds the input.
-- A gear that isn't reported says nothing about a fault. If a sound box fits the whole report, the faults that could hide from those gears are listed.
 - A report with several mistakes is refused for an unknown gear before any other. Apart from that, it's refused for the first in the order `--slips`, `--binds`, `--creeps`, `--works`, `--too-low`, `--too-high`, `--coasts`, `--brakes`, however it was typed.
