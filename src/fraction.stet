@@ -148,10 +148,10 @@ pub proof fn has_least_denominator(fraction: Fraction, top: Int, bottom: Int) {
   numerator = fraction.numerator.value()
   denominator = fraction.denominator.value()
 
-  // Multiplying both sides of the combination by `bottom` shows that the denominator divides it.
   prove every times: Multiples {
     if 1 == times.first * numerator + times.second * denominator { denominator <= bottom }
   } by {
+    // Multiplying both sides of the combination by `bottom` shows that the denominator divides it.
     prove bottom == denominator * (times.first * top + times.second * bottom)
   }
 }

@@ -184,6 +184,8 @@ pub fn all(train: Train) -> List<Torque> {
   var torques = List<Torque>()
   for at, item in sums.entry_list() {
     invariant torques.size == at
+
+    // The torques are in the order of their sums, which is how the list is shown to balance.
     invariant every i in 0..at {
       (torques[i].member, torques[i].source) == sums.entry_list()[i].key
     }

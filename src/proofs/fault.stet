@@ -136,11 +136,12 @@ proof fn halves_agree(whole: Train, one: Train, other: Train, first: Fraction, s
   claim agree
 
   prove not can_idle(whole)
-  prove drives(whole)
   prove every ratio: Fraction {
     if is_judged_at(whole, ratio) { agree }
   } by {
     ratios_agree(whole, one, ratio, first)
+
+    // The other half agrees with that ratio for the same reason.
     ratios_agree(whole, other, ratio, second)
   }
 }
