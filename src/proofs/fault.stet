@@ -116,28 +116,30 @@ proof fn makes_union(fault: Fault, sound: Train, faulty: Train) {
   if fault.breaks_shaft() { pieces_can_turn_together(fault, sound, faulty) }
 }
 
-// What `judge` shows of a train to which it gives this ratio.
-spec fn is_judged_at(train: Train, ratio: Fraction) -> Bool {
-  has_ratio(train, ratio) and (is_fixed_at(train, ratio) or not train.freewheels.is_empty())
+// The train can't turn at any other ratio than its own.
+spec fn is_fixed(train: Train) -> Bool {
+  every ratio: Fraction {
+    if has_ratio(train, ratio) { is_fixed_at(train, ratio) }
+  }
 }
 
 // A proof can't build a Fraction, so it knows this only of a train that the code has judged.
-spec fn is_judged(train: Train) -> Bool {
-  not drives(train) or any ratio: Fraction { is_judged_at(train, ratio) }
+spec fn has_ratio_if_driving(train: Train) -> Bool {
+  not drives(train) or any ratio: Fraction { has_ratio(train, ratio) }
 }
 
 // If neither half can idle then nor can the whole, so it has a ratio, which both halves agree with.
 proof fn halves_agree(whole: Train, one: Train, other: Train, first: Fraction, second: Fraction) {
-  require is_union(whole, one, other), is_judged(whole)
-  require is_judged_at(one, first), is_judged_at(other, second)
+  require is_union(whole, one, other), has_ratio_if_driving(whole)
+  require has_ratio(one, first), has_ratio(other, second)
 
   spec agree = (first.numerator.value() > 0) == (second.numerator.value() > 0)
-    and (first == second or whole.freewheels.size + one.freewheels.size + other.freewheels.size > 0)
+    and (first == second or not (is_fixed(whole) and is_fixed(one) and is_fixed(other)))
   claim agree
 
   prove not can_idle(whole)
   prove every ratio: Fraction {
-    if is_judged_at(whole, ratio) { agree }
+    if has_ratio(whole, ratio) { agree }
   } by {
     ratios_agree(whole, one, ratio, first)
 
@@ -146,8 +148,8 @@ proof fn halves_agree(whole: Train, one: Train, other: Train, first: Fraction, s
   }
 }
 
-// No single fault makes a forward gear go backward, or a reverse gear forward, and only a freewheel
-// lets one ratio turn into another.
+// No single fault makes a forward gear go backward, or a reverse gear forward. Nor can one ratio
+// turn into another if all three trains are fixed, as they are without freewheels.
 proof fn keeps_direction(
   fault: Fault,
   sound: Train,
@@ -157,13 +159,17 @@ proof fn keeps_direction(
 ) {
   require sound.counts_every_member(), faulty == fault.damage(sound)
   require faulty.member_count <= max_vector_size
-  require is_judged_at(sound, before), is_judged_at(faulty, after)
-  require is_judged(union_of(fault, sound, faulty))
+  require has_ratio(sound, before), has_ratio(faulty, after)
+
+  spec whole = union_of(fault, sound, faulty)
+
+  require has_ratio_if_driving(whole)
+
   claim (before.numerator.value() > 0) == (after.numerator.value() > 0)
-  claim before == after or not sound.freewheels.is_empty()
+  claim if is_fixed(sound) and is_fixed(faulty) and is_fixed(whole) { before == after }
 
   makes_union(fault, sound, faulty)
-  halves_agree(union_of(fault, sound, faulty), sound, faulty, before, after)
+  halves_agree(whole, sound, faulty, before, after)
 }
 
 // Whatever could turn before a shaft broke still can.
